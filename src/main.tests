@@ -1,0 +1,44 @@
+// These run main on a simulated machine. The scripts in test/ try what needs real processes.
+import server/scenarios { CommandResult, run_command, write_file }
+
+const pair = `{"tick_ms":100,"processes":[{"start":0,"end":20,"stages":[`
+  + `{"start":0,"per_tick":{"cpu_us":50000}},{"start":10,"per_tick":{"cpu_us":51000}}]},`
+  + `{"parent":0,"start":5,"end":30,"stages":[`
+  + `{"start":5,"per_tick":{"memory_bytes":104857600,"write_bytes":1048576}}]}]}`
+
+fn with_tool(scene: fn()) {
+  scenarios.run(main, autostart: false, files: [("pair", pair)], scene)
+}
+
+test "show lists the family" with scenarios {
+  stdout = """
+    2 processes and 3 stages over 3s
+    process  parent  born   ends  stages  peak processor  peak memory  peak reads  peak writes
+    0        -       0s     2s    2       0.51 cores      0 B          0 B/s       0 B/s
+    1        0       500ms  3s    1       0.00 cores      100.0 MiB    0 B/s       10.0 MiB/s
+
+    """
+  with_tool(() => { expect run_command("show pair") == CommandResult { stdout } })
+}
+
+table Damage     | good: Str       | bad: Str            | complaint: Str {
+  own_parent     | `"parent":0`    | `"parent":1`        | "outside its parent's life"
+  unknown_parent | `"parent":0`    | `"parent":7`        | "outside its parent's life"
+  dead_parent    | `"start":5`     | `"start":20`        | "outside its parent's life"
+  late_parent    | `"start":0`     | `"start":6`         | "order of birth"
+  tied_stages    | `"start":10`    | `"start":0`         | "out of order"
+  late_stage     | `"start":10`    | `"start":20`        | "outside its process's life"
+  negative       | "50000"         | "-1"                | "cpu_us"
+  no_time        | `"tick_ms":100` | `"tick_ms":0`       | "tick_ms"
+  named          | `"parent":0`    | `"name":"thruster"` | "name"
+}
+
+test "a damaged script is refused, with the reason" with scenarios {
+  damage = each(Damage.all)
+  with_tool(() => {
+    write_file("damaged", pair.replace(damage.good, damage.bad))
+    outcome = run_command("show damaged")
+    expect outcome.exit_code == 1
+    expect outcome.stderr.contains(damage.complaint)
+  })
+}

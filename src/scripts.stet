@@ -1,0 +1,79 @@
+// A script describes a family of processes, each as a list of stages. A recording is a script too,
+// with a stage for every change that was sampled.
+//
+// These types hold only numbers, so no name, argument or file content can be saved in one. Keep it
+// that way.
+import json { Json }
+import ./usage { Amount, Usage }
+
+pub type Tick = Int where 0 <= it <= 1_000_000_000  // Over three years, at ten ticks a second.
+
+// Linux counts some processor time in steps of 10 ms, so a shorter tick would measure nothing more.
+pub type TickMs = Int where 10 <= it <= 60_000
+
+// The process uses `per_tick` in every tick from `start` until its next stage, or its end.
+pub data Stage { start: Tick, per_tick: Usage }
+
+// One process, which lives in the ticks `start..end`. `parent` is a position in the script's roles.
+// It's none for the recorded command, and for a process that was an orphan when it was first seen.
+pub data Role { parent: Size?, start: Tick, end: Tick, stages: List<Stage> }
+  where stages.size > 0 and stages[0].start == start,
+    "the first stage has to start with its process",
+    every at in 1..stages.size { stages[at - 1].start < stages[at].start },
+    "the stages are out of order",
+    every stage in stages { start <= stage.start < end }, "a stage is outside its process's life"
+
+// The roles are in order of birth.
+pub data Script { tick_ms: TickMs, roles: List<Role> }
+  where roles.size > 0, "there are no processes",
+    every at in 1..roles.size { roles[at - 1].start <= roles[at].start },
+    "the processes aren't in order of birth",
+    every at in 0..roles.size {
+      if roles[at].parent is some(parent) {
+        parent < at and roles[parent].is_alive(roles[at].start)
+      }
+    }, "a process is born outside its parent's life"
+
+pub Script is Json {
+  is_saved = true
+  roles as "processes"
+}
+
+pub fn Role.is_alive(self, tick: Int) -> Bool { @start <= tick < @end }
+
+pub fn Role.stage_end(self, index: Size) -> Tick {
+  if index + 1 < @stages.size { @stages[index + 1].start } else { @end }
+}
+
+// Returns none outside the process's life.
+pub fn Role.usage_at(self, tick: Int) -> Usage? {
+  if not @is_alive(tick) { return none }
+  @stages[@stages.partition_point(stage => stage.start <= tick) - 1].per_tick
+}
+
+// Returns the mean usage of the ticks `start..end`, to the nearest unit.
+pub fn Role.mean(self, start: Tick, end: Tick) -> Usage {
+  require @start <= start < end <= @end
+
+  Usage.filled_by(resource => {
+    var total = i128((end - start) / 2)
+    for tick in start..end {
+      used = @usage_at(tick) else panic("the ticks are within the process's life")
+      total += used.amount(resource)
+    }
+
+    Int(total / (end - start))
+  })
+}
+
+pub fn Script.tick_count(self) -> Tick {
+  claim every role in @roles { role.end <= result }
+
+  @roles.map(role => role.end).max() else panic("a script has a process")
+}
+
+pub fn Script.stage_count(self) -> Int { @roles.sum(role => role.stages.size) }
+
+pub fn Script.tick(self) -> Duration { Duration.from_ms(@tick_ms) }
+
+pub fn Script.duration(self) -> Duration { @tick() * @tick_count() }

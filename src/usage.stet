@@ -1,0 +1,36 @@
+// What a process uses in one tick, which is the time from one sample to the next.
+import json { Json }
+
+pub const kib = 1024
+pub const mib = 1024 * kib
+
+// Every reader of JSON keeps a number in this range exact.
+pub type Amount = Int where 0 <= it <= 1 << 53
+
+// `memory_bytes` is what's held at the tick's end. The others are what was done during it.
+pub data Usage is Json {
+  cpu_us: Amount = 0,
+  memory_bytes: Amount = 0,
+  read_bytes: Amount = 0,
+  write_bytes: Amount = 0,
+}
+
+pub type Resource = processor | memory | reads | writes
+
+pub fn Usage.amount(self, resource: Resource) -> Amount {
+  match resource {
+    :processor => @cpu_us
+    :memory => @memory_bytes
+    :reads => @read_bytes
+    :writes => @write_bytes
+  }
+}
+
+pub fn Usage.filled_by(amount: fn(Resource) -> Amount) -> Usage {
+  Usage {
+    cpu_us: amount(:processor),
+    memory_bytes: amount(:memory),
+    read_bytes: amount(:reads),
+    write_bytes: amount(:writes),
+  }
+}
