@@ -1,0 +1,37 @@
+// Turns one of the kernel's running totals into the work that's new since the last sample.
+//
+// When a parent collects a dead child, Linux adds the child's totals to the parent's. What was
+// already counted under the child is then a *repeat*, which is taken off the parent's next gain.
+// The rest, such as a child that was too brief to be sampled, counts as the parent's work.
+import ./usage { Amount }
+
+pub type Counter {
+  highest: Amount = 0,
+  new_repeats: Amount = 0,
+  // A parent may be read just before it collects a child, so a repeat waits for one more sample.
+  // It can't wait for ever, since a parent that ignores SIGCHLD never gets its children's totals.
+  old_repeats: Amount = 0,
+  // How far the kernel's rounding can hold the total back. That much of a repeat never expires.
+  rounding: Amount,
+}
+
+pub fn Counter.new(rounding: Amount = 0) -> Counter { Counter { rounding } }
+
+// How much of this total has been counted, under this process or its dead children.
+pub fn Counter.counted(self) -> Amount { @highest + @new_repeats + @old_repeats }
+
+pub fn Counter.expect_repeat(edit self, amount: Amount) { @new_repeats += amount }
+
+// Returns the new work. A total that falls, as when it can't be read for a moment, adds none.
+pub fn Counter.advance(edit self, total: Amount) -> Amount {
+  claim result == max(total - old (@highest + @new_repeats + @old_repeats), 0)
+  claim @highest == max(old @highest, total)
+
+  gain = max(total - @highest, 0)
+  old_paid = min(gain, @old_repeats)
+  new_paid = min(gain - old_paid, @new_repeats)
+  @highest += gain
+  @old_repeats = min(@old_repeats - old_paid, @rounding) + @new_repeats - new_paid
+  @new_repeats = 0
+  gain - old_paid - new_paid
+}

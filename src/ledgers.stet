@@ -1,0 +1,151 @@
+// Builds a script from samples of a process family.
+import ./counters { Counter }
+import ./scripts { Role, Script, Stage, Tick, TickMs }
+import ./usage { Amount, Usage }
+
+// Names one process, even after its pid has been reused. `time` is in hundredths of a second.
+pub data Birth { pid: Int, time: Int }
+
+// What the kernel says about a process. All but its memory are totals since its birth.
+pub data Reading {
+  birth: Birth,
+  parent_pid: Int,
+  has_exited: Bool = false,
+  own_cpu_us: Amount = 0,
+  children_cpu_us: Amount = 0,  // of the children that it has collected
+  read_bytes: Amount = 0,       // including those children's
+  write_bytes: Amount = 0,      // likewise
+  memory_bytes: Amount = 0,
+}
+
+// A process that the kernel still lists, though it may have exited.
+type Account {
+  life: Size,       // a position in the ledger's lives
+  parent_pid: Int,  // the parent that it has now, and that will collect it
+  has_exited: Bool = false,
+  own_cpu: Counter = Counter.new(),
+  children_cpu: Counter = Counter.new(rounding: 20_000),  // user and system time, 10 ms each
+  reads: Counter = Counter.new(),
+  writes: Counter = Counter.new(),
+}
+
+// A role in the making. Its `parent` is an earlier position in the ledger's lives.
+type Life { birth: Birth, parent: Size?, start: Tick, end: Tick, stages: List<Stage> = [] }
+
+pub type Ledger {
+  pub readonly now: Tick = 0,
+  accounts: Map<Int, Account> = Map(),  // by pid, in the order that they were first seen
+  lives: List<Life> = [],               // in that order too
+}
+
+pub fn Ledger.new() -> Ledger { Ledger {} }
+
+// Adds a sample that covers the ticks `now..until`, which are several if it came late. It has to
+// have a reading of every process that's still listed, each taken after its parent's.
+pub fn Ledger.add_sample(edit self, readings: [Reading], until: Tick) {
+  require until > @now
+
+  @close_accounts_except(Set.of(readings.map(reading => reading.birth)))
+  for reading in readings {
+    if not @accounts.has(reading.birth.pid) { @open_account(reading) }
+    edit account = @accounts.get(reading.birth.pid) else panic("the account is open")
+    account.parent_pid = reading.parent_pid
+    if account.has_exited { continue }
+
+    account.has_exited = reading.has_exited
+    @lives[account.life].extend(account.advance(reading, until - @now), until)
+  }
+
+  @now = until
+}
+
+// Children go first, so that what they leave is passed on if their parent has gone too.
+fn Ledger.close_accounts_except(edit self, listed: Set<Birth>) {
+  pids = @accounts.keys()
+  for pid in reverse pids {
+    account = @accounts.get(pid) else panic("the pid is a key")
+    if listed.has(@lives[account.life].birth) { continue }
+    if edit @accounts.get(account.parent_pid) is some(parent) { parent.collect(account) }
+  }
+
+  @accounts.retain((_, account) => listed.has(@lives[account.life].birth))
+}
+
+fn Ledger.open_account(edit self, reading: Reading) {
+  parent: Size? = if @accounts.get(reading.parent_pid) is some(account)
+      and @lives[account.life].end > @now {
+    account.life
+  } else {
+    none
+  }
+
+  @accounts[reading.birth.pid] = Account { life: @lives.size, parent_pid: reading.parent_pid }
+  @lives.push(Life { birth: reading.birth, parent, start: @now, end: @now })
+}
+
+fn Account.collect(edit self, child: Account) {
+  @children_cpu.expect_repeat(child.own_cpu.counted() + child.children_cpu.counted())
+  @reads.expect_repeat(child.reads.counted())
+  @writes.expect_repeat(child.writes.counted())
+}
+
+fn Account.advance(edit self, reading: Reading, ticks: Int) -> Usage {
+  cpu_us = @own_cpu.advance(reading.own_cpu_us) + @children_cpu.advance(reading.children_cpu_us)
+  Usage {
+    cpu_us: cpu_us / ticks,
+    memory_bytes: reading.memory_bytes,
+    read_bytes: @reads.advance(reading.read_bytes) / ticks,
+    write_bytes: @writes.advance(reading.write_bytes) / ticks,
+  }
+}
+
+fn Life.extend(edit self, per_tick: Usage, until: Tick) {
+  if @stages.last()?.per_tick != per_tick { @stages.push(Stage { start: @end, per_tick }) }
+  @end = until
+}
+
+// Within one hundredth of a second, pids give the order. They start again after `pid_limit`.
+fn Birth.is_before(self, other: Birth, pid_limit: Int) -> Bool {
+  if @time != other.time { return @time < other.time }
+  (other.pid - @pid).floor_mod(pid_limit) < pid_limit / 2
+}
+
+// Returns the lives' positions, eldest first. They're nearly in order, which suits an insertion
+// sort, and that can also keep each child behind its parent.
+fn Ledger.order_of_birth(self, pid_limit: Int) -> List<Size> {
+  var order = List<Size>()
+  for index, life in @lives {
+    elder = order.find_last_where(
+      other => life.parent == other or @lives[other].birth.is_before(life.birth, pid_limit)
+    )
+    order.insert(if elder is some(at) { at + 1 } else { 0 }, index)
+  }
+
+  order
+}
+
+// Returns none if no process was ever seen.
+pub fn Ledger.script(self, tick_ms: TickMs, pid_limit: Int) -> Script? {
+  if @lives.is_empty() { return none }
+  order = @order_of_birth(pid_limit)
+  var ranks = List<Size>.filled(order.size, 0)
+  for rank, index in order { ranks[index] = rank }
+
+  // A sample can miss a newborn and yet see a younger one. The elder then begins with idle ticks.
+  var roles = List<Role>(), start = @now
+  for index in reverse order {
+    life = @lives[index]
+    start = min(start, life.start)
+    var stages = life.stages
+    if start < life.start { stages.insert(0, Stage { start, per_tick: Usage {} }) }
+    roles.push(Role {
+      parent: life.parent.map(parent => ranks[parent]),
+      start,
+      end: life.end,
+      stages,
+    })
+  }
+
+  roles.reverse()
+  Script { tick_ms, roles }
+}
