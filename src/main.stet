@@ -1,15 +1,57 @@
 // The command line. Each command loads what it needs, calls the module that does the work, and
 // prints the outcome.
 import cli
+import error
+import io
 import system
+import ./recorder
 import ./report
 import ./script_file
+import ./scripts { TickMs }
 
 // Records a program's use of processor, memory and files, and imitates it.
 type Action =
+  | record(Record)          // run a program, and sample its process family
   | show(script: cli.File)  // list the processes in a script or a recording
 
+data Record {
+  out: cli.File,          // where to save the recording
+  tick_ms: TickMs = 100,  // the time between samples
+  limit: Duration?,       // stop the program after this long
+  program: cli.Setting,
+  arguments: cli.Rest,
+}
+
 Action is cli.Cli
+
+Record is cli.Cli {
+  out as "-o --out RECORDING", limit as "--for", program as "PROGRAM", arguments as "ARGUMENT"
+}
+
+// Standard output belongs to the recorded program, so this reports on standard error.
+fn record(options: Record) {
+  out = options.out.path()
+  script_file.check_can_save(out)
+  recording = recorder.record(
+    options.program.setting(),
+    options.arguments.texts(),
+    options.tick_ms,
+    options.limit else forever,
+  )
+  script_file.save(out, recording.script)
+  io.print_error("recorded {report.summary(recording.script)}")
+  if recording.has_missed_traffic {
+    io.print_error(
+      "warning: Linux hid a process's file traffic, as it does a set-user-ID program's"
+    )
+  }
+
+  match recording.ending else return {
+    :exited(0) => {}
+    :exited(code) => fail error.other("the recorded program exited with {code}")
+    :killed(signal) => fail error.other("the recorded program was killed by signal {signal}")
+  }
+}
 
 fn show(path: Path) {
   script = script_file.load(path)
@@ -20,6 +62,7 @@ fn show(path: Path) {
 fn main() -> u8 {
   action = cli.read<Action>("standin") catch e { return cli.report(e) }
   match action {
+    :record(options) => record(options)
     :show(script) => show(script.path())
   }
 

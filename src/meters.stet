@@ -1,0 +1,62 @@
+// Samples all of this program's descendants. The workload and its stand-in are measured alike.
+import error
+import exec
+import unix
+import ./ledgers { Ledger, Reading }
+import ./procfs
+import ./scripts { Script, Tick, TickMs }
+
+pub type Meter {
+  ledger: Ledger = Ledger.new(),
+  family: List<Int> = [],  // the last sample's pids, with parents before their children
+  page_bytes: Int,
+  pub readonly has_missed_traffic: Bool = false,
+}
+
+// Call this before starting the family, so that its orphans stay this program's descendants.
+pub fn Meter.start() -> Meter {
+  if Exec.adopt_orphans() is :failed(reason) { fail error.other("can't adopt orphans: {reason}") }
+  _ = procfs.own_children()  // Fails now, with nothing started, on a kernel that can't list them.
+  :ok(memory) = Machine.memory() else fail error.other("can't learn the size of a page")
+  Meter { page_bytes: memory.page }
+}
+
+pub fn Meter.now(self) -> Tick { @ledger.now }
+
+// Reads every process, and counts what it has done in the ticks `now..until`.
+//
+// `collect` gets the pid of each of this program's children that has exited, and has to wait for
+// it. One that's collected anywhere else takes its last moments' work with it.
+pub fn Meter.sample(edit self, until: Tick, collect: fn(Int) fails error.Error) -> List<Reading> {
+  var readings = @read_family()
+  for edit reading in readings {
+    if reading.has_exited and reading.parent_pid == Process.pid() {
+      traffic = procfs.traffic_gained(() => collect(reading.birth.pid))
+      reading.read_bytes = traffic.read_bytes
+      reading.write_bytes = traffic.write_bytes
+    }
+  }
+
+  @family = readings.map(reading => reading.birth.pid)
+  @ledger.add_sample(readings, until)
+  readings
+}
+
+fn Meter.read_family(edit self) -> List<Reading> {
+  var waiting = Deque<Int>(), visited = Set<Int>(), readings = List<Reading>()
+  for pid in @family + procfs.own_children() { waiting.push_back(pid) }
+  while waiting.pop_front() is some(pid) {
+    if not visited.add(pid) { continue }
+    sighting = procfs.look_at(pid, @page_bytes) else continue
+    if sighting.is_traffic_hidden { @has_missed_traffic = true }
+    readings.push(sighting.reading)
+    for child in sighting.children { waiting.push_back(child) }
+  }
+
+  readings
+}
+
+pub fn Meter.script(self, tick_ms: TickMs) -> Script {
+  @ledger.script(tick_ms, procfs.pid_limit())
+    else fail error.other("no process could be seen in /proc")
+}

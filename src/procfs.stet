@@ -1,0 +1,133 @@
+// Reads what Linux says about a process in /proc. The process may exit between any two reads.
+//
+// Nothing here reads a command line or an environment, and the name in `stat` is skipped.
+import error
+import io
+import system
+import unix
+import ./ledgers { Birth, Reading }
+import ./usage { Amount, kib }
+
+const us_per_clock_tick = 10_000  // USER_HZ is 100.
+
+// What /proc/PID/stat says. Its memory is the resident size, and it has no file traffic.
+pub fn brief_reading(pid: Int, page_bytes: Int) -> Reading? {
+  parse_stat(pid, try read_unless_hidden("/proc/{pid}/stat"), page_bytes)
+    else fail error.other("/proc/{pid}/stat has an unknown format")
+}
+
+fn parse_stat(pid: Int, stat: [u8], page_bytes: Int) -> Reading? {
+  // The name is in parentheses, and may hold any bytes. proc(5) gives the next field the number 3.
+  (_, after_name) = stat.cut_last(')')
+  fields = (try after_name).words().list()
+  Reading {
+    birth: Birth { pid, time: try number_at(fields, 22) },
+    parent_pid: try number_at(fields, 4),
+    // A process whose first thread has exited looks like a zombie while the others run on.
+    has_exited: (fields[0].has('Z') or fields[0].has('X')) and (try number_at(fields, 20)) <= 1,
+    own_cpu_us: ((try number_at(fields, 14)) + (try number_at(fields, 15))) * us_per_clock_tick,
+    children_cpu_us: ((try number_at(fields, 16)) + (try number_at(fields, 17)))
+      * us_per_clock_tick,
+    memory_bytes: (try number_at(fields, 24)) * page_bytes,
+  }
+}
+
+fn number_at(fields: [[u8]], number: Int) -> Int? { (try fields.get(number - 3)).to_int() }
+
+// Finds the number in a line such as "Pss:  120 kB".
+fn labeled_number(text: [u8], label: Str) -> Int? {
+  line = try text.split('\n').first_where(line => line.starts_with(label))
+  (try line.words().get(1)).to_int()
+}
+
+pub data Sighting { reading: Reading, children: List<Int>, is_traffic_hidden: Bool }
+
+// Returns none if the process is gone.
+pub fn look_at(pid: Int, page_bytes: Int) -> Sighting? {
+  var reading = try brief_reading(pid, page_bytes)
+  if reading.parent_pid == 0 { return none }  // It was collected during that read.
+
+  thread_names = unless_hidden(() => io.list_names("/proc/{pid}/task")) else []
+  threads = thread_names.filter_map(name => name.to_int())
+  reading.own_cpu_us = max(reading.own_cpu_us, precise_cpu_us(pid, threads))
+  reading.memory_bytes = proportional_memory(pid, threads) else reading.memory_bytes
+
+  var is_traffic_hidden = false
+  if read_unless_hidden("/proc/{pid}/io") is some(text) {
+    traffic = parse_traffic(text)
+    reading.read_bytes = traffic.read_bytes
+    reading.write_bytes = traffic.write_bytes
+  } else {
+    is_traffic_hidden = brief_reading(pid, page_bytes) is some(now) and now.memory_bytes > 0
+  }
+
+  children = threads.flat_map(thread => numbers_in("/proc/{pid}/task/{thread}/children"))
+  Sighting { reading, children, is_traffic_hidden }
+}
+
+pub data Traffic { read_bytes: Amount, write_bytes: Amount }
+
+fn parse_traffic(text: [u8]) -> Traffic {
+  Traffic {
+    read_bytes: labeled_number(text, "rchar:") else fail error.other("/proc gave no rchar"),
+    write_bytes: labeled_number(text, "wchar:") else fail error.other("/proc gave no wchar"),
+  }
+}
+
+// Only root may read the traffic of a process that has exited. But Linux adds it to this program's
+// own when `collect` waits for that process.
+pub fn traffic_gained(collect: fn() fails error.Error) -> Traffic {
+  path: Path = "/proc/{Process.pid()}/io"
+  text = io.read(path)
+  before = parse_traffic(text)
+  collect()
+  after = parse_traffic(io.read(path))
+  Traffic {
+    read_bytes: after.read_bytes - before.read_bytes - text.size,
+    write_bytes: after.write_bytes - before.write_bytes,
+  }
+}
+
+// The scheduler counts in nanoseconds, where `stat` rounds down to 10 ms. But it forgets the
+// threads that have exited, so each of the two is a lower bound.
+fn precise_cpu_us(pid: Int, threads: [Int]) -> Amount {
+  threads.sum(thread => numbers_in("/proc/{pid}/task/{thread}/schedstat").first() else 0) / 1000
+}
+
+// This divides each shared page among its users, so a family's total counts it only once.
+fn proportional_memory(pid: Int, threads: [Int]) -> Amount? {
+  for thread in threads {
+    text = read_unless_hidden("/proc/{pid}/task/{thread}/smaps_rollup") else continue
+    if labeled_number(text, "Pss:") is some(size) { return size * kib }
+  }
+
+  none
+}
+
+// Lists this program's children, which include the orphans that it has adopted.
+pub fn own_children() -> List<Int> {
+  pid = Process.pid()
+  io.read("/proc/{pid}/task/{pid}/children").words().filter_map(word => word.to_int())
+}
+
+pub fn pid_limit() -> Int {
+  io.read("/proc/sys/kernel/pid_max").trim().to_int()
+    else fail error.other("pid_max isn't a number")
+}
+
+fn numbers_in(path: Path) -> List<Int> {
+  text = read_unless_hidden(path) else return []
+  text.words().filter_map(word => word.to_int())
+}
+
+fn read_unless_hidden(path: Path) -> List<u8>? { unless_hidden(() => io.read(path)) }
+
+// Returns none if the process has gone, or this user may not inspect it.
+fn unless_hidden<T: Owned>(inspect: fn() -> T fails io.Error) -> T? {
+  FileInfo.forget_causes()
+  inspect() catch e {
+    if e.reason is :missing | :denied { return none }
+    if FileInfo.take_cause(e.reason)?.name() == "ESRCH" { return none }
+    fail e
+  }
+}

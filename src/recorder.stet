@@ -1,0 +1,73 @@
+// Runs the private program, and samples its family until the last member has exited.
+import error
+import exec
+import sockets
+import system
+import tasks
+import ./meters { Meter }
+import ./procfs
+import ./zombies { Ending }
+import ./scripts { Script, TickMs }
+
+// How long the family gets to exit after SIGTERM, when a recording is stopped early.
+const grace = 2s
+
+// `ending` is none if the program was stopped early.
+pub data Recording { script: Script, ending: Ending?, has_missed_traffic: Bool }
+
+// A signal or the time limit stops the family, and keeps what has been recorded.
+pub fn record(program: Setting, arguments: [Text], tick_ms: TickMs, limit: Duration) -> Recording {
+  var meter = Meter.start()
+  (ending, _) = sockets.until_signal([:int, :term, :hup], 30s, () => {
+    ending = follow(start(program, arguments), edit meter, tick_ms, limit) catch e {
+      exec.stop_adopted(:term, grace)
+      fail e
+    }
+
+    tasks.uncanceled(20s, () => exec.stop_adopted(:term, grace))
+    ending
+  })
+
+  Recording { script: meter.script(tick_ms), ending, has_missed_traffic: meter.has_missed_traffic }
+}
+
+// The program gets what it would get from the user's shell.
+fn start(program: Setting, arguments: [Text]) -> exec.Child {
+  options = exec.Start {
+    input: :inherit,
+    output: :inherit,
+    error: :inherit,
+    passes_inherited_fds: true,
+  }
+
+  match exec.start(exec.any_program(program, arguments), options) {
+    :started(child) => child
+    :not_runnable => fail error.other("{program} isn't a program")
+    :failed(reason) => fail error.other("can't start {program}: {reason}")
+  }
+}
+
+fn follow(command: exec.Child, edit meter: Meter, tick_ms: TickMs, limit: Duration) -> Ending? {
+  began = Clock.monotonic()
+  tick = Duration.from_ms(tick_ms)
+  var ending: Ending? = none
+  loop {
+    _ = tasks.sleep(began + tick * (meter.now() + 1) - Clock.monotonic())
+    elapsed = Clock.monotonic() - began
+    until = max(elapsed.ms() / tick_ms, meter.now() + 1)
+    _ = tasks.uncanceled(forever, () => meter.sample(until, pid => {
+      if pid == Exec.pid(command) {
+        ending = zombies.collect(command)
+      } else {
+        zombies.collect_orphan(pid)
+      }
+    }))
+
+    if tasks.is_canceled() { break }
+    if ending is some(status) and procfs.own_children().is_empty() { return status }
+    if elapsed >= limit { break }
+  }
+
+  _ = exec.stop(command, :term, grace)
+  none
+}

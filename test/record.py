@@ -1,0 +1,54 @@
+#!/usr/bin/env python3
+"""Records real programs whose work is known."""
+import os
+import re
+import signal
+import subprocess
+
+from support import MIB, PROGRAM, WORKLOAD, curve, processes, standin, stat, wait_until
+
+
+def total(family, field):
+    return sum(sum(curve(process, field)) for process in family)
+
+
+# The family is kept, each member's work is its own, and none is counted twice.
+standin("record", "-o", "known", *WORKLOAD, "--secret-option")
+family = processes("known")
+assert [process.get("parent") for process in family] == [None, 0, 1, 0], family
+root, holder, computer, mover = family
+assert 80 * MIB <= max(curve(holder, "memory_bytes")) < 95 * MIB
+assert 600_000 <= total([holder, computer], "cpu_us") < 1_100_000
+assert 20 * MIB <= total(family, "write_bytes") + 100 < 21 * MIB
+assert 10 * MIB <= total([mover], "read_bytes") + 100 < 11 * MIB
+assert mover["end"] > root["end"]
+
+with open("known") as file:
+    assert set(re.findall(r'[^\d\s{}\[\]":,]+', file.read())) == {
+        "tick_ms", "processes", "parent", "start", "end", "stages", "per_tick",
+        "cpu_us", "memory_bytes", "read_bytes", "write_bytes",
+    }
+
+# Children that come and go between samples, or during one, still have their work counted once.
+storm = "for i in $(seq 600); do head -c 1048576 /dev/zero > /dev/null; done"
+standin("record", "-o", "storm", "--tick-ms", "10", "sh", "-c", storm)
+assert round(total(processes("storm"), "write_bytes") / MIB) == 600
+
+# A time limit or a signal ends the whole family, and the recording is kept.
+service = ["sh", "-c", "sleep 60 & echo $! > new; mv new pid; wait"]
+standin("record", "-o", "limited", "--for", "1s", *service)
+assert len(processes("limited")) >= 2 and stat(int(open("pid").read())) is None
+os.remove("pid")
+
+recorder = subprocess.Popen([PROGRAM, "record", "-o", "stopped", *service])
+wait_until(lambda: os.path.exists("pid"))
+recorder.send_signal(signal.SIGTERM)
+assert recorder.wait(30) == 0
+assert len(processes("stopped")) >= 2 and stat(int(open("pid").read())) is None
+
+# Failures are reported, and a program isn't run if its recording couldn't be saved.
+assert "exited with 7" in standin("record", "-o", "failed", "sh", "-c", "exit 7", code=1).stderr
+assert len(processes("failed")) == 1
+assert "can't start" in standin("record", "-o", "unused", "./missing", code=1).stderr
+standin("record", "-o", "missing/out", "touch", "unused", code=1)
+assert not os.path.exists("unused")

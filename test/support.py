@@ -1,0 +1,45 @@
+"""What the scripts in this folder share."""
+import json
+import os
+import subprocess
+import sys
+import time
+
+PROGRAM = os.environ["PROGRAM"]
+WORKLOAD = [sys.executable, os.path.join(os.path.dirname(os.path.abspath(__file__)), "workload.py")]
+MIB = 1 << 20
+
+
+def standin(*arguments, code=0):
+    done = subprocess.run([PROGRAM, *arguments], capture_output=True, encoding="utf-8", timeout=120)
+    assert done.returncode == code, done
+    return done
+
+
+def processes(path):
+    with open(path) as file:
+        return json.load(file)["processes"]
+
+
+def curve(process, field):
+    """Returns the field's value for each tick of the process's life."""
+    stages = process["stages"]
+    ends = [stage["start"] for stage in stages[1:]] + [process["end"]]
+    return [s["per_tick"][field] for s, end in zip(stages, ends) for _ in range(s["start"], end)]
+
+
+def stat(pid):
+    """Returns the fields of a process's stat after its name, or None if it has exited."""
+    try:
+        with open(f"/proc/{pid}/stat", "rb") as file:
+            fields = file.read().rpartition(b")")[2].decode().split()
+    except (FileNotFoundError, ProcessLookupError):
+        return None
+    return None if fields[0] in "ZX" else fields
+
+
+def wait_until(condition):
+    deadline = time.monotonic() + 30
+    while not condition():
+        assert time.monotonic() < deadline, "waited too long"
+        time.sleep(0.01)
