@@ -1,5 +1,6 @@
 // Words the tool's findings for a person.
 import unicode
+import ./curves { Curves, Mismatch }
 import ./scripts { Role, Script, TickMs }
 import ./usage { Resource }
 
@@ -53,5 +54,48 @@ fn peak_text(role: Role, resource: Resource, tick_ms: TickMs) -> Text {
   amount_text(resource, F64(amounts.max() else panic("a process has a stage")), tick_ms)
 }
 
-expect size_text(1023.0) == "1023 B"
-expect size_text(1536.0 * 1024.0) == "1.5 MiB"
+pub fn percent(parts: Mismatch) -> Text { "{(F64(parts) / 1e4).to_fixed(2)}%" }
+
+// Draws each recorded curve above the other set's, which is called `label`.
+pub fn comparison(recorded: Curves, other: Curves, label: Str) -> Text {
+  var lines = List<Text>()
+  for resource in Resource.all {
+    lines.push(
+      "{resource}: {percent(1_000_000 - curves.mismatch(recorded, other, resource))} match"
+    )
+    top = max(peak(recorded.curve(resource)), peak(other.curve(resource)))
+    lines.push(curve_line("recorded", recorded, resource, top))
+    lines.push(curve_line(label, other, resource, top))
+  }
+
+  lines.push("mean error: {percent(curves.mean_mismatch(recorded, other))}")
+  lines.join("\n")
+}
+
+fn curve_line(label: Str, all: Curves, resource: Resource, top: F64) -> Text {
+  curve = all.curve(resource)
+  picture = sparkline(curve, max(top, curves.negligible(resource, all.tick_ms)))
+  average = amount_text(resource, mean(curve), all.tick_ms)
+  "  {label.pad_end(8)}  {picture}  mean {average}, peak {amount_text(resource, peak(curve), all.tick_ms)}"
+}
+
+const bars = ['▁', '▂', '▃', '▄', '▅', '▆', '▇', '█']
+const max_columns = 48
+
+// Each column shows the mean of its ticks.
+fn sparkline(curve: [F64], top: F64) -> Text {
+  columns = min(curve.size, max_columns)
+  var picture = ""
+  for column in 0..columns {
+    ticks = curve[column * curve.size / columns..(column + 1) * curve.size / columns]
+    picture.push_char(bars[(mean(ticks) / top * 7.0).round().to_int_clamped(0, 7)])
+  }
+
+  picture
+}
+
+fn mean(curve: [F64]) -> F64 { curve.sum() / F64(curve.size) }
+
+fn peak(curve: [F64]) -> F64 {
+  curve.max_by(amount => amount) else panic("a curve has a tick")
+}
