@@ -4,6 +4,8 @@ import cli
 import error
 import io
 import system
+import ./curves { Curves }
+import ./drafting
 import ./recorder
 import ./report
 import ./script_file
@@ -11,8 +13,9 @@ import ./scripts { TickMs }
 
 // Records a program's use of processor, memory and files, and imitates it.
 type Action =
-  | record(Record)          // run a program, and sample its process family
-  | show(script: cli.File)  // list the processes in a script or a recording
+  | record(Record)                     // run a program, and sample its process family
+  | draft(recording: cli.File, Draft)  // reduce a recording to a compact script
+  | show(script: cli.File)             // list the processes in a script or a recording
 
 data Record {
   out: cli.File,          // where to save the recording
@@ -22,7 +25,13 @@ data Record {
   arguments: cli.Rest,
 }
 
+data Draft {
+  out: cli.File,                      // where to save the script
+  stages: drafting.StageLimit = 100,  // the most stages for one process
+}
+
 Action is cli.Cli
+Draft is cli.Cli { out as "-o --out SCRIPT" }
 
 Record is cli.Cli {
   out as "-o --out RECORDING", limit as "--for", program as "PROGRAM", arguments as "ARGUMENT"
@@ -53,6 +62,22 @@ fn record(options: Record) {
   }
 }
 
+fn draft(path: Path, options: Draft) {
+  out = options.out.path()
+  recording = script_file.load(path)
+  check_is_not_recording(out, path)
+  script = drafting.draft(recording, options.stages)
+  script_file.save(out, script)
+  Console.print("drafted {report.summary(script)}")
+  Console.print(report.comparison(Curves.of(recording), Curves.of(script), "script"))
+}
+
+fn check_is_not_recording(out: Path, recording: Path) {
+  if io.is_same_file(out, recording) {
+    fail error.other("the script would overwrite its recording")
+  }
+}
+
 fn show(path: Path) {
   script = script_file.load(path)
   Console.print(report.summary(script))
@@ -63,6 +88,7 @@ fn main() -> u8 {
   action = cli.read<Action>("standin") catch e { return cli.report(e) }
   match action {
     :record(options) => record(options)
+    :draft(recording, options) => draft(recording.path(), options)
     :show(script) => show(script.path())
   }
 

@@ -1,5 +1,5 @@
 // These run main on a simulated machine. The scripts in test/ try what needs real processes.
-import server/scenarios { CommandResult, run_command, write_file }
+import server/scenarios { CommandResult, read_file, run_command, write_file }
 
 const pair = `{"tick_ms":100,"processes":[{"start":0,"end":20,"stages":[`
   + `{"start":0,"per_tick":{"cpu_us":50000}},{"start":10,"per_tick":{"cpu_us":51000}}]},`
@@ -40,5 +40,14 @@ test "a damaged script is refused, with the reason" with scenarios {
     outcome = run_command("show damaged")
     expect outcome.exit_code == 1
     expect outcome.stderr.contains(damage.complaint)
+  })
+}
+
+test "draft saves a shorter script, and never over its recording" with scenarios {
+  with_tool(() => {
+    expect run_command("draft pair -o short").stdout.contains("processor: 99.01% match")
+    expect run_command("show short").stdout.starts_with("2 processes and 2 stages over 3s")
+    expect run_command("draft pair -o pair").exit_code == 1
+    expect read_file("pair") == pair
   })
 }

@@ -50,8 +50,7 @@ pub fn family_table(script: Script) -> Text {
 }
 
 fn peak_text(role: Role, resource: Resource, tick_ms: TickMs) -> Text {
-  amounts = role.stages.map(stage => stage.per_tick.amount(resource))
-  amount_text(resource, F64(amounts.max() else panic("a process has a stage")), tick_ms)
+  amount_text(resource, F64(role.peak(resource)), tick_ms)
 }
 
 pub fn percent(parts: Mismatch) -> Text { "{(F64(parts) / 1e4).to_fixed(2)}%" }

@@ -4,7 +4,7 @@
 // These types hold only numbers, so no name, argument or file content can be saved in one. Keep it
 // that way.
 import json { Json }
-import ./usage { Amount, Usage }
+import ./usage { Amount, Resource, Usage }
 
 pub type Tick = Int where 0 <= it <= 1_000_000_000  // Over three years, at ten ticks a second.
 
@@ -39,6 +39,15 @@ pub Script is Json {
   roles as "processes"
 }
 
+// The same processes in the same order of birth, each with the same parent and the same lifetime.
+pub spec fn is_same_family(a: Script, b: Script) -> Bool {
+  a.tick_ms == b.tick_ms and a.roles.size == b.roles.size and every at in 0..a.roles.size {
+    a.roles[at].parent == b.roles[at].parent
+      and a.roles[at].start == b.roles[at].start
+      and a.roles[at].end == b.roles[at].end
+  }
+}
+
 pub fn Role.is_alive(self, tick: Int) -> Bool { @start <= tick < @end }
 
 pub fn Role.stage_end(self, index: Size) -> Tick {
@@ -64,6 +73,10 @@ pub fn Role.mean(self, start: Tick, end: Tick) -> Usage {
 
     Int(total / (end - start))
   })
+}
+
+pub fn Role.peak(self, resource: Resource) -> Amount {
+  @stages.map(stage => stage.per_tick.amount(resource)).max() else panic("a process has a stage")
 }
 
 pub fn Script.tick_count(self) -> Tick {

@@ -1,0 +1,47 @@
+import random
+import ./samples { Level, Sketch, family, solo }
+import ./usage { Usage, mib }
+
+fn starts(ticks: [Usage], max_stages: StageLimit) -> List<Int> {
+  draft(solo(ticks), max_stages).roles[0].stages.map(stage => Int(stage.start))
+}
+
+test "noisy phases become one stage each" {
+  var rng = random.new(7)
+  ticks = List.filled_by(900, tick => Usage {
+    cpu_us: [20_000, 90_000, 50_000][tick / 300] + rng.below(5000),
+  })
+
+  expect starts(ticks, 100) == [0, 300, 600]
+}
+
+test "a rhythm is kept while there are stages for it" {
+  ticks = List.filled_by(100, tick => Usage { cpu_us: (tick / 5 % 2) * 100_000 })
+  expect starts(ticks, 20) == List.filled_by(20, index => index * 5)
+}
+
+test "a brief peak of memory outlasts a change of pace" {
+  var ticks = List.filled_by(100, tick => Usage {
+    cpu_us: 70_000 + tick / 50 * 10_000,
+    memory_bytes: 100 * mib,
+  })
+
+  ticks[20].memory_bytes = 150 * mib
+  expect starts(ticks, 4) == [0, 20, 21, 50]
+  expect starts(ticks, 3) == [0, 20, 21]
+}
+
+test "each process does as much in the draft, but for rounding" (
+  root: Sketch,
+  others: List<Sketch>,
+  extra: Level,
+) {
+  recording = family(root, others)
+  for index, role in draft(recording, 1 + extra).roles {
+    (drafted, recorded) =
+      (role.mean(role.start, role.end), recording.roles[index].mean(role.start, role.end))
+    for resource in Resource.all {
+      expect (drafted.amount(resource) - recorded.amount(resource)).abs() <= 1
+    }
+  }
+}
