@@ -56,6 +56,11 @@ pub fn Role.stage_end(self, index: Size) -> Tick {
 
 // Returns none outside the process's life.
 pub fn Role.usage_at(self, tick: Int) -> Usage? {
+  claim (result is not none) == (@start <= tick < @end)
+  claim every at in 0..@stages.size {
+    if @stages[at].start <= tick < @stage_end(at) { result == @stages[at].per_tick }
+  }
+
   if not @is_alive(tick) { return none }
   @stages[@stages.partition_point(stage => stage.start <= tick) - 1].per_tick
 }
@@ -80,7 +85,7 @@ pub fn Role.peak(self, resource: Resource) -> Amount {
 }
 
 pub fn Script.tick_count(self) -> Tick {
-  claim every role in @roles { role.end <= result }
+  claim result > 0 and every role in @roles { role.end <= result }
 
   @roles.map(role => role.end).max() else panic("a script has a process")
 }

@@ -1,0 +1,92 @@
+// How much memory and disk playback needs, and whether the recipient's caps allow that.
+import ./scripts { Role, Script, Tick }
+import ./usage { Amount, Usage, kib, mib }
+
+// Allowances for what the player uses besides what the stages ask for.
+const actor_bytes = 4 * mib
+const conductor_bytes = 16 * mib
+const reading_bytes = 128  // The conductor keeps one for each tick of each process.
+
+// An actor goes round its scratch file as often as it has to, so heavy traffic needs little disk.
+const max_scratch_bytes = 8 * mib
+pub const block_bytes = 64 * kib
+
+pub fn scratch_bytes(per_tick: Usage) -> Amount {
+  claim result % block_bytes == 0 and result <= max_scratch_bytes
+  claim (result == 0) == (per_tick.read_bytes == 0 and per_tick.write_bytes == 0)
+
+  min(max(per_tick.read_bytes, per_tick.write_bytes), max_scratch_bytes).round_up(block_bytes)
+}
+
+// These are wide because a script that someone else wrote may ask for any amount.
+pub data Footprint { memory: i128, disk: i128 }
+
+pub data Caps { memory: Int, disk: Int }
+
+pub fn Caps.cover(self, footprint: Footprint) -> Bool {
+  footprint.memory <= @memory and footprint.disk <= @disk
+}
+
+fn disk_of(role: Role, tick: Int) -> Size { scratch_bytes(role.usage_at(tick) else return 0) }
+
+// A scratch file counts as memory too, since it's in the page cache, or may be on a tmpfs.
+fn memory_of(role: Role, tick: Int) -> Size {
+  per_tick = role.usage_at(tick) else return 0
+  actor_bytes + per_tick.memory_bytes + scratch_bytes(per_tick)
+}
+
+fn readings_of(role: Role) -> Size { (role.end - role.start) * reading_bytes }
+
+spec fn memory_at(script: Script, tick: Tick) -> Int {
+  script.roles.sum(role => memory_of(role, tick))
+}
+
+spec fn disk_at(script: Script, tick: Tick) -> Int { script.roles.sum(role => disk_of(role, tick)) }
+
+spec fn conductor_memory(script: Script) -> Int {
+  conductor_bytes + script.roles.sum(role => readings_of(role))
+}
+
+// In every tick, all of the processes together stay within the caps.
+pub spec fn stays_within(script: Script, caps: Caps) -> Bool {
+  every tick in 0..script.tick_count() {
+    conductor_memory(script) + memory_at(script, tick) <= caps.memory
+      and disk_at(script, tick) <= caps.disk
+  }
+}
+
+// Returns the smallest caps that the script can be played under.
+pub fn peak(script: Script) -> Footprint {
+  claim every caps: Caps { caps.cover(result) == stays_within(script, caps) }
+
+  var most = actors_at(script, 0)
+  for tick in 1..script.tick_count() {
+    invariant every past in 0..tick {
+      memory_at(script, past) <= most.memory and disk_at(script, past) <= most.disk
+    }
+
+    invariant any past in 0..tick { memory_at(script, past) == most.memory }
+    invariant any past in 0..tick { disk_at(script, past) == most.disk }
+
+    now = actors_at(script, tick)
+    most = Footprint { memory: max(most.memory, now.memory), disk: max(most.disk, now.disk) }
+  }
+
+  var conductor = i128(conductor_bytes)
+  for at, role in script.roles {
+    invariant conductor == conductor_bytes + script.roles[..at].sum(each => readings_of(each))
+
+    conductor += readings_of(role)
+  }
+
+  Footprint { memory: conductor + most.memory, disk: most.disk }
+}
+
+fn actors_at(script: Script, tick: Tick) -> Footprint {
+  claim result.memory == memory_at(script, tick) and result.disk == disk_at(script, tick)
+
+  Footprint {
+    memory: script.roles.sum(role => i128(memory_of(role, tick))),
+    disk: script.roles.sum(role => i128(disk_of(role, tick))),
+  }
+}

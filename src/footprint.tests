@@ -1,0 +1,25 @@
+import ./samples { steady }
+
+fn two_giants(second_start: Int) -> Footprint {
+  giant = Usage { memory_bytes: 100 * mib, write_bytes: 500 * mib }
+  roles = [steady(none, 0, 5, giant), steady(none, second_start, second_start + 5, giant)]
+  peak(Script { tick_ms: 100, roles })
+}
+
+test "processes count together only if they overlap" {
+  expect two_giants(5) == Footprint { memory: 128 * mib + 1280, disk: 8 * mib }
+  expect two_giants(4) == Footprint { memory: 240 * mib + 1280, disk: 16 * mib }
+}
+
+test "a crowd of empty processes isn't free" {
+  crowd = Script { tick_ms: 100, roles: List.filled(1000, steady(none, 0, 1, Usage {})) }
+  expect not Caps { memory: 1000 * mib, disk: 0 }.cover(peak(crowd))
+}
+
+test "huge demands can't wrap around to fit" {
+  greedy = steady(none, 0, 1, Usage { memory_bytes: 1 << 53 })
+  script = Script { tick_ms: 100, roles: List.filled(2048, greedy) }
+  expect not Caps { memory: Int.max_value(), disk: 0 }.cover(peak(script))
+}
+
+expect scratch_bytes(Usage { read_bytes: 1 }) == 64 * kib
