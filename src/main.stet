@@ -4,6 +4,7 @@ import cli
 import error
 import io
 import system
+import ./actor
 import ./curves { Curves }
 import ./drafting
 import ./recorder
@@ -16,6 +17,7 @@ type Action =
   | record(Record)                     // run a program, and sample its process family
   | draft(recording: cli.File, Draft)  // reduce a recording to a compact script
   | show(script: cli.File)             // list the processes in a script or a recording
+  | act(Act)                           // be one process of a stand-in (playback runs this)
 
 data Record {
   out: cli.File,          // where to save the recording
@@ -29,6 +31,8 @@ data Draft {
   out: cli.File,                      // where to save the script
   stages: drafting.StageLimit = 100,  // the most stages for one process
 }
+
+data Act { tick_ms: TickMs, folder: cli.File }
 
 Action is cli.Cli
 Draft is cli.Cli { out as "-o --out SCRIPT" }
@@ -90,6 +94,7 @@ fn main() -> u8 {
     :record(options) => record(options)
     :draft(recording, options) => draft(recording.path(), options)
     :show(script) => show(script.path())
+    :act(options) => actor.act(options.folder.path(), options.tick_ms)
   }
 
   0

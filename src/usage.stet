@@ -34,3 +34,7 @@ pub fn Usage.filled_by(amount: fn(Resource) -> Amount) -> Usage {
     write_bytes: amount(:writes),
   }
 }
+
+pub fn Usage.at_most(self, limit: Usage) -> Usage {
+  Usage.filled_by(resource => min(@amount(resource), limit.amount(resource)))
+}

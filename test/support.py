@@ -1,4 +1,5 @@
 """What the scripts in this folder share."""
+import glob
 import json
 import os
 import subprocess
@@ -43,3 +44,14 @@ def wait_until(condition):
     while not condition():
         assert time.monotonic() < deadline, "waited too long"
         time.sleep(0.01)
+
+
+def labeled(pid, name, label):
+    with open(f"/proc/{pid}/{name}") as file:
+        return sum(int(line.split()[1]) for line in file if line.startswith(label))
+
+
+def scratch_bytes(pid):
+    """Returns the size of the nameless files that a process has opened."""
+    files = [os.stat(fd) for fd in glob.glob(f"/proc/{pid}/fd/*") if int(os.path.basename(fd)) > 2]
+    return sum(file.st_size for file in files if file.st_nlink == 0)

@@ -1,0 +1,109 @@
+// One process of the stand-in. It knows nothing of the script, and does as the conductor cues it.
+import cores
+import error
+import json
+import net
+import streams
+import system
+import unix
+import ./ballast { Ballast }
+import ./broods { Brood }
+import ./cues { Cue }
+import ./footprint
+import ./scratch { Scratch }
+import ./scripts { TickMs }
+import ./usage { Amount, Usage, mib }
+
+// An actor checks that its conductor is still there after at most this much work.
+const longest_slice = Usage { cpu_us: 1_000_000, read_bytes: 256 * mib, write_bytes: 256 * mib }
+
+type Actor {
+  conductor: net.Conn,
+  tick_ms: TickMs,
+  brood: Brood,
+  scratch: Scratch,
+  ballast: Ballast = Ballast.new(),
+  // All that has been cued so far. Starting up, page faults and file traffic count toward it.
+  cpu_goal_us: Int = 0,
+}
+
+pub fn act(folder: Path, tick_ms: TickMs) {
+  var actor = Actor {
+    scratch: Scratch.create(folder),
+    conductor: net.connect_at(cues.socket_in(folder)),
+    tick_ms,
+    brood: Brood.new(folder, tick_ms),
+  }
+
+  var lines = streams.LineReader.new(system.no_limit)
+  while actor.conductor.next_line(edit lines) {
+    actor.brood.collect_exited()
+    actor.obey(json.decode<Cue>(lines.line()))
+    if Net.write(actor.conductor, "\n") is not :sent { break }
+  }
+
+  actor.brood.collect_exited()
+}
+
+fn Actor.obey(edit self, cue: Cue) {
+  match cue {
+    :start_child => @brood.start_child()
+    :hold(per_tick) => @hold(per_tick)
+    :perform(per_tick) => {
+      @hold(per_tick)
+      @work(per_tick)
+    }
+  }
+}
+
+fn Actor.hold(edit self, per_tick: Usage) {
+  @ballast.resize(per_tick.memory_bytes)
+  @scratch.resize(footprint.scratch_bytes(per_tick))
+}
+
+fn Actor.work(edit self, per_tick: Usage) {
+  var left = Usage { ..per_tick, memory_bytes: 0 }
+  while left != (Usage {}) and net.read_would_block(@conductor) {
+    slice = left.at_most(longest_slice)
+    @cpu_goal_us += slice.cpu_us
+    work_slice(slice, @scratch, @cpu_goal_us, @tick_ms)
+    left = Usage.filled_by(resource => left.amount(resource) - slice.amount(resource))
+  }
+}
+
+// The first thread moves the data, and computes for as much of the tick as it can. Other threads
+// share what wouldn't fit.
+fn work_slice(slice: Usage, file: Scratch, goal_us: Int, tick_ms: TickMs) {
+  room_us = tick_ms * 900  // A tenth of the tick is left for cues and sampling.
+  threads = slice.cpu_us.ceil_div(room_us).clamp(1, cores.count())
+  cores.each(threads, thread => {
+    if thread == 0 {
+      file.write(slice.write_bytes)
+      file.read(slice.read_bytes)
+      compute(goal_us, slice.cpu_us)
+    } else {
+      compute(goal_us, (slice.cpu_us - room_us) / (threads - 1))
+    }
+  })
+}
+
+// Does useless arithmetic until the process has used `goal_us`, or this thread has added its share.
+fn compute(goal_us: Int, share_us: Amount) {
+  stop_ns = Process.read_clock(:thread) + share_us * 1000
+  var noise = u64(1)
+
+  // Xorshift never reaches zero. Testing for that keeps the arithmetic from being optimized away.
+  while noise != 0 and cpu_used_us() < goal_us and Process.read_clock(:thread) < stop_ns {
+    for _ in 0..10_000 {
+      noise ^= noise <<% 13
+      noise ^= noise >> 7
+      noise ^= noise <<% 17
+    }
+  }
+}
+
+fn cpu_used_us() -> Int {
+  :ok(user_us, system_us, _) =
+    Process.resource_usage() else fail error.other("can't read the processor time")
+  user_us + system_us
+}

@@ -1,0 +1,26 @@
+// The actors that one process has started. Each is another copy of this program.
+import error
+import exec
+import system
+import ./scripts { TickMs }
+import ./zombies
+
+pub type Brood { folder: Path, tick_ms: TickMs, children: List<exec.ChildId> = [] }
+
+pub fn Brood.new(folder: Path, tick_ms: TickMs) -> Brood { Brood { folder, tick_ms } }
+
+// The child is detached, because it may have to outlive its parent as the recorded one did.
+pub fn Brood.start_child(edit self) {
+  command: Command = "/proc/self/exe act --tick-ms {@tick_ms} --folder={exec.any_argument(@folder)}"
+  match exec.start_detached(command, exec.Start { error: :inherit, argv0: "standin" }) {
+    :started(child) => @children.push(child)
+    :not_runnable => fail error.other("can't start an actor")
+    :failed(reason) => fail error.other("can't start an actor: {reason}")
+  }
+}
+
+pub fn Brood.collect_exited(edit self) {
+  for index in reverse 0..@children.size {
+    if Exec.has_ended(@children[index]) { _ = zombies.collect(@children.swap_remove(index)) }
+  }
+}

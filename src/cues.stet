@@ -1,0 +1,14 @@
+// What the conductor says to an actor. Each cue is a line of JSON on the actor's own socket, and
+// the actor answers with an empty line when it's done. Closing the socket tells it to leave.
+import json { Json }
+import system
+import ./usage { Usage }
+
+pub type Cue =
+  | start_child
+  | hold(Usage)     // Take or give up memory and scratch space to suit this usage.
+  | perform(Usage)  // Do that, and then one tick's work.
+
+pub Cue is Json
+
+pub fn socket_in(folder: Path) -> Path { "{folder}/cues" }

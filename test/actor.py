@@ -1,0 +1,48 @@
+#!/usr/bin/env python3
+"""Conducts one real actor by hand, and watches it through /proc."""
+import json
+import os
+import socket
+import subprocess
+
+from support import MIB, PROGRAM, labeled, scratch_bytes, stat, wait_until
+
+listener = socket.socket(socket.AF_UNIX)
+listener.settimeout(30)
+listener.bind("cues")
+listener.listen()
+actor = subprocess.Popen([PROGRAM, "act", "--tick-ms=100", "--folder=."])
+line, _ = listener.accept()
+
+
+def send(**cue):
+    line.sendall(json.dumps(cue).encode() + b"\n")
+
+
+def obey(**cue):
+    send(**cue)
+    assert line.recv(1) == b"\n"
+
+
+# Memory is really taken, and really given back.
+obey(hold={})
+baseline = labeled(actor.pid, "smaps_rollup", "Anonymous:") * 1024
+for size in [MIB, 7 * MIB, 3 * MIB, 101 * MIB, 64 * MIB, 39 * MIB, 0, 20 * MIB, 0]:
+    obey(hold={"memory_bytes": size})
+    held = labeled(actor.pid, "smaps_rollup", "Anonymous:") * 1024 - baseline
+    assert size <= held < size + MIB, (size, held)
+
+# Heavy traffic goes through a small file that has no name.
+obey(perform={"cpu_us": 1_200_000, "read_bytes": 30 * MIB, "write_bytes": 300 * MIB})
+assert labeled(actor.pid, "io", "rchar:") // MIB == 30
+assert labeled(actor.pid, "io", "wchar:") // MIB == 300
+assert 118 <= sum(map(int, stat(actor.pid)[11:13])) <= 130
+assert scratch_bytes(actor.pid) == 8 * MIB and os.listdir(".") == ["cues"]
+obey(hold={})
+assert scratch_bytes(actor.pid) == 0
+
+# It leaves with its conductor, even in the middle of endless work.
+send(perform={"cpu_us": 1 << 53, "write_bytes": 1 << 53})
+wait_until(lambda: labeled(actor.pid, "io", "wchar:") > 400 * MIB)
+line.close()
+assert actor.wait(30) == 0
