@@ -30,7 +30,7 @@ type Actor {
 pub fn act(folder: Path, tick_ms: TickMs) {
   var actor = Actor {
     scratch: Scratch.create(folder),
-    conductor: net.connect_at(cues.socket_in(folder)),
+    conductor: net.connect_at("{folder}/cues"),
     tick_ms,
     brood: Brood.new(folder, tick_ms),
   }

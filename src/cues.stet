@@ -1,7 +1,6 @@
 // What the conductor says to an actor. Each cue is a line of JSON on the actor's own socket, and
 // the actor answers with an empty line when it's done. Closing the socket tells it to leave.
 import json { Json }
-import system
 import ./usage { Usage }
 
 pub type Cue =
@@ -10,5 +9,3 @@ pub type Cue =
   | perform(Usage)  // Do that, and then one tick's work.
 
 pub Cue is Json
-
-pub fn socket_in(folder: Path) -> Path { "{folder}/cues" }

@@ -26,6 +26,17 @@ fn totals(script: Script, resource: Resource) -> List<F64> {
 
 pub fn Curves.curve(self, resource: Resource) -> [F64] { @by_resource[Int(resource)] }
 
+// Work that took longer than a tick was done at a lower rate.
+pub fn Curves.slowed_to(take self, tick_lengths: [Duration]) -> Curves {
+  for resource in [Resource.processor, Resource.reads, Resource.writes] {
+    for tick, length in tick_lengths {
+      @by_resource[Int(resource)][tick] *= F64(@tick_ms * 1000) / F64(length.micros())
+    }
+  }
+
+  self
+}
+
 // An amount per tick that's too small to matter in sizing a computer.
 pub fn negligible(resource: Resource, tick_ms: TickMs) -> F64 {
   match resource {

@@ -27,3 +27,7 @@ test "a curve matches itself, and the order of two doesn't matter" (one: Sketch,
   expect mean_mismatch(a, a) == 0
   expect mean_mismatch(a, b) == mean_mismatch(b, a)
 }
+
+test "a machine that falls behind gets a lower curve" {
+  expect busy([100, 100]).slowed_to([100ms, 400ms]).curve(:processor) == [100_000.0, 25_000.0]
+}

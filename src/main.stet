@@ -3,21 +3,26 @@
 import cli
 import error
 import io
+import settings
+import sockets
 import system
 import ./actor
+import ./conductor
 import ./curves { Curves }
 import ./drafting
+import ./footprint { Caps }
 import ./recorder
 import ./report
 import ./script_file
-import ./scripts { TickMs }
+import ./scripts { Script, TickMs }
 
 // Records a program's use of processor, memory and files, and imitates it.
 type Action =
-  | record(Record)                     // run a program, and sample its process family
+  | record(Record)  // run a program, and sample its process family
   | draft(recording: cli.File, Draft)  // reduce a recording to a compact script
-  | show(script: cli.File)             // list the processes in a script or a recording
-  | act(Act)                           // be one process of a stand-in (playback runs this)
+  | play(script: cli.File, Play)  // act a script out, and report how closely the readings match
+  | show(script: cli.File)  // list the processes in a script or a recording
+  | act(Act)  // be one process of a stand-in (playback runs this)
 
 data Record {
   out: cli.File,          // where to save the recording
@@ -32,13 +37,38 @@ data Draft {
   stages: drafting.StageLimit = 100,  // the most stages for one process
 }
 
+data Play {
+  memory_cap: ByteCount,  // the most memory to use, such as 512M
+  disk_cap: ByteCount,    // the most scratch space to use
+  against: cli.File?,     // compare with this recording, and not with the script
+}
+
 data Act { tick_ms: TickMs, folder: cli.File }
 
 Action is cli.Cli
+
+Play is cli.Cli {
+  memory_cap as "--memory-cap SIZE", disk_cap as "--disk-cap SIZE", against as "--against RECORDING"
+}
+
 Draft is cli.Cli { out as "-o --out SCRIPT" }
 
 Record is cli.Cli {
   out as "-o --out RECORDING", limit as "--for", program as "PROGRAM", arguments as "ARGUMENT"
+}
+
+type ByteCount { bytes: Int }
+
+ByteCount is Shown {
+  fn text(self) -> Text { "{@bytes}" }
+}
+
+ByteCount is FromText {
+  misfit = "must be a size, such as 512M or 2G"
+
+  fn read(text: Str) -> ByteCount? {
+    ByteCount { bytes: try settings.SizeBase.binary.parse_size(text) }
+  }
 }
 
 // Standard output belongs to the recorded program, so this reports on standard error.
@@ -73,7 +103,7 @@ fn draft(path: Path, options: Draft) {
   script = drafting.draft(recording, options.stages)
   script_file.save(out, script)
   Console.print("drafted {report.summary(script)}")
-  Console.print(report.comparison(Curves.of(recording), Curves.of(script), "script"))
+  Console.print(report.comparison(Curves.of(recording), "recorded", Curves.of(script), "script"))
 }
 
 fn check_is_not_recording(out: Path, recording: Path) {
@@ -82,10 +112,39 @@ fn check_is_not_recording(out: Path, recording: Path) {
   }
 }
 
+fn play(path: Path, options: Play) {
+  script = script_file.load(path)
+  (target, label) = match options.against {
+    some(file) => (Curves.of(load_recording_of(script, file.path())), "recorded")
+    none => (Curves.of(script), "script")
+  }
+
+  performance =
+    conductor.play(script, Caps { memory: options.memory_cap.bytes, disk: options.disk_cap.bytes })
+  Console.print("played {report.summary(script)}, which took {performance.duration()}")
+  Console.print(report.comparison(target, label, performance.curves(), "played"))
+}
+
+fn load_recording_of(script: Script, path: Path) -> Script {
+  recording = script_file.load(path)
+  if not recording.has_family_of(script) {
+    fail error.other("the script wasn't drafted from {path}")
+  }
+
+  recording
+}
+
+// Lets playback clean up after a signal, and then ends by that signal, as a shell expects.
+fn interruptible<E>(work: fn() fails E) {
+  (_, received) = sockets.until_signal([:int, :term, :hup], 10s, work)
+  if received is some(signal) { Signals.exit_with_signal(signal) }
+}
+
 fn show(path: Path) {
   script = script_file.load(path)
   Console.print(report.summary(script))
   Console.print(report.family_table(script))
+  Console.print(report.needs(footprint.peak(script)))
 }
 
 fn main() -> u8 {
@@ -93,6 +152,7 @@ fn main() -> u8 {
   match action {
     :record(options) => record(options)
     :draft(recording, options) => draft(recording.path(), options)
+    :play(script, options) => interruptible(() => play(script.path(), options))
     :show(script) => show(script.path())
     :act(options) => actor.act(options.folder.path(), options.tick_ms)
   }

@@ -16,6 +16,7 @@ test "show lists the family" with scenarios {
     process  parent  born   ends  stages  peak processor  peak memory  peak reads  peak writes
     0        -       0s     2s    2       0.51 cores      0 B          0 B/s       0 B/s
     1        0       500ms  3s    1       0.00 cores      100.0 MiB    0 B/s       10.0 MiB/s
+    playback needs --memory-cap 126M --disk-cap 1M
 
     """
   with_tool(() => { expect run_command("show pair") == CommandResult { stdout } })
@@ -50,4 +51,22 @@ test "draft saves a shorter script, and never over its recording" with scenarios
     expect run_command("draft pair -o pair").exit_code == 1
     expect read_file("pair") == pair
   })
+}
+
+// Starting any process would fail this test.
+test "a script that's over a cap is refused" with scenarios {
+  (caps, over) = each(
+    ("--memory-cap 125M --disk-cap 1G", "memory"),
+    ("--memory-cap 1G --disk-cap 1023K", "disk"),
+  )
+  stderr =
+    "error: the script is over the {over} cap: playback needs --memory-cap 126M --disk-cap 1M\n"
+  with_tool(() => {
+    expect run_command("play pair {caps}") == CommandResult { exit_code: 1, stderr }
+  })
+}
+
+test "playback has to be given both caps" with scenarios {
+  caps = each("", "--memory-cap 1G", "--disk-cap 1G", "--memory-cap lots --disk-cap 1G")
+  with_tool(() => { expect run_command("play pair {caps}").exit_code == 2 })
 }

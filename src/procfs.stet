@@ -110,6 +110,11 @@ pub fn own_children() -> List<Int> {
   io.read("/proc/{pid}/task/{pid}/children").words().filter_map(word => word.to_int())
 }
 
+pub fn own_memory() -> Amount {
+  pid = Process.pid()
+  proportional_memory(pid, [pid]) else fail error.other("/proc gave no smaps_rollup")
+}
+
 pub fn pid_limit() -> Int {
   io.read("/proc/sys/kernel/pid_max").trim().to_int()
     else fail error.other("pid_max isn't a number")

@@ -1,8 +1,9 @@
 // Words the tool's findings for a person.
 import unicode
 import ./curves { Curves, Mismatch }
+import ./footprint { Caps, Footprint }
 import ./scripts { Role, Script, TickMs }
-import ./usage { Resource }
+import ./usage { Resource, mib }
 
 pub fn size_text(bytes: F64) -> Text {
   if bytes < 1024.0 { return "{bytes.to_fixed(0)} B" }
@@ -30,6 +31,15 @@ pub fn summary(script: Script) -> Text {
   "{processes} and {script.stage_count().with_noun("stage", "stages")} over {script.duration()}"
 }
 
+// Rounds up, so that the answer can be used as it's written.
+pub fn needs(needed: Footprint) -> Text {
+  "playback needs --memory-cap {(needed.memory + mib - 1) / mib}M --disk-cap {(needed.disk + mib - 1) / mib}M"
+}
+
+pub fn refusal(needed: Footprint, caps: Caps) -> Text {
+  "the script is over the {if needed.memory > caps.memory { "memory" } else { "disk" }} cap: {needs(needed)}"
+}
+
 // Lists the processes in order of birth, each with its peaks.
 pub fn family_table(script: Script) -> Text {
   heading: List<Text> = ["process", "parent", "born", "ends", "stages"]
@@ -55,19 +65,17 @@ fn peak_text(role: Role, resource: Resource, tick_ms: TickMs) -> Text {
 
 pub fn percent(parts: Mismatch) -> Text { "{(F64(parts) / 1e4).to_fixed(2)}%" }
 
-// Draws each recorded curve above the other set's, which is called `label`.
-pub fn comparison(recorded: Curves, other: Curves, label: Str) -> Text {
+// Draws each of the target's curves above the other's.
+pub fn comparison(target: Curves, target_label: Str, other: Curves, other_label: Str) -> Text {
   var lines = List<Text>()
   for resource in Resource.all {
-    lines.push(
-      "{resource}: {percent(1_000_000 - curves.mismatch(recorded, other, resource))} match"
-    )
-    top = max(peak(recorded.curve(resource)), peak(other.curve(resource)))
-    lines.push(curve_line("recorded", recorded, resource, top))
-    lines.push(curve_line(label, other, resource, top))
+    lines.push("{resource}: {percent(1_000_000 - curves.mismatch(target, other, resource))} match")
+    top = max(peak(target.curve(resource)), peak(other.curve(resource)))
+    lines.push(curve_line(target_label, target, resource, top))
+    lines.push(curve_line(other_label, other, resource, top))
   }
 
-  lines.push("mean error: {percent(curves.mean_mismatch(recorded, other))}")
+  lines.push("mean error: {percent(curves.mean_mismatch(target, other))}")
   lines.join("\n")
 }
 

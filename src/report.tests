@@ -1,5 +1,5 @@
 import ./samples { solo }
-import ./usage { Usage, mib }
+import ./usage { Usage }
 
 expect size_text(1023.0) == "1023 B"
 expect size_text(1536.0 * 1024.0) == "1.5 MiB"
@@ -25,5 +25,5 @@ test "a comparison shows how closely each curve matches" {
       played    ▁█  mean 5.0 MiB/s, peak 10.0 MiB/s
     mean error: 12.50%
     """
-  expect comparison(Curves.of(recorded), Curves.of(played), "played") == expected
+  expect comparison(Curves.of(recorded), "recorded", Curves.of(played), "played") == expected
 }

@@ -48,6 +48,18 @@ pub spec fn is_same_family(a: Script, b: Script) -> Bool {
   }
 }
 
+pub fn Script.has_family_of(self, other: Script) -> Bool {
+  claim result == is_same_family(self, other)
+
+  if @tick_ms != other.tick_ms or @roles.size != other.roles.size { return false }
+  for at, role in @roles {
+    twin = other.roles[at]
+    if (role.parent, role.start, role.end) != (twin.parent, twin.start, twin.end) { return false }
+  }
+
+  true
+}
+
 pub fn Role.is_alive(self, tick: Int) -> Bool { @start <= tick < @end }
 
 pub fn Role.stage_end(self, index: Size) -> Tick {

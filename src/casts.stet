@@ -1,0 +1,93 @@
+// The living actors of one playback, as their conductor sees them.
+import error
+import exec
+import json
+import net
+import sockets
+import system
+import tasks
+import unix
+import ./broods { Brood }
+import ./cues { Cue }
+import ./ledgers { Birth }
+import ./scripts { TickMs }
+import ./zombies
+
+type Member { birth: Birth, line: net.Conn }
+
+pub type Cast {
+  listener: net.Conn,
+  brood: Brood,                       // the actors whose roles have no parent
+  members: Map<Int, Member> = Map(),  // by their roles' positions
+}
+
+// `folder` has to be private, since whoever connects to its socket is taken for an actor.
+pub fn Cast.open(folder: Path, tick_ms: TickMs) -> Cast {
+  Cast { listener: net.listen_at("{folder}/cues"), brood: Brood.new(folder, tick_ms) }
+}
+
+// Returns the positions of the roles that are being played, eldest first.
+pub fn Cast.living(self) -> List<Int> { @members.keys().sorted() }
+
+// Returns once the new actor is running, so actors are born in the order of these calls.
+pub fn Cast.add(edit self, role: Int, parent: Size?) {
+  if parent is some(elder) {
+    @cue_together([(elder, Cue.start_child)])
+  } else {
+    @brood.start_child()
+  }
+
+  :ok(line) = tasks.limit_waits(30s, () => Net.accept(@listener)) else fail lost(role)
+  :known(peer) = Sockets.peer_credentials(line) else fail lost(role)
+  :ok(process) = Machine.process(peer.process) else fail lost(role)
+  birth = Birth { pid: peer.process, time: process.start_time else fail lost(role) }
+  @members[role] = Member { birth, line }
+}
+
+// The actors work at the same time. This returns when all of them are done.
+pub fn Cast.cue_together(self, orders: [(Int, Cue)]) {
+  for (role, cue) in orders {
+    if Net.write(@member(role).line, "{json.encode(cue)}\n") is not :sent { fail lost(role) }
+  }
+
+  var answers = List<u8>()
+  for (role, _) in orders {
+    if Net.read(@member(role).line, edit answers, 1) is not :ok(_) { fail lost(role) }
+  }
+}
+
+// Returns once the actor has exited, and so has given back its memory and its scratch file.
+pub fn Cast.dismiss(edit self, role: Int) {
+  birth = @member(role).birth
+  Net.close(@member(role).line)
+  if ProcessControl.wait_for_exit(birth.pid, birth.time) is not :exited { fail lost(role) }
+  _ = @members.swap_remove(role)
+  @collect_exited()
+}
+
+// Kills any actors that are left, as there are after a failure.
+pub fn Cast.close(edit self) {
+  // Either call fails only for an actor that's gone already.
+  for _, member in @members {
+    _ = ProcessControl.signal_exact(member.birth.pid, member.birth.time, :kill)
+  }
+
+  for _, member in @members {
+    _ = ProcessControl.wait_for_exit(member.birth.pid, member.birth.time)
+  }
+
+  @members.clear()
+  @collect_exited()
+}
+
+fn Cast.collect_exited(edit self) {
+  @brood.collect_exited()
+  :ok(orphans) = Exec.unreaped() else fail error.other("can't list the actors that have exited")
+  for pid in orphans { zombies.collect_orphan(pid) }
+}
+
+fn Cast.member(self, role: Int) -> read Member {
+  @members.get(role) else panic("only a living actor is cued")
+}
+
+fn lost(role: Int) -> error.Error { error.other("playback lost its process {role}") }
