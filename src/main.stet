@@ -12,17 +12,19 @@ import ./curves { Curves }
 import ./drafting
 import ./footprint { Caps }
 import ./recorder
+import ./rehearsal
 import ./report
 import ./script_file
 import ./scripts { Script, TickMs }
 
 // Records a program's use of processor, memory and files, and imitates it.
 type Action =
-  | record(Record)  // run a program, and sample its process family
+  | record(Record)                     // run a program, and sample its process family
   | draft(recording: cli.File, Draft)  // reduce a recording to a compact script
-  | play(script: cli.File, Play)  // act a script out, and report how closely the readings match
-  | show(script: cli.File)  // list the processes in a script or a recording
-  | act(Act)  // be one process of a stand-in (playback runs this)
+  | tune(script: cli.File, Tune)       // adjust a script until it plays like its recording
+  | play(script: cli.File, Play)       // act a script out, and report how closely it matches
+  | show(script: cli.File)             // list the processes in a script or a recording
+  | act(Act)                           // be one process of a stand-in (playback runs this)
 
 data Record {
   out: cli.File,          // where to save the recording
@@ -37,6 +39,14 @@ data Draft {
   stages: drafting.StageLimit = 100,  // the most stages for one process
 }
 
+data Tune {
+  against: cli.File,      // the recording that the script was drafted from
+  out: cli.File,          // where to save the tuned script
+  memory_cap: ByteCount,  // the most memory to use, such as 512M
+  disk_cap: ByteCount,    // the most scratch space to use
+  rounds: Size = 4,       // how many adjustments to try
+}
+
 data Play {
   memory_cap: ByteCount,  // the most memory to use, such as 512M
   disk_cap: ByteCount,    // the most scratch space to use
@@ -46,6 +56,13 @@ data Play {
 data Act { tick_ms: TickMs, folder: cli.File }
 
 Action is cli.Cli
+
+Tune is cli.Cli {
+  against as "--against RECORDING",
+  out as "-o --out SCRIPT",
+  memory_cap as "--memory-cap SIZE",
+  disk_cap as "--disk-cap SIZE"
+}
 
 Play is cli.Cli {
   memory_cap as "--memory-cap SIZE", disk_cap as "--disk-cap SIZE", against as "--against RECORDING"
@@ -112,6 +129,16 @@ fn check_is_not_recording(out: Path, recording: Path) {
   }
 }
 
+fn tune(path: Path, options: Tune) {
+  out = options.out.path()
+  script = script_file.load(path)
+  recording = load_recording_of(script, options.against.path())
+  check_is_not_recording(out, options.against.path())
+  script_file.check_can_save(out)
+  caps = Caps { memory: options.memory_cap.bytes, disk: options.disk_cap.bytes }
+  rehearsal.tune(script, recording, caps, options.rounds, out)
+}
+
 fn play(path: Path, options: Play) {
   script = script_file.load(path)
   (target, label) = match options.against {
@@ -152,6 +179,7 @@ fn main() -> u8 {
   match action {
     :record(options) => record(options)
     :draft(recording, options) => draft(recording.path(), options)
+    :tune(script, options) => interruptible(() => tune(script.path(), options))
     :play(script, options) => interruptible(() => play(script.path(), options))
     :show(script) => show(script.path())
     :act(options) => actor.act(options.folder.path(), options.tick_ms)

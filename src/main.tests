@@ -70,3 +70,13 @@ test "playback has to be given both caps" with scenarios {
   caps = each("", "--memory-cap 1G", "--disk-cap 1G", "--memory-cap lots --disk-cap 1G")
   with_tool(() => { expect run_command("play pair {caps}").exit_code == 2 })
 }
+
+test "tune refuses another family's recording, and a script that's over a cap" with scenarios {
+  with_tool(() => {
+    write_file("other", pair.replace(`"parent":0,`, ""))
+    tune_against = "tune pair -o tuned --memory-cap 1M --disk-cap 1G --against"
+    expect run_command("{tune_against} other").stderr.contains("wasn't drafted from")
+    expect run_command("{tune_against} pair").stderr.contains("over the memory cap")
+    expect read_file("tuned") is none
+  })
+}

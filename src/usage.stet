@@ -4,8 +4,10 @@ import json { Json }
 pub const kib = 1024
 pub const mib = 1024 * kib
 
-// Every reader of JSON keeps a number in this range exact.
-pub type Amount = Int where 0 <= it <= 1 << 53
+// Every reader of JSON keeps a number up to this exact.
+pub const max_amount = 1 << 53
+
+pub type Amount = Int where 0 <= it <= max_amount
 
 // `memory_bytes` is what's held at the tick's end. The others are what was done during it.
 pub data Usage is Json {
