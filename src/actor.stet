@@ -23,8 +23,9 @@ type Actor {
   brood: Brood,
   scratch: Scratch,
   ballast: Ballast = Ballast.new(),
-  // All that has been cued so far. Starting up, page faults and file traffic count toward it.
-  cpu_goal_us: Int = 0,
+  // The processor time used when the last work ended. Whatever it has used since, as in starting up
+  // or taking memory, counts toward the next.
+  cpu_mark_us: Int = 0,
 }
 
 pub fn act(folder: Path, tick_ms: TickMs) {
@@ -65,10 +66,12 @@ fn Actor.work(edit self, per_tick: Usage) {
   var left = Usage { ..per_tick, memory_bytes: 0 }
   while left != (Usage {}) and net.read_would_block(@conductor) {
     slice = left.at_most(longest_slice)
-    @cpu_goal_us += slice.cpu_us
-    work_slice(slice, @scratch, @cpu_goal_us, @tick_ms)
+    work_slice(slice, @scratch, @cpu_mark_us + slice.cpu_us, @tick_ms)
+    @cpu_mark_us = cpu_used_us()
     left = Usage.filled_by(resource => left.amount(resource) - slice.amount(resource))
   }
+
+  @cpu_mark_us = cpu_used_us()  // An idle tick's overhead mustn't be taken off later work either.
 }
 
 // The first thread moves the data, and computes for as much of the tick as it can. Other threads

@@ -24,6 +24,10 @@ def obey(**cue):
     assert line.recv(1) == b"\n"
 
 
+def cpu_hundredths():
+    return sum(map(int, stat(actor.pid)[11:13]))
+
+
 # Memory is really taken, and really given back.
 obey(hold={})
 baseline = labeled(actor.pid, "smaps_rollup", "Anonymous:") * 1024
@@ -36,10 +40,16 @@ for size in [MIB, 7 * MIB, 3 * MIB, 101 * MIB, 64 * MIB, 39 * MIB, 0, 20 * MIB, 
 obey(perform={"cpu_us": 1_200_000, "read_bytes": 30 * MIB, "write_bytes": 300 * MIB})
 assert labeled(actor.pid, "io", "rchar:") // MIB == 30
 assert labeled(actor.pid, "io", "wchar:") // MIB == 300
-assert 118 <= sum(map(int, stat(actor.pid)[11:13])) <= 130
+assert 118 <= cpu_hundredths() <= 130
 assert scratch_bytes(actor.pid) == 8 * MIB and os.listdir(".") == ["cues"]
 obey(hold={})
 assert scratch_bytes(actor.pid) == 0
+
+# The processor time that one tick's traffic took isn't taken off the next tick's work.
+obey(perform={"write_bytes": 8000 * MIB})
+before = cpu_hundredths()
+obey(perform={"cpu_us": 200_000})
+assert cpu_hundredths() - before >= 18
 
 # It leaves with its conductor, even in the middle of endless work.
 send(perform={"cpu_us": 1 << 53, "write_bytes": 1 << 53})
