@@ -36,6 +36,11 @@ for size in [MIB, 7 * MIB, 3 * MIB, 101 * MIB, 64 * MIB, 39 * MIB, 0, 20 * MIB, 
     held = labeled(actor.pid, "smaps_rollup", "Anonymous:") * 1024 - baseline
     assert size <= held < size + MIB, (size, held)
 
+# Being cued isn't file traffic.
+written = labeled(actor.pid, "io", "wchar:")
+obey(perform={"cpu_us": 1000})
+assert labeled(actor.pid, "io", "wchar:") == written
+
 # Heavy traffic goes through a small file that has no name.
 obey(perform={"cpu_us": 1_200_000, "read_bytes": 30 * MIB, "write_bytes": 300 * MIB})
 assert labeled(actor.pid, "io", "rchar:") // MIB == 30
