@@ -29,17 +29,22 @@ pub fn Performance.duration(self) -> Duration {
   Duration.from_ms(@tick_lengths.sum(length => length.micros()) / 1000)
 }
 
+pub fn check_caps(script: Script, caps: Caps) {
+  claim succeeds == stays_within(script, caps)
+
+  needed = footprint.peak(script)
+  if not caps.cover(needed) {
+    fail error.other("{system.unquoted_line(report.refusal(needed, caps))}")
+  }
+}
+
 pub fn play(script: Script, caps: Caps) -> Performance {
   // A script that's over a cap is refused before any process or file is made.
   claim if not stays_within(script, caps) { fails }
   claim before Cast.add(_, _, _) { stays_within(script, caps) }
   claim before file_changes.with_temp_folder_in(_, _) { stays_within(script, caps) }
 
-  needed = footprint.peak(script)
-  if not caps.cover(needed) {
-    fail error.other("{system.unquoted_line(report.refusal(needed, caps))}")
-  }
-
+  check_caps(script, caps)
   place = io.temp_folder()
   file_changes.with_temp_folder_in(place, (name, _) => {
     var cast = Cast.open("{place}/{name}", script.tick_ms)

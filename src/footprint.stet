@@ -5,7 +5,10 @@ import ./usage { Amount, Usage, kib, mib }
 // Allowances for what the player uses besides what the stages ask for.
 const actor_bytes = 4 * mib
 const conductor_bytes = 16 * mib
-const reading_bytes = 128  // The conductor keeps one for each tick of each process.
+
+// The conductor keeps readings for each tick of each process, and of the whole family. Tuning holds
+// three sets: the recorded, the best and the latest.
+const reading_bytes = 256
 
 // An actor goes round its scratch file as often as it has to, so heavy traffic needs little disk.
 const max_scratch_bytes = 8 * mib
@@ -35,6 +38,8 @@ fn memory_of(role: Role, tick: Int) -> Size {
   actor_bytes + per_tick.memory_bytes + scratch_bytes(per_tick)
 }
 
+fn conductor_base(script: Script) -> Size { conductor_bytes + script.tick_count() * reading_bytes }
+
 fn readings_of(role: Role) -> Size { (role.end - role.start) * reading_bytes }
 
 spec fn memory_at(script: Script, tick: Tick) -> Int {
@@ -44,7 +49,7 @@ spec fn memory_at(script: Script, tick: Tick) -> Int {
 spec fn disk_at(script: Script, tick: Tick) -> Int { script.roles.sum(role => disk_of(role, tick)) }
 
 spec fn conductor_memory(script: Script) -> Int {
-  conductor_bytes + script.roles.sum(role => readings_of(role))
+  conductor_base(script) + script.roles.sum(role => readings_of(role))
 }
 
 // In every tick, all of the processes together stay within the caps.
@@ -72,9 +77,10 @@ pub fn peak(script: Script) -> Footprint {
     most = Footprint { memory: max(most.memory, now.memory), disk: max(most.disk, now.disk) }
   }
 
-  var conductor = i128(conductor_bytes)
+  var conductor = i128(conductor_base(script))
   for at, role in script.roles {
-    invariant conductor == conductor_bytes + script.roles[..at].sum(each => readings_of(each))
+    invariant conductor
+      == conductor_base(script) + script.roles[..at].sum(each => readings_of(each))
 
     conductor += readings_of(role)
   }

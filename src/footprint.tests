@@ -7,8 +7,8 @@ fn two_giants(second_start: Int) -> Footprint {
 }
 
 test "processes count together only if they overlap" {
-  expect two_giants(5) == Footprint { memory: 128 * mib + 1280, disk: 8 * mib }
-  expect two_giants(4) == Footprint { memory: 240 * mib + 1280, disk: 16 * mib }
+  expect two_giants(5) == Footprint { memory: 128 * mib + (10 + 10) * 256, disk: 8 * mib }
+  expect two_giants(4) == Footprint { memory: 240 * mib + (10 + 9) * 256, disk: 16 * mib }
 }
 
 test "a crowd of empty processes isn't free" {
