@@ -17,3 +17,24 @@
 4. An adjustment is kept only if it reduces the measured error.
 5. Work is counted once: a child's isn't counted again when its parent collects it.
 6. When playback ends, however it ends, none of its processes or scratch files are left.
+
+## Other rules
+- A process that lives and dies between two samples isn't recorded. Its processor time and traffic
+  count as its parent's, as do a recorded child's last moments. Its memory is missed.
+- That work is lost if the parent ignores SIGCHLD, and so may be two ticks of the parent's traffic.
+- A process that's already an orphan when it's first seen is recorded with no parent.
+- Memory is the proportional set size, so a shared page counts once. Where Linux hides that, as for
+  a set-user-ID program, it's the resident size. `record` warns if traffic was hidden.
+- A recording that's stopped early sends its family SIGTERM, and SIGKILL two seconds later.
+- If the recorded program fails, its recording is still saved, and `record` exits with 1.
+- A recording has the same format as a script, so it can be shown or played.
+- A stage holds the mean of its ticks, so too few stages flatten peaks. `draft` prints both peaks.
+- An error is a share of at least 1% of a core, 1 MiB or 64 KiB/s, so that idle curves match.
+- Tuning reduces the mean of the four curves' errors, from one playback each. After an adjustment
+  that's dropped, or is over a cap and so isn't played, later ones are half as large.
+- The memory cap covers the stages, the scratch files, 4 MiB for each living process, and for the
+  conducting process 16 MiB and 256 bytes a reading. It leaves out the kernel's own memory, and
+  reading the script's file.
+- A process's scratch file is as large as one tick's traffic, in blocks of 64 KiB, up to 8 MiB. It's
+  never synced.
+- SIGKILL leaves playback's temporary folder behind, with only a socket in it.
