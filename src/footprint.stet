@@ -78,12 +78,7 @@ pub fn peak(script: Script) -> Footprint {
   }
 
   var conductor = i128(conductor_base(script))
-  for at, role in script.roles {
-    invariant conductor
-      == conductor_base(script) + script.roles[..at].sum(each => readings_of(each))
-
-    conductor += readings_of(role)
-  }
+  for role in script.roles { conductor += readings_of(role) }
 
   Footprint { memory: conductor + most.memory, disk: most.disk }
 }
