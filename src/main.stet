@@ -141,13 +141,14 @@ fn tune(path: Path, options: Tune) {
 
 fn play(path: Path, options: Play) {
   script = script_file.load(path)
+  caps = Caps { memory: options.memory_cap.bytes, disk: options.disk_cap.bytes }
+  conductor.check_caps(script, caps)  // A very long script's curves alone could pass the cap.
   (target, label) = match options.against {
     some(file) => (Curves.of(load_recording_of(script, file.path())), "recorded")
     none => (Curves.of(script), "script")
   }
 
-  performance =
-    conductor.play(script, Caps { memory: options.memory_cap.bytes, disk: options.disk_cap.bytes })
+  performance = conductor.play(script, caps)
   Console.print("played {report.summary(script)}, which took {performance.duration()}")
   Console.print(report.comparison(target, label, performance.curves(), "played"))
 }

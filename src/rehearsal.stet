@@ -15,6 +15,7 @@ pub fn tune(script: Script, recording: Script, caps: Caps, rounds: Size, out: Pa
     identical(saved, script) or last Tuner.consider returned true
   }
 
+  conductor.check_caps(script, caps)  // A very long script's curves alone could pass the cap.
   target = Curves.of(recording)
   (first, first_curves) = try_out(script, target, caps)
   var tuner = Tuner.new(first), best_curves = first_curves

@@ -4,6 +4,7 @@ import contextlib
 import json
 import os
 import re
+import resource
 import signal
 import subprocess
 import tempfile
@@ -95,3 +96,11 @@ for victim, sent, code in [
         wait_until(lambda: not any(map(stat, actors)))
         left = [name for _, _, names in os.walk(folder) for name in names]
         assert left == (["cues"] if code == -signal.SIGKILL else []), left
+
+# A script that's too long to measure is refused before its curves are worked out.
+with open("long", "w") as file:
+    json.dump({"tick_ms": 100, "processes": [process(None, 50_000_000, (0, {"cpu_us": 1}))]}, file)
+for command in (["play"], ["tune", "--against", "long", "-o", "tuned"]):
+    refusal = standin(*command, "long", "--memory-cap", "220M", "--disk-cap", "0", code=1)
+    assert "over the memory cap" in refusal.stderr
+    assert resource.getrusage(resource.RUSAGE_CHILDREN).ru_maxrss * 1024 < 220 * MIB
