@@ -37,4 +37,5 @@
   reading the script's file.
 - A process's scratch file is as large as one tick's traffic, in blocks of 64 KiB, up to 8 MiB. It's
   never synced.
+- A playing process adds up to 8 bytes of writes a tick, which shows only in a large idle family.
 - SIGKILL leaves playback's temporary folder behind, with only a socket in it.

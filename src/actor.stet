@@ -79,20 +79,15 @@ fn Actor.work(edit self, per_tick: Usage) {
 fn work_slice(slice: Usage, file: Scratch, goal_us: Int, tick_ms: TickMs) {
   room_us = tick_ms * 900  // A tenth of the tick is left for cues and sampling.
   threads = slice.cpu_us.ceil_div(room_us).clamp(1, cores.count())
-
-  // Waking cores writes to an eventfd, which would count as file traffic.
-  if threads == 1 { return lead(slice, file, goal_us) }
-
-  helper_us = (slice.cpu_us - room_us) / (threads - 1)
   cores.each(threads, thread => {
-    if thread == 0 { lead(slice, file, goal_us) } else { compute(goal_us, helper_us) }
+    if thread == 0 {
+      file.write(slice.write_bytes)
+      file.read(slice.read_bytes)
+      compute(goal_us, slice.cpu_us)
+    } else {
+      compute(goal_us, (slice.cpu_us - room_us) / (threads - 1))
+    }
   })
-}
-
-fn lead(slice: Usage, file: Scratch, goal_us: Int) {
-  file.write(slice.write_bytes)
-  file.read(slice.read_bytes)
-  compute(goal_us, slice.cpu_us)
 }
 
 // Does useless arithmetic until the process has used `goal_us`, or this thread has added its share.

@@ -36,10 +36,12 @@ for size in [MIB, 7 * MIB, 3 * MIB, 101 * MIB, 64 * MIB, 39 * MIB, 0, 20 * MIB, 
     held = labeled(actor.pid, "smaps_rollup", "Anonymous:") * 1024 - baseline
     assert size <= held < size + MIB, (size, held)
 
-# Being cued isn't file traffic.
-written = labeled(actor.pid, "io", "wchar:")
-obey(perform={"cpu_us": 1000})
-assert labeled(actor.pid, "io", "wchar:") == written
+# Being cued isn't file traffic, but the runtime may write 8 bytes to an eventfd each time it wakes.
+read, written = labeled(actor.pid, "io", "rchar:"), labeled(actor.pid, "io", "wchar:")
+for _ in range(100):
+    obey(perform={})
+assert labeled(actor.pid, "io", "rchar:") == read
+assert labeled(actor.pid, "io", "wchar:") - written <= 100 * 8
 
 # Heavy traffic goes through a small file that has no name.
 obey(perform={"cpu_us": 1_200_000, "read_bytes": 30 * MIB, "write_bytes": 300 * MIB})
