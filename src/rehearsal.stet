@@ -1,19 +1,50 @@
 // Plays a script again and again, and keeps the adjustments that bring it closer to its recording.
 import system
-import ./conductor
+import ./conductor { Performance }
 import ./curves { Curves }
 import ./footprint { Caps }
 import ./report
 import ./script_file
-import ./scripts { Script }
+import ./scripts { Script, is_same_family }
 import ./tuning { Trial, Tuner }
+
+// How far a playback was from the recording.
+spec fn error_of(performance: Performance, recording: Script) -> Int {
+  curves.mean_mismatch(Curves.of(recording), performance.curves())
+}
+
+// Whether the latest playback was closer to the recording than every one before it.
+spec fn is_latest_the_closest(recording: Script) -> Bool {
+  plays = conductor.play.calls
+  last conductor.play returned latest and every at in 0..plays.size - 1 {
+    plays[at].result is some(earlier) and error_of(latest, recording) < error_of(earlier, recording)
+  }
+}
 
 // The best script so far is always in `out`, so an interruption loses only one round.
 pub fn tune(script: Script, recording: Script, caps: Caps, rounds: Size, out: Path) {
-  // After the script as it came, one is saved only when its trial has just been kept.
-  claim before script_file.save(_, saved) {
-    identical(saved, script) or last Tuner.consider returned true
+  // The script as it came is played first, and everything is played under the user's caps.
+  claim before conductor.play(played, allowed) {
+    allowed == caps and (conductor.play called or played == script)
   }
+
+  // A script is saved only if it has just been played, with a smaller error than any before.
+  claim before script_file.save(path, saved) {
+    identical(path, out)
+      and last conductor.play(saved, _) returned _
+      and is_latest_the_closest(recording)
+  }
+
+  // Nothing that was played did better than the script that the user is left with.
+  claim if succeeds {
+    any conductor.play(played, _) returned best {
+      last script_file.save(_, played) returned _ and every conductor.play(_, _) returned other {
+        error_of(best, recording) <= error_of(other, recording)
+      }
+    }
+  }
+
+  claim before script_file.save(_, saved) { is_same_family(saved, script) }
 
   conductor.check_caps(script, caps)  // A very long script's curves alone could pass the cap.
   target = Curves.of(recording)
@@ -23,6 +54,20 @@ pub fn tune(script: Script, recording: Script, caps: Caps, rounds: Size, out: Pa
   Console.print("as drafted: error {report.percent(tuner.best.error)}")
 
   for round in 1..=rounds {
+    invariant every conductor.play(_, _) returned other {
+      tuner.best.error <= error_of(other, recording)
+    }
+
+    invariant every call in conductor.play.calls {
+      call.result is some(other) and tuner.best.error <= error_of(other, recording)
+    }
+
+    invariant any conductor.play(played, _) returned best {
+      played == tuner.best.script and error_of(best, recording) == tuner.best.error
+    }
+
+    invariant last script_file.save(_, tuner.best.script) returned _
+
     proposal = tuner.propose(recording)
     if not caps.cover(footprint.peak(proposal)) {
       tuner.shorten_step()

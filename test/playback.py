@@ -1,7 +1,6 @@
 #!/usr/bin/env python3
 """Plays scripts for real, and watches from outside."""
 import contextlib
-import json
 import os
 import re
 import resource
@@ -10,19 +9,13 @@ import subprocess
 import tempfile
 import time
 
-from support import MIB, PROGRAM, labeled, scratch_bytes, standin, stat, wait_until
-
-
-def process(parent, end, *stages):
-    stages = [{"start": start, "per_tick": per_tick} for start, per_tick in stages]
-    return {"parent": parent, "start": stages[0]["start"], "end": end, "stages": stages}
+from support import MIB, PROGRAM, labeled, process, save, scratch_bytes, standin, stat, wait_until
 
 
 @contextlib.contextmanager
 def playing(family):
     """Starts playback under the smallest caps that it accepts."""
-    with open("script", "w") as file:
-        json.dump({"tick_ms": 100, "processes": family}, file)
+    save("script", family)
     caps = re.search(r"--memory-cap (\d+)M --disk-cap (\d+)M", standin("show", "script").stdout)
     with tempfile.TemporaryDirectory(dir="/tmp") as folder:
         player = subprocess.Popen(
@@ -98,8 +91,7 @@ for victim, sent, code in [
         assert left == (["cues"] if code == -signal.SIGKILL else []), left
 
 # A script that's too long to measure is refused before its curves are worked out.
-with open("long", "w") as file:
-    json.dump({"tick_ms": 100, "processes": [process(None, 50_000_000, (0, {"cpu_us": 1}))]}, file)
+save("long", [process(None, 50_000_000, (0, {"cpu_us": 1}))])
 for command in (["play"], ["tune", "--against", "long", "-o", "tuned"]):
     refusal = standin(*command, "long", "--memory-cap", "220M", "--disk-cap", "0", code=1)
     assert "over the memory cap" in refusal.stderr

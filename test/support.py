@@ -17,6 +17,16 @@ def standin(*arguments, code=0):
     return done
 
 
+def process(parent, end, *stages):
+    stages = [{"start": start, "per_tick": per_tick} for start, per_tick in stages]
+    return {"parent": parent, "start": stages[0]["start"], "end": end, "stages": stages}
+
+
+def save(path, family, tick_ms=100):
+    with open(path, "w") as file:
+        json.dump({"tick_ms": tick_ms, "processes": family}, file)
+
+
 def processes(path):
     with open(path) as file:
         return json.load(file)["processes"]
