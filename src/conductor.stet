@@ -56,19 +56,61 @@ pub fn play(script: Script, caps: Caps) -> Performance {
   })
 }
 
+// What the script has a process use in a tick, or none if it isn't alive then.
+spec fn scripted(script: Script, index: Int, tick: Int) -> Usage? {
+  if 0 <= index < script.roles.size { script.roles[index].usage_at(tick) } else { none }
+}
+
+spec fn is_work_of(script: Script, tick: Int, orders: Map<Int, Cue>) -> Bool {
+  every index: Int {
+    match scripted(script, index, tick) {
+      some(per_tick) => orders.get(index) == Cue.perform(per_tick)
+      none => not orders.has(index)
+    }
+  }
+}
+
+// Whether the first `count` processes are the ones that are born before `tick`.
+spec fn are_born_before(script: Script, count: Int, tick: Int) -> Bool {
+  0 <= count <= script.roles.size and every index in 0..script.roles.size {
+    (index < count) == (script.roles[index].start < tick)
+  }
+}
+
 fn perform(script: Script, caps: Caps, edit cast: Cast) -> Performance {
+  proved require every index: Int { cast.held(index) is none }
+
+  // Each tick is measured in turn, once all of its processes have done just what the script says.
+  claim before Meter.sample(_, until, _) {
+    until == Meter.sample.calls.size + 1
+      and last Cast.cue_together(_, orders) returned _
+      and is_work_of(script, until - 1, orders)
+  }
+
+  claim if succeeds { Meter.sample.calls.size == script.tick_count() }
+
+  // Every process is started once, in order of birth, in its own tick, and by its own parent.
+  claim before Cast.add(_, index, parent) {
+    index == Cast.add.calls.size
+      and script.roles.get(index) is some(role)
+      and parent == role.parent
+      and role.start == Meter.sample.calls.size
+  }
+
+  claim if succeeds { Cast.add.calls.size == script.roles.size }
+
   var meter = Meter.start(), tick_lengths = List<Duration>(), began = Clock.monotonic()
   for tick in 0..script.tick_count() {
+    invariant Meter.sample.calls.size == tick
+    invariant are_born_before(script, Cast.add.calls.size, tick)
+    invariant every index: Int { cast.held(index) == scripted(script, index, tick - 1) }
+
     // All that this tick gives back is given back before anything is taken.
     dismiss_ended(script, tick, edit cast)
-    cast.cue_together(releases(script, tick, cast.living()))
-    for index, role in script.roles {
-      if role.start == tick { cast.add(index, role.parent) }
-    }
+    cast.cue_together(releases(script, tick, cast))
+    add_newborns(script, tick, edit cast)
 
-    cast.cue_together(
-      cast.living().map(index => (index, Cue.perform(cued(script.roles[index], tick))))
-    )
+    cast.cue_together(work(script, tick, cast))
     length = max(script.tick(), Clock.monotonic() - began)
     tick_lengths.push(length)
     began += length
@@ -88,19 +130,101 @@ fn perform(script: Script, caps: Caps, edit cast: Cast) -> Performance {
 
 // The youngest go first, so that a parent can still collect a child that ends with it.
 fn dismiss_ended(script: Script, tick: Tick, edit cast: Cast) {
+  claim if succeeds {
+    every index: Int {
+      cast.held(index)
+        == if script.roles.get(index)?.end == tick { none } else { (old cast).held(index) }
+    }
+  }
+
   living = cast.living()
-  for index in reverse living {
+  for at, index in reverse living {
+    invariant every other: Int {
+      is_gone = living[at..].has(other) and script.roles.get(other)?.end == tick
+      cast.held(other) == if is_gone { none } else { (old cast).held(other) }
+    }
+
     if script.roles[index].end == tick { cast.dismiss(index) }
   }
 }
 
+fn add_newborns(script: Script, tick: Tick, edit cast: Cast) {
+  claim if succeeds {
+    every index: Int {
+      cast.held(index)
+        == if script.roles.get(index)?.start == tick { Usage {} } else { (old cast).held(index) }
+    }
+  }
+
+  claim every elders: Int {
+    if succeeds and are_born_before(script, elders, tick) {
+      are_born_before(script, elders + Cast.add.calls.size, tick + 1)
+    }
+  }
+
+  claim before Cast.add(_, index, parent) {
+    script.roles.get(index) is some(role)
+      and parent == role.parent
+      and role.start == tick
+      and every elders: Int {
+        if are_born_before(script, elders, tick) { index == elders + Cast.add.calls.size }
+      }
+  }
+
+  for index, role in script.roles {
+    invariant every elders: Int {
+      if are_born_before(script, elders, tick) {
+        elders + Cast.add.calls.size <= max(index, elders)
+          and (elders + Cast.add.calls.size >= index
+            or script.roles[elders + Cast.add.calls.size].start > tick)
+          and every born in elders..elders + Cast.add.calls.size {
+            script.roles[born].start == tick
+          }
+      }
+    }
+
+    if role.start == tick { cast.add(index, role.parent) }
+  }
+}
+
 // Has each actor that changes stage keep only what both stages need.
-fn releases(script: Script, tick: Tick, living: [Int]) -> List<(Int, Cue)> {
-  living.filter_map(index => {
-    held = cued(script.roles[index], tick - 1)
+fn releases(script: Script, tick: Tick, cast: Cast) -> Map<Int, Cue> {
+  claim every index, _ in result { cast.held(index) is not none }
+  claim every index: Int {
+    if cast.held(index) is some(held) {
+      scripted(script, index, tick) is some(next)
+        and (result.get(index)?.usage() else held) == held.at_most(next)
+    }
+  }
+
+  living = cast.living()
+  var orders = Map<Int, Cue>()
+  for at, index in living {
+    invariant every other, _ in orders { living[..at].has(other) }
+    invariant every other in living[..at] {
+      cast.held(other) is some(had)
+        and scripted(script, other, tick) is some(next)
+        and (orders.get(other)?.usage() else had) == had.at_most(next)
+    }
+
+    held = cast.held(index) else panic("the actor is alive")
     kept = held.at_most(cued(script.roles[index], tick))
-    if kept == held { none } else { (index, Cue.hold(kept)) }
-  })
+    if kept != held { orders[index] = :hold(kept) }
+  }
+
+  orders
+}
+
+fn work(script: Script, tick: Tick, cast: Cast) -> Map<Int, Cue> {
+  claim if every index: Int {
+    (cast.held(index) is none) == (scripted(script, index, tick) is none)
+  } {
+    is_work_of(script, tick, result)
+  }
+
+  var orders = Map<Int, Cue>()
+  for index in cast.living() { orders[index] = :perform(cued(script.roles[index], tick)) }
+  orders
 }
 
 fn cued(role: Role, tick: Tick) -> Usage {

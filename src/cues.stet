@@ -9,3 +9,11 @@ pub type Cue =
   | perform(Usage)  // Do that, and then one tick's work.
 
 pub Cue is Json
+
+// Returns none if the cue leaves the actor's memory and scratch space as they are.
+pub fn Cue.usage(self) -> Usage? {
+  match self {
+    :start_child => none
+    :hold(per_tick) | :perform(per_tick) => per_tick
+  }
+}
