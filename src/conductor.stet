@@ -11,13 +11,13 @@ import tasks
 import ./casts { Cast }
 import ./cues { Cue }
 import ./curves { Curves }
-import ./footprint { Caps, stays_within }
+import ./footprint { Caps, is_room_for, room_under_tick, stays_within }
 import ./ledgers { Reading }
 import ./meters { Meter }
 import ./procfs
 import ./report
 import ./scripts { Role, Script, Tick }
-import ./usage { Usage }
+import ./usage { Usage, is_within, larger_of }
 
 // What was measured. `tick_lengths` are longer than the script's tick where the machine fell
 // behind.
@@ -43,6 +43,8 @@ pub fn play(script: Script, caps: Caps) -> Performance {
   claim if not stays_within(script, caps) { fails }
   claim before Cast.add(_, _, _) { stays_within(script, caps) }
   claim before file_changes.with_temp_folder_in(_, _) { stays_within(script, caps) }
+
+  claim before perform(played, allowed, _) { played == script and allowed == caps }
 
   check_caps(script, caps)
   place = io.temp_folder()
@@ -77,8 +79,31 @@ spec fn are_born_before(script: Script, count: Int, tick: Int) -> Bool {
   }
 }
 
+// The most that each role's actor may hold while the orders are carried out. The actors work at the
+// same time, so one may take its new usage while another still has its old.
+spec fn held_during(orders: Map<Int, Cue>, cast: Cast, script: Script) -> [Usage?] {
+  range_list(0, script.roles.size).map(
+    index => cast.held(index).map(held => larger_of(held, orders.get(index)?.usage() else held))
+  )
+}
+
+// What each role's actor holds once one more has been started.
+spec fn held_with(newborn: Int, cast: Cast, script: Script) -> [Usage?] {
+  range_list(0, script.roles.size)
+    .map(index => if index == newborn { some(Usage {}) } else { cast.held(index) })
+}
+
 fn perform(script: Script, caps: Caps, edit cast: Cast) -> Performance {
-  proved require every index: Int { cast.held(index) is none }
+  proved require stays_within(script, caps), every index: Int { cast.held(index) is none }
+
+  // Whatever order the actors act in, they never hold more together than the caps allow.
+  claim before Cast.cue_together(actors, orders) {
+    is_room_for(held_during(orders, actors, script), script, caps)
+  }
+
+  claim before Cast.add(actors, index, _) {
+    is_room_for(held_with(index, actors, script), script, caps)
+  }
 
   // Each tick is measured in turn, once all of its processes have done just what the script says.
   claim before Meter.sample(_, until, _) {
@@ -107,10 +132,14 @@ fn perform(script: Script, caps: Caps, edit cast: Cast) -> Performance {
 
     // All that this tick gives back is given back before anything is taken.
     dismiss_ended(script, tick, edit cast)
-    cast.cue_together(releases(script, tick, cast))
+    give_backs = releases(script, tick, cast)
+    proof room_under_tick(held_during(give_backs, cast, script), script, caps, max(tick - 1, 0))
+    cast.cue_together(give_backs)
     add_newborns(script, tick, edit cast)
 
-    cast.cue_together(work(script, tick, cast))
+    jobs = work(script, tick, cast)
+    proof room_under_tick(held_during(jobs, cast, script), script, caps, tick)
+    cast.cue_together(jobs)
     length = max(script.tick(), Clock.monotonic() - began)
     tick_lengths.push(length)
     began += length
@@ -149,6 +178,18 @@ fn dismiss_ended(script: Script, tick: Tick, edit cast: Cast) {
 }
 
 fn add_newborns(script: Script, tick: Tick, edit cast: Cast) {
+  proved require every index: Int {
+    if cast.held(index) is some(held) {
+      scripted(script, index, tick) is some(next) and is_within(held, next)
+    }
+  }
+
+  claim before Cast.add(actors, index, _) {
+    every caps: Caps {
+      if stays_within(script, caps) { is_room_for(held_with(index, actors, script), script, caps) }
+    }
+  }
+
   claim if succeeds {
     every index: Int {
       cast.held(index)
@@ -183,7 +224,17 @@ fn add_newborns(script: Script, tick: Tick, edit cast: Cast) {
       }
     }
 
-    if role.start == tick { cast.add(index, role.parent) }
+    if role.start == tick {
+      prove every caps: Caps {
+        if stays_within(script, caps) { is_room_for(held_with(index, cast, script), script, caps) }
+      } by {
+        if stays_within(script, caps) {
+          room_under_tick(held_with(index, cast, script), script, caps, tick)
+        }
+      }
+
+      cast.add(index, role.parent)
+    }
   }
 }
 

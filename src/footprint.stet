@@ -1,6 +1,6 @@
 // How much memory and disk playback needs, and whether the recipient's caps allow that.
 import ./scripts { Role, Script, Tick }
-import ./usage { Amount, Usage, kib, mib }
+import ./usage { Amount, Usage, is_within, kib, mib }
 
 // Allowances for what the player uses besides what the stages ask for.
 const actor_bytes = 4 * mib
@@ -57,6 +57,55 @@ pub spec fn stays_within(script: Script, caps: Caps) -> Bool {
   every tick in 0..script.tick_count() {
     conductor_memory(script) + memory_at(script, tick) <= caps.memory
       and disk_at(script, tick) <= caps.disk
+  }
+}
+
+// Whether actors that hold these usages at the same moment are within the caps. There's an item for
+// each of the script's roles, which is none if that role has no actor.
+pub spec fn is_room_for(held: [Usage?], script: Script, caps: Caps) -> Bool {
+  conductor_memory(script) + held.sum(actor => memory_held(actor)) <= caps.memory
+    and held.sum(actor => disk_held(actor)) <= caps.disk
+}
+
+spec fn disk_held(actor: Usage?) -> Int { scratch_bytes(actor else Usage {}) }
+
+spec fn memory_held(actor: Usage?) -> Int {
+  per_tick = actor else return 0
+  actor_bytes + per_tick.memory_bytes + scratch_bytes(per_tick)
+}
+
+// There's room for actors that each hold no more than one and the same tick gives them.
+pub proof fn room_under_tick(held: [Usage?], script: Script, caps: Caps, tick: Int) {
+  require stays_within(script, caps), 0 <= tick < script.tick_count()
+  require held.size == script.roles.size
+  require every at in 0..held.size {
+    if held[at] is some(has) {
+      script.roles[at].usage_at(tick) is some(may) and is_within(has, may)
+    }
+  }
+
+  claim is_room_for(held, script, caps)
+
+  sums_under(held, script.roles, tick)
+  prove held.sum(actor => memory_held(actor)) <= memory_at(script, tick)
+  prove held.sum(actor => disk_held(actor)) <= disk_at(script, tick)
+  prove conductor_memory(script) + memory_at(script, tick) <= caps.memory
+  prove disk_at(script, tick) <= caps.disk
+}
+
+proof fn sums_under(held: [Usage?], roles: [Role], tick: Int) {
+  require held.size == roles.size
+  require every at in 0..held.size {
+    if held[at] is some(has) {
+      roles[at].usage_at(tick) is some(may) and is_within(has, may)
+    }
+  }
+
+  claim held.sum(actor => memory_held(actor)) <= roles.sum(role => memory_of(role, tick))
+  claim held.sum(actor => disk_held(actor)) <= roles.sum(role => disk_of(role, tick))
+
+  if held.size > 0 {
+    sums_under(held[..held.size - 1], roles[..roles.size - 1], tick)
   }
 }
 

@@ -7,6 +7,7 @@ import settings
 import sockets
 import system
 import ./actor
+import ./casts { Cast }
 import ./conductor
 import ./curves { Curves }
 import ./drafting
@@ -16,6 +17,10 @@ import ./rehearsal
 import ./report
 import ./script_file
 import ./scripts { Script, TickMs }
+
+// No command can start or cue an actor but through the function that's proved to keep to the caps.
+claim never uses Cast.add except [conductor.perform]
+claim never uses Cast.cue_together except [conductor.perform]
 
 // Records a program's use of processor, memory and files, and imitates it.
 type Action =

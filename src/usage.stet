@@ -40,3 +40,19 @@ pub fn Usage.filled_by(amount: fn(Resource) -> Amount) -> Usage {
 pub fn Usage.at_most(self, limit: Usage) -> Usage {
   Usage.filled_by(resource => min(@amount(resource), limit.amount(resource)))
 }
+
+pub spec fn is_within(used: Usage, limit: Usage) -> Bool {
+  used.cpu_us <= limit.cpu_us
+    and used.memory_bytes <= limit.memory_bytes
+    and used.read_bytes <= limit.read_bytes
+    and used.write_bytes <= limit.write_bytes
+}
+
+pub spec fn larger_of(a: Usage, b: Usage) -> Usage {
+  Usage {
+    cpu_us: max(a.cpu_us, b.cpu_us),
+    memory_bytes: max(a.memory_bytes, b.memory_bytes),
+    read_bytes: max(a.read_bytes, b.read_bytes),
+    write_bytes: max(a.write_bytes, b.write_bytes),
+  }
+}
