@@ -29,6 +29,11 @@ type Actor {
 }
 
 pub fn act(folder: Path, tick_ms: TickMs) {
+  // The conductor takes an answer to mean that its cue has been carried out.
+  claim before Net.write(_, _) {
+    Net.write.calls.size < Actor.obey.calls.size and Actor.obey never failed
+  }
+
   var actor = Actor {
     scratch: Scratch.create(folder),
     conductor: net.connect_at("{folder}/cues"),
@@ -47,6 +52,18 @@ pub fn act(folder: Path, tick_ms: TickMs) {
 }
 
 fn Actor.obey(edit self, cue: Cue) {
+  // It takes just what the conductor has counted on, and has given back the rest when it answers.
+  claim before Ballast.resize(_, bytes) { cue.usage()?.memory_bytes == bytes }
+  claim before Scratch.resize(_, bytes) {
+    cue.usage() is some(per_tick) and bytes == footprint.scratch_bytes(per_tick)
+  }
+
+  claim if succeeds and cue.usage() is some(per_tick) {
+    @ballast.size() == per_tick.memory_bytes and @scratch.size == footprint.scratch_bytes(per_tick)
+  }
+
+  claim if succeeds and cue is :perform(per_tick) { Actor.work(_, per_tick) returned _ }
+
   match cue {
     :start_child => @brood.start_child()
     :hold(per_tick) => @hold(per_tick)

@@ -13,21 +13,33 @@ pub type Ballast { slabs: List<List<u8>> = [] }
 pub fn Ballast.new() -> Ballast { Ballast {} }
 
 fn slab_sizes(bytes: Amount) -> List<Int> {
+  claim result.sum() == bytes and every size in result { 0 <= size <= slab_bytes }
+
   rest = bytes % slab_bytes
   odd = rest % huge_page_bytes
   List.filled(bytes / slab_bytes, Int(slab_bytes)) + [rest - odd, odd]
 }
 
+pub spec fn Ballast.size(self) -> Int { @slabs.sum(slab => slab.size) }
+
 // Frees before it allocates, so it never holds more than the larger of the old and new sizes.
 pub fn Ballast.resize(edit self, bytes: Amount) {
+  claim @size() == bytes
+
   sizes = slab_sizes(bytes)
   @slabs.truncate(sizes.size)
   @slabs.grow_to(sizes.size, [])
   for index, size in sizes {
+    invariant @slabs.size == sizes.size and every at in 0..index { @slabs[at].size <= sizes[at] }
+
     if @slabs[index].size > size { @slabs[index] = List<u8>() }
   }
 
   for index, size in sizes {
+    invariant @slabs.size == sizes.size
+      and every at in 0..sizes.size { @slabs[at].size <= sizes[at] }
+    invariant @slabs[..index].sum(slab => slab.size) == sizes[..index].sum()
+
     edit slab = @slabs[index]
     if slab.is_empty() and size > 0 { slab.reserve(slab_bytes) }
     slab.grow_to(size, 0xa5)  // Zeros might not be given real pages.

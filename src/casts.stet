@@ -44,6 +44,8 @@ pub fn Cast.held(self, role: Int) -> Usage? { @members.get(role)?.held }
 
 // Returns once the new actor is running, so actors are born in the order of these calls.
 pub fn Cast.add(edit self, role: Int, parent: Size?) {
+  claim before Cast.send(_, elder, cue) { parent == elder and cue == :start_child }
+  claim before Brood.start_child(_) { parent is none }
   claim if succeeds {
     every other: Int {
       @held(other) == if other == role { Usage {} } else { (old self).held(other) }
@@ -93,6 +95,8 @@ fn Cast.send(self, role: Int, cue: Cue) {
 
 // Returns once the actor has done as it was cued.
 fn Cast.wait_for(self, role: Int) {
+  claim if succeeds { Net.read returned :ok(_) }
+
   var answer = List<u8>()
   if Net.read(@member(role).line, edit answer, 1) is not :ok(_) { fail lost(role) }
 }

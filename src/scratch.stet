@@ -5,13 +5,18 @@ import system
 import ./footprint { block_bytes }
 import ./usage { Amount }
 
-pub type Scratch { file: io.File, size: Amount = 0 }
+pub type Scratch { file: io.File, pub readonly size: Amount = 0 }
 
 pub fn Scratch.create(folder: Path) -> Scratch {
   Scratch { file: file_changes.create_unnamed(folder) }
 }
 
 pub fn Scratch.resize(edit self, size: Amount) {
+  claim before io.File.resize(_, asked) { asked == size }
+  claim if succeeds {
+    @size == size and (size == old @size or io.File.resize returned _)
+  }
+
   if size != @size { @file.resize(size) }
   @size = size
 }
