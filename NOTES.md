@@ -23,6 +23,8 @@
   count as its parent's, as do a recorded child's last moments. Its memory is missed.
 - That work is lost if the parent ignores SIGCHLD, and so may be two ticks of the parent's traffic.
 - A process that's already an orphan when it's first seen is recorded with no parent.
+- A child that `standin` has from the start, such as `tee` in `2> >(tee log)`, isn't measured, waited
+  for or stopped. But an orphan that it leaves can't be told from one of the family.
 - Memory is the proportional set size, so a shared page counts once. Where Linux hides that, as for
   a set-user-ID program, it's the resident size. `record` warns if traffic was hidden.
 - A recording that's stopped early sends its family SIGTERM, and SIGKILL two seconds later.

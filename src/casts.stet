@@ -1,6 +1,5 @@
 // The living actors of one playback, as their conductor sees them.
 import error
-import exec
 import json
 import net
 import sockets
@@ -134,8 +133,7 @@ pub fn Cast.close(edit self) {
 
 fn Cast.collect_exited(edit self) {
   @brood.collect_exited()
-  :ok(orphans) = Exec.unreaped() else fail error.other("can't list the actors that have exited")
-  for pid in orphans { zombies.collect_orphan(pid) }
+  zombies.collect_orphans()
 }
 
 fn Cast.member(self, role: Int) -> read Member {

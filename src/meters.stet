@@ -1,14 +1,16 @@
-// Samples all of this program's descendants. The workload and its stand-in are measured alike.
+// Samples the family that this program starts. The workload and its stand-in are measured alike.
 import error
 import exec
 import unix
-import ./ledgers { Ledger, Reading }
+import ./ledgers { Birth, Ledger, Reading }
 import ./procfs
 import ./scripts { Script, Tick, TickMs }
 
 pub type Meter {
   ledger: Ledger = Ledger.new(),
   family: List<Int> = [],  // the last sample's pids, with parents before their children
+  // Children that this program had from the start, as it has `tee` after `2> >(tee log)`.
+  strangers: List<Birth>,
   page_bytes: Int,
   pub readonly has_missed_traffic: Bool = false,
 }
@@ -16,9 +18,22 @@ pub type Meter {
 // Call this before starting the family, so that its orphans stay this program's descendants.
 pub fn Meter.start() -> Meter {
   if Exec.adopt_orphans() is :failed(reason) { fail error.other("can't adopt orphans: {reason}") }
-  _ = procfs.own_children()  // Fails now, with nothing started, on a kernel that can't list them.
   :ok(memory) = Machine.memory() else fail error.other("can't learn the size of a page")
-  Meter { page_bytes: memory.page }
+
+  // This fails now, with nothing started, on a kernel that can't list them.
+  strangers = procfs.own_children().filter_map(pid => procfs.brief_reading(pid, memory.page)?.birth)
+  Meter { strangers, page_bytes: memory.page }
+}
+
+// Lists the members of the family that are this program's own children, even if they have exited.
+pub fn Meter.children(self) -> List<Int> {
+  procfs.own_children().filter(pid => not @is_stranger(pid))
+}
+
+fn Meter.is_stranger(self, pid: Int) -> Bool {
+  @strangers.any(
+    birth => birth.pid == pid and procfs.brief_reading(pid, @page_bytes)?.birth == birth
+  )
 }
 
 pub fn Meter.now(self) -> Tick { @ledger.now }
@@ -44,7 +59,7 @@ pub fn Meter.sample(edit self, until: Tick, collect: fn(Int) fails error.Error) 
 
 fn Meter.read_family(edit self) -> List<Reading> {
   var waiting = Deque<Int>(), visited = Set<Int>(), readings = List<Reading>()
-  for pid in @family + procfs.own_children() { waiting.push_back(pid) }
+  for pid in @family + @children() { waiting.push_back(pid) }
   while waiting.pop_front() is some(pid) {
     if not visited.add(pid) { continue }
     sighting = procfs.look_at(pid, @page_bytes) else continue

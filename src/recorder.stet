@@ -5,7 +5,6 @@ import sockets
 import system
 import tasks
 import ./meters { Meter }
-import ./procfs
 import ./zombies { Ending }
 import ./scripts { Script, TickMs }
 
@@ -20,11 +19,11 @@ pub fn record(program: Setting, arguments: [Text], tick_ms: TickMs, limit: Durat
   var meter = Meter.start()
   (ending, _) = sockets.until_signal([:int, :term, :hup], 30s, () => {
     ending = follow(start(program, arguments), edit meter, tick_ms, limit) catch e {
-      exec.stop_adopted(:term, grace)
+      tasks.uncanceled(20s, () => stop_orphans(meter))
       fail e
     }
 
-    tasks.uncanceled(20s, () => exec.stop_adopted(:term, grace))
+    tasks.uncanceled(20s, () => stop_orphans(meter))
     ending
   })
 
@@ -64,10 +63,39 @@ fn follow(command: exec.Child, edit meter: Meter, tick_ms: TickMs, limit: Durati
     }))
 
     if tasks.is_canceled() { break }
-    if ending is some(status) and procfs.own_children().is_empty() { return status }
+    if ending is some(status) and meter.children().is_empty() { return status }
     if elapsed >= limit { break }
   }
 
   _ = exec.stop(command, :term, grace)
   none
+}
+
+// Stops each orphan, and each that it leaves in turn. `exec.stop_adopted` would also stop the
+// children that this program had from the start.
+fn stop_orphans(meter: Meter) {
+  began = Clock.monotonic()
+  var warned = Set<Int>()
+  loop {
+    zombies.collect_orphans()
+    family = meter.children()
+    if family.is_empty() { return }
+
+    waited = Clock.monotonic() - began
+    if waited > grace + 5s {
+      fail error.other("can't stop the recorded program's processes")
+    }
+
+    :ok(running) = Exec.adopted() else fail error.other("can't list the orphans")
+    for pid in running.filter(pid => family.has(pid)) {
+      // A signal fails if the orphan has just exited, or else the wait above runs out.
+      if waited >= grace {
+        _ = Exec.signal_adopted(pid, :kill)
+      } else if warned.add(pid) {
+        _ = Exec.signal_adopted(pid, :term)
+      }
+    }
+
+    _ = tasks.sleep(10ms)
+  }
 }

@@ -17,3 +17,8 @@ pub fn collect_orphan(pid: Int) {
   :ok(orphan) = Exec.take_adopted(pid) else fail error.other("can't collect an orphan")
   _ = collect(orphan)
 }
+
+pub fn collect_orphans() {
+  :ok(orphans) = Exec.unreaped() else fail error.other("can't list the processes that have exited")
+  for pid in orphans { collect_orphan(pid) }
+}

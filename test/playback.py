@@ -9,7 +9,8 @@ import subprocess
 import tempfile
 import time
 
-from support import MIB, PROGRAM, labeled, process, save, scratch_bytes, standin, stat, wait_until
+from support import (
+    MIB, PROGRAM, labeled, process, save, scratch_bytes, standin, stat, wait_until, with_stranger)
 
 
 @contextlib.contextmanager
@@ -89,6 +90,12 @@ for victim, sent, code in [
         wait_until(lambda: not any(map(stat, actors)))
         left = [name for _, _, names in os.walk(folder) for name in names]
         assert left == (["cues"] if code == -signal.SIGKILL else []), left
+
+# A child that the player had from the start, as after `> >(tee log)`, isn't taken for an actor.
+save("brief", [process(None, 3, (0, {}))])
+play_brief = ["play", "brief", "--memory-cap", "21M", "--disk-cap", "0"]
+with with_stranger("exec sleep 60", *play_brief) as (player, stranger):
+    assert player.wait(30) == 0 and stat(stranger), player.stdout.read()
 
 # A script that's too long to measure is refused before its curves are worked out.
 save("long", [process(None, 50_000_000, (0, {"cpu_us": 1}))])

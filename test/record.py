@@ -4,8 +4,9 @@ import os
 import re
 import signal
 import subprocess
+import time
 
-from support import MIB, PROGRAM, WORKLOAD, curve, processes, standin, stat, wait_until
+from support import MIB, PROGRAM, WORKLOAD, curve, processes, standin, stat, wait_until, with_stranger
 
 
 def total(family, field):
@@ -45,6 +46,27 @@ wait_until(lambda: os.path.exists("pid"))
 recorder.send_signal(signal.SIGTERM)
 assert recorder.wait(30) == 0
 assert len(processes("stopped")) >= 2 and stat(int(open("pid").read())) is None
+
+# Each generation gets SIGTERM in turn, and whatever ignores it gets SIGKILL two seconds later.
+with open("stubborn.sh", "w") as file:
+    file.write("""
+        sh -c 'sh -c "trap \\"touch warned; exit\\" TERM; touch polite; sleep 60 & wait" & wait' &
+        sh -c 'trap "" TERM; sleep 60 & echo $$ $! > new; mv new deaf; wait' &
+        wait
+    """)
+recorder = subprocess.Popen([PROGRAM, "record", "-o", "stubborn", "sh", "stubborn.sh"])
+wait_until(lambda: os.path.exists("polite") and os.path.exists("deaf"))
+began = time.monotonic()
+recorder.send_signal(signal.SIGTERM)
+assert recorder.wait(30) == 0 and time.monotonic() - began >= 2
+assert os.path.exists("warned") and not any(map(stat, open("deaf").read().split()))
+
+# A child that the recorder had from the start, as after `2> >(tee log)`, isn't one of the family.
+# So it's not recorded, waited for or stopped.
+for command in (["sleep", "0.2"], ["--for", "200ms", "sleep", "60"]):
+    with with_stranger("exec sleep 60", "record", "-o", "alone", *command) as (recorder, stranger):
+        assert recorder.wait(30) == 0
+        assert len(processes("alone")) == 1 and stat(stranger)
 
 # Failures are reported, and a program isn't run if its recording couldn't be saved.
 assert "exited with 7" in standin("record", "-o", "failed", "sh", "-c", "exit 7", code=1).stderr

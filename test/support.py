@@ -1,7 +1,9 @@
 """What the scripts in this folder share."""
+import contextlib
 import glob
 import json
 import os
+import signal
 import subprocess
 import sys
 import time
@@ -15,6 +17,20 @@ def standin(*arguments, code=0):
     done = subprocess.run([PROGRAM, *arguments], capture_output=True, encoding="utf-8", timeout=120)
     assert done.returncode == code, done
     return done
+
+
+@contextlib.contextmanager
+def with_stranger(shell_line, *arguments, **options):
+    """Starts the program with a child that it didn't start, and yields it and that child's pid."""
+    launch = f'({shell_line}) > /dev/null 2>&1 & echo $!; exec "$@"'
+    program = subprocess.Popen(
+        ["sh", "-c", launch, "sh", PROGRAM, *arguments], start_new_session=True,
+        stdout=subprocess.PIPE, stderr=subprocess.STDOUT, encoding="utf-8", **options)
+    try:
+        yield program, int(program.stdout.readline())
+    finally:
+        with contextlib.suppress(ProcessLookupError):
+            os.killpg(program.pid, signal.SIGKILL)
 
 
 def process(parent, end, *stages):
