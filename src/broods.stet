@@ -12,7 +12,10 @@ pub fn Brood.new(folder: Path, tick_ms: TickMs) -> Brood { Brood { folder, tick_
 // The child is detached, because it may have to outlive its parent as the recorded one did.
 pub fn Brood.start_child(edit self) {
   command: Command = "/proc/self/exe act --tick-ms {@tick_ms} --folder={exec.any_argument(@folder)}"
-  match exec.start_detached(command, exec.Start { error: :inherit, argv0: "standin" }) {
+
+  // Each actor would hold its own copies of a large environment, which its allowance doesn't cover.
+  options = exec.Start { error: :inherit, argv0: "standin", inherits: false }
+  match exec.start_detached(command, options) {
     :started(child) => @children.push(child)
     :not_runnable => fail error.other("can't start an actor")
     :failed(reason) => fail error.other("can't start an actor: {reason}")

@@ -97,6 +97,11 @@ play_brief = ["play", "brief", "--memory-cap", "21M", "--disk-cap", "0"]
 with with_stranger("exec sleep 60", *play_brief) as (player, stranger):
     assert player.wait(30) == 0 and stat(stranger), player.stdout.read()
 
+# The allowances hold even under the largest environment that Linux usually permits.
+save("ten", [process(None, 3, (0, {}))] * 10)
+standin("play", "ten", "--memory-cap", "57M", "--disk-cap", "0",
+        env={f"PADDING_{index}": "x" * 100_000 for index in range(20)})
+
 # A script that's too long to measure is refused before its curves are worked out.
 save("long", [process(None, 50_000_000, (0, {"cpu_us": 1}))])
 for command in (["play"], ["tune", "--against", "long", "-o", "tuned"]):

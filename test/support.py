@@ -13,8 +13,9 @@ WORKLOAD = [sys.executable, os.path.join(os.path.dirname(os.path.abspath(__file_
 MIB = 1 << 20
 
 
-def standin(*arguments, code=0):
-    done = subprocess.run([PROGRAM, *arguments], capture_output=True, encoding="utf-8", timeout=120)
+def standin(*arguments, code=0, **options):
+    done = subprocess.run(
+        [PROGRAM, *arguments], capture_output=True, encoding="utf-8", timeout=120, **options)
     assert done.returncode == code, done
     return done
 
