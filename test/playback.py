@@ -1,6 +1,7 @@
 #!/usr/bin/env python3
 """Plays scripts for real, and watches from outside."""
 import contextlib
+import glob
 import os
 import re
 import resource
@@ -10,7 +11,8 @@ import tempfile
 import time
 
 from support import (
-    MIB, PROGRAM, labeled, process, save, scratch_bytes, standin, stat, wait_until, with_stranger)
+    MIB, PROGRAM, descendants, labeled, process, save, scratch_bytes, standin, stat, wait_until,
+    with_stranger)
 
 
 @contextlib.contextmanager
@@ -26,15 +28,6 @@ def playing(family):
             yield player, folder, int(caps[1]) * MIB, int(caps[2]) * MIB
         finally:
             player.kill()
-
-
-def descendants(pid):
-    """Returns each descendant's parent, by pid."""
-    parents = {}
-    with contextlib.suppress(FileNotFoundError), open(f"/proc/{pid}/task/{pid}/children") as file:
-        for child in map(int, file.read().split()):
-            parents |= {child: pid} | descendants(child)
-    return parents
 
 
 def footprint(pids):
@@ -90,6 +83,24 @@ for victim, sent, code in [
         wait_until(lambda: not any(map(stat, actors)))
         left = [name for _, _, names in os.walk(folder) for name in names]
         assert left == (["cues"] if code == -signal.SIGKILL else []), left
+
+
+# Nor is one left that was still being born.
+def actors_in(folder):
+    found = []
+    for path in glob.glob("/proc/[0-9]*/cmdline"):
+        with contextlib.suppress(OSError), open(path, "rb") as file:
+            found += [path] if os.fsencode(folder) in file.read() else []
+    return found
+
+
+for sent in (signal.SIGTERM, signal.SIGKILL):
+    crowd = [process(parent, 600, (0, {})) for parent in [None] + [0] * 200]
+    with playing(crowd) as (player, folder, _, _):
+        wait_until(lambda: len(actors_in(folder)) >= 5)
+        player.send_signal(sent)
+        assert player.wait(30) == -sent, player.stdout.read()
+        wait_until(lambda: not actors_in(folder))
 
 # A child that the player had from the start, as after `> >(tee log)`, isn't taken for an actor.
 save("brief", [process(None, 3, (0, {}))])

@@ -66,6 +66,15 @@ def stat(pid):
     return None if fields[0] in "ZX" else fields
 
 
+def descendants(pid):
+    """Returns each descendant's parent, by pid."""
+    parents = {}
+    with contextlib.suppress(FileNotFoundError), open(f"/proc/{pid}/task/{pid}/children") as file:
+        for child in map(int, file.read().split()):
+            parents |= {child: pid} | descendants(child)
+    return parents
+
+
 def wait_until(condition):
     deadline = time.monotonic() + 30
     while not condition():
