@@ -1,4 +1,5 @@
-const recorder = 1
+import random
+import ./kernel { Event, Kernel, pid_limit, recorder }
 
 fn process(pid: Int, parent_pid: Int, written: Amount = 0, time: Int = 0) -> Reading {
   Reading { birth: Birth { pid, time }, parent_pid, write_bytes: written }
@@ -76,50 +77,56 @@ test "a late sample is spread over the ticks that it covers" {
   expect script.roles[0].usage_at(each(0..3)) == Usage { memory_bytes: 50, write_bytes: 30 }
 }
 
-// A small model of the kernel. Each number picks one of the living processes.
-type Event = fork(u8) | work(u8, u16) | exit(u8) | sample
+// Records a modeled family, and compares the script with what really happened.
+fn check_recording(events: [Event]) {
+  truth = Kernel.after(events)
+  var ledger = Ledger.new()
+  for sample in truth.samples { ledger.add_sample(sample.readings, sample.until) }
+  script = ledger.script(100, pid_limit) else panic("there's a process")
 
-fn collect_child(edit living: List<Reading>, index: Int) {
-  dead = living.remove(index)
-  for edit other in living {
-    if other.birth.pid == dead.parent_pid {
-      other.write_bytes += dead.write_bytes
-      other.read_bytes += dead.read_bytes
-      other.children_cpu_us += dead.own_cpu_us + dead.children_cpu_us
-    }
+  everyone = List.filled_by(truth.processes.size, at => Int(at))
+  seen = everyone.filter(at => truth.processes[at].first_sighting is not none)
+  expect script.roles.size == seen.size
+  for rank, role in script.roles {
+    real = truth.processes[seen[rank]]
+    sighting = real.first_sighting else panic("it was seen")
+    expect role.start == sighting.tick
+    expect ticks_of(role) == real.ticks
+    expect role.parent.map(parent => seen[parent])
+      == if sighting.was_orphan { none } else { real.born_to }
   }
+
+  // All of the family's work is counted exactly once.
+  done = truth.processes.sum(real => real.reading.own_cpu_us)
+  counted = script.roles.flat_map(ticks_of)
+  expect counted.sum(tick => tick.cpu_us) == done
+  expect counted.sum(tick => tick.read_bytes) == 2 * done
+  expect counted.sum(tick => tick.write_bytes) == 3 * done
 }
 
-test "all of a family's work is counted exactly once" (events: List<Event>) {
-  var living: List<Reading> = [process(10, recorder)]
-  var samples = List<List<Reading>>(), done = 0
-  for time, event in events {
-    match event {
-      :fork(who) => living.push(process(11 + time, living[Int(who) % living.size].birth.pid))
-      :work(who, amount) => {
-        edit worker = living[Int(who) % living.size]
-        worker.write_bytes += amount
-        worker.read_bytes += amount
-        worker.own_cpu_us += amount
-        done += amount
-      }
-      :exit(who) => {
-        index = Int(who) % living.size
-        is_parent = living.any(other => other.parent_pid == living[index].birth.pid)
-        if index > 0 and not is_parent { collect_child(edit living, index) }
-      }
-      :sample => samples.push(living)
-    }
-  }
+fn ticks_of(role: Role) -> List<Usage> {
+  List.filled_by(
+    role.end - role.start,
+    tick => role.usage_at(role.start + tick) else panic("it's alive"),
+  )
+}
 
-  samples.push(living)
-  var counted = Usage {}
-  for role in script_of(samples).roles {
-    for tick in role.start..role.end {
-      used = role.usage_at(tick) else panic("it's alive")
-      counted = Usage.filled_by(resource => counted.amount(resource) + used.amount(resource))
-    }
-  }
+test "each process keeps its parent, its order of birth and its own work" (events: List<Event>) {
+  check_recording(events)
+}
 
-  expect counted == Usage { cpu_us: done, read_bytes: done, write_bytes: done }
+// Generated lists are seldom long enough for a pid to be used again.
+test "so does each process of a long, busy family" (seed: u64) {
+  var rng = random.new(seed)
+  check_recording(List.filled_by(150, _ => {
+    who = u8(rng.below(256))
+    match rng.below(12) {
+      0..=3 => Event.fork(who)
+      4..=5 => :work(who, u16(rng.below(60_000)))
+      6..=7 => :exit(who)
+      8..=9 => :collect(who)
+      10 => :pause
+      else => :sample(rng.below(3), rng.below(2) == 0)
+    }
+  }))
 }
