@@ -1,6 +1,10 @@
 # Notes
 
 ## Open questions
+- **Is an inferred parent good enough for rule 2?** Sampling can't always meet that rule, since /proc
+  forgets who started a process once that parent exits. If that happens before the child is first
+  seen, `record` infers the parent, as below, and warns. Being sure would take tracing every fork,
+  which slows the program, or needs privileges.
 - **Should the stand-in run faster on a faster processor?** The spec asks that the readings match,
   so a stage asks for processor *time*, and not for a count of instructions. Playback shows whether
   a machine has enough cores, memory and file bandwidth. It doesn't show how fast one core is.
@@ -22,7 +26,10 @@
 - A process that lives and dies between two samples isn't recorded. Its processor time and traffic
   count as its parent's, as do a recorded child's last moments. Its memory is missed.
 - That work is lost if the parent ignores SIGCHLD, and so may be two ticks of the parent's traffic.
-- A process that's already an orphan when it's first seen is recorded with no parent.
+- A process that's already an orphan when it's first seen gets, of the older recorded processes, the
+  eldest that exited in that tick, or else the eldest that's alive, or else the one that lived
+  latest. That parent's life is extended, idle, to cover the birth.
+- A process that a subreaper in the family adopts before it's seen is recorded as that one's child.
 - A child that `standin` has from the start, such as `tee` in `2> >(tee log)`, isn't measured, waited
   for or stopped. But an orphan that it leaves can't be told from one of the family.
 - Memory is the proportional set size, so a shared page counts once. Where Linux hides that, as for

@@ -30,7 +30,14 @@ type Account {
 }
 
 // A role in the making. Its `parent` is an earlier position in the ledger's lives.
-type Life { birth: Birth, parent: Size?, start: Tick, end: Tick, stages: List<Stage> = [] }
+type Life {
+  birth: Birth,
+  parent: Size?,
+  start: Tick,
+  end: Tick,
+  stages: List<Stage> = [],
+  exit_tick: Tick? = none,  // the start of the first sample that showed it to have exited
+}
 
 pub type Ledger {
   pub readonly now: Tick = 0,
@@ -53,6 +60,7 @@ pub fn Ledger.add_sample(edit self, readings: [Reading], until: Tick) {
     if account.has_exited { continue }
 
     account.has_exited = reading.has_exited
+    if reading.has_exited { @lives[account.life].exit_tick = @now }
     @lives[account.life].extend(account.advance(reading, until - @now), until)
   }
 
@@ -65,6 +73,7 @@ fn Ledger.close_accounts_except(edit self, listed: Set<Birth>) {
   for pid in reverse pids {
     account = @accounts.get(pid) else panic("the pid is a key")
     if listed.has(@lives[account.life].birth) { continue }
+    if not account.has_exited { @lives[account.life].exit_tick = @now }
     if edit @accounts.get(account.parent_pid) is some(parent) { parent.collect(account) }
   }
 
@@ -122,6 +131,11 @@ fn Ledger.order_of_birth(self, pid_limit: Int) -> List<Size> {
   }
 
   order
+}
+
+// Lists them in the order of the script's roles.
+pub fn Ledger.exit_ticks(self, pid_limit: Int) -> List<Tick?> {
+  @order_of_birth(pid_limit).map(index => @lives[index].exit_tick)
 }
 
 // Returns none if no process was ever seen.

@@ -1,5 +1,6 @@
 import random
 import ./kernel { Event, Kernel, pid_limit, recorder }
+import ./orphans
 
 fn process(pid: Int, parent_pid: Int, written: Amount = 0, time: Int = 0) -> Reading {
   Reading { birth: Birth { pid, time }, parent_pid, write_bytes: written }
@@ -96,9 +97,18 @@ fn check_recording(events: [Event]) {
       == if sighting.was_orphan { none } else { real.born_to }
   }
 
+  // An orphan gets its own parent back, unless an even older process exited in the same tick.
+  recording = orphans.with_parents(script, ledger.exit_ticks(pid_limit))
+  for rank, role in recording.roles {
+    real = truth.processes[seen[rank]]
+    parent = seen.find(real.born_to else continue) else continue
+    is_ambiguous = seen[..parent].any(elder => truth.processes[elder].exit_tick == role.start)
+    if not is_ambiguous { expect role.parent == parent }
+  }
+
   // All of the family's work is counted exactly once.
   done = truth.processes.sum(real => real.reading.own_cpu_us)
-  counted = script.roles.flat_map(ticks_of)
+  counted = recording.roles.flat_map(ticks_of)
   expect counted.sum(tick => tick.cpu_us) == done
   expect counted.sum(tick => tick.read_bytes) == 2 * done
   expect counted.sum(tick => tick.write_bytes) == 3 * done

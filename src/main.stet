@@ -111,6 +111,12 @@ fn record(options: Record) {
     )
   }
 
+  if recording.inferred_parents > 0 {
+    io.print_error(
+      "warning: the parent is inferred for {recording.inferred_parents.with_noun("process", "processes")} that lost it before being seen"
+    )
+  }
+
   match recording.ending else return {
     :exited(0) => {}
     :exited(code) => fail error.other("the recorded program exited with {code}")

@@ -75,3 +75,5 @@ pub fn Meter.script(self, tick_ms: TickMs) -> Script {
   @ledger.script(tick_ms, procfs.pid_limit())
     else fail error.other("no process could be seen in /proc")
 }
+
+pub fn Meter.exit_ticks(self) -> List<Tick?> { @ledger.exit_ticks(procfs.pid_limit()) }

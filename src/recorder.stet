@@ -5,6 +5,7 @@ import sockets
 import system
 import tasks
 import ./meters { Meter }
+import ./orphans
 import ./zombies { Ending }
 import ./scripts { Script, TickMs }
 
@@ -12,10 +13,19 @@ import ./scripts { Script, TickMs }
 const grace = 2s
 
 // `ending` is none if the program was stopped early.
-pub data Recording { script: Script, ending: Ending?, has_missed_traffic: Bool }
+pub data Recording {
+  script: Script,
+  ending: Ending?,
+  has_missed_traffic: Bool,
+  inferred_parents: Int,
+}
 
 // A signal or the time limit stops the family, and keeps what has been recorded.
 pub fn record(program: Setting, arguments: [Text], tick_ms: TickMs, limit: Duration) -> Recording {
+  claim if succeeds {
+    every role in result.script.roles[1..] { role.parent is not none }
+  }
+
   var meter = Meter.start()
   (ending, _) = sockets.until_signal([:int, :term, :hup], 30s, () => {
     ending = follow(start(program, arguments), edit meter, tick_ms, limit) catch e {
@@ -27,7 +37,13 @@ pub fn record(program: Setting, arguments: [Text], tick_ms: TickMs, limit: Durat
     ending
   })
 
-  Recording { script: meter.script(tick_ms), ending, has_missed_traffic: meter.has_missed_traffic }
+  seen = meter.script(tick_ms)
+  Recording {
+    script: orphans.with_parents(seen, meter.exit_ticks()),
+    ending,
+    has_missed_traffic: meter.has_missed_traffic,
+    inferred_parents: seen.roles[1..].count(role => role.parent is none),
+  }
 }
 
 // The program gets what it would get from the user's shell.

@@ -15,7 +15,7 @@ pub type TickMs = Int where 10 <= it <= 60_000
 pub data Stage { start: Tick, per_tick: Usage }
 
 // One process, which lives in the ticks `start..end`. `parent` is a position in the script's roles.
-// It's none for the recorded command, and for a process that was an orphan when it was first seen.
+// It's none for the recorded command, and for any other process that the player starts itself.
 pub data Role { parent: Size?, start: Tick, end: Tick, stages: List<Stage> }
   where stages.size > 0 and stages[0].start == start,
     "the first stage has to start with its process",

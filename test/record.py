@@ -30,6 +30,21 @@ with open("known") as file:
         "cpu_us", "memory_bytes", "read_bytes", "write_bytes",
     }
 
+# A start-up script exits before its children are seen, and they're still its children. The last
+# parent is too brief to be recorded, so its child goes to the grandparent.
+for line, parents in [
+    ("sleep 1 & sleep 1 &", [None, 0, 0]),
+    ("sleep 1; sleep 1 &", [None, 0, 0]),
+    ("sh -c 'sleep 1; sleep 1 &'; sleep 1; :", [None, 0, 1, 1, 0]),
+    ("(sleep 1 &); exec sleep 1", [None, 0]),
+]:
+    standin("record", "-o", "startup", "--tick-ms", "400", "sh", "-c", line)
+    assert [process.get("parent") for process in processes("startup")] == parents, line
+
+warned = standin("record", "-o", "startup", "--tick-ms", "1000", "sh", "-c", "sleep 1 & sleep 1 &")
+assert "the parent is inferred for 2 processes" in warned.stderr
+standin("play", "startup", "--memory-cap", "100M", "--disk-cap", "10M")
+
 # Children that come and go between samples, or during one, still have their work counted once.
 storm = "for i in $(seq 600); do head -c 1048576 /dev/zero > /dev/null; done"
 standin("record", "-o", "storm", "--tick-ms", "10", "sh", "-c", storm)

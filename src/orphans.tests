@@ -1,0 +1,29 @@
+import ./samples { steady }
+
+const busy = Usage { cpu_us: 5 }
+
+// Each process is its parent, its start, its end and its exit tick.
+fn mended(family: [(Size?, Tick, Tick, Tick?)]) -> List<(Size?, Int)> {
+  roles = family.map(((parent, start, end, _)) => steady(parent, start, end, busy))
+  recording = with_parents(Script { tick_ms: 100, roles }, family.map(process => process.3))
+  recording.roles.map(role => (role.parent, Int(role.end)))
+}
+
+test "a start-up script keeps the children that it left" {
+  expect mended([(none, 0, 1, 0), (none, 0, 9, none), (none, 0, 9, none)])
+    == [(none, 1), (0, 9), (0, 9)]
+}
+
+test "a parent that was gone by the sample lives into its child's first tick" {
+  expect mended([(none, 0, 9, none), (0, 0, 3, 3), (1, 1, 3, 3), (none, 3, 9, none)])
+    == [(none, 9), (0, 4), (1, 3), (1, 9)]
+}
+
+test "if no elder has just exited, the eldest that's alive is the parent" {
+  expect mended([(none, 0, 1, 0), (0, 0, 9, none), (1, 1, 9, none), (none, 5, 9, none)]).last()
+    == (1, 9)
+}
+
+test "if no elder is alive either, it's the one that lived latest" {
+  expect mended([(none, 0, 1, 0), (0, 0, 3, 2), (none, 3, 9, none)]) == [(none, 1), (0, 4), (1, 9)]
+}
