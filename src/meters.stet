@@ -8,7 +8,7 @@ import ./scripts { Script, Tick, TickMs }
 
 pub type Meter {
   ledger: Ledger = Ledger.new(),
-  family: List<Int> = [],  // the last sample's pids, with parents before their children
+  family: List<Birth> = [],  // as of the last sample, with parents before their children
   // Children that this program had from the start, as it has `tee` after `2> >(tee log)`.
   strangers: List<Birth>,
   page_bytes: Int,
@@ -52,20 +52,29 @@ pub fn Meter.sample(edit self, until: Tick, collect: fn(Int) fails error.Error) 
     }
   }
 
-  @family = readings.map(reading => reading.birth.pid)
+  @family = readings.map(reading => reading.birth)
   @ledger.add_sample(readings, until)
   readings
 }
 
+// A pid to read. `birth` is none if it was just listed as a child, and isn't from the last sample.
+data Lead { pid: Int, birth: Birth? = none }
+
 fn Meter.read_family(edit self) -> List<Reading> {
-  var waiting = Deque<Int>(), visited = Set<Int>(), readings = List<Reading>()
-  for pid in @family + @children() { waiting.push_back(pid) }
-  while waiting.pop_front() is some(pid) {
-    if not visited.add(pid) { continue }
-    sighting = procfs.look_at(pid, @page_bytes) else continue
+  var waiting = Deque<Lead>(), visited = Set<Int>(), readings = List<Reading>()
+  for birth in @family { waiting.push_back(Lead { pid: birth.pid, birth }) }
+  for pid in @children() { waiting.push_back(Lead { pid }) }
+  while waiting.pop_front() is some(lead) {
+    if visited.has(lead.pid) { continue }
+    sighting = procfs.look_at(lead.pid, @page_bytes) else continue
+
+    // The pid has passed to another process. If that's a member too, its parent will list it.
+    if lead.birth is some(birth) and birth != sighting.reading.birth { continue }
+
+    visited.add(lead.pid)
     if sighting.is_traffic_hidden { @has_missed_traffic = true }
     readings.push(sighting.reading)
-    for child in sighting.children { waiting.push_back(child) }
+    for pid in sighting.children { waiting.push_back(Lead { pid }) }
   }
 
   readings

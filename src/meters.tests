@@ -1,0 +1,52 @@
+// These sample a /proc that's made of plain files.
+import exec { FakeExec }
+import system { FakeDisk }
+import unix { FakeMachine, FakeProcess }
+
+with Fs, Disk, FileInfo, FileControl = FakeDisk.new(),
+  Exec = FakeExec.new(),
+  Machine = FakeMachine.new(),
+  Process = FakeProcess.new()
+
+const own_pid = 4242
+
+fn set_children(pid: Int, children: Str) {
+  Fs.files["/proc/{pid}/task/{pid}/children"] = copy children.bytes
+}
+
+fn set_process(pid: Int, parent_pid: Int, born: Int, children: Str = "", state: Str = "S") {
+  stat = "{pid} (a) {state} {parent_pid} 1 1 0 -1 0 0 0 0 0 0 0 0 0 20 0 1 0 {born} 0 0 0\n"
+  Fs.files["/proc/{pid}/stat"] = stat.into_bytes()
+  set_children(pid, children)
+}
+
+// The command has the pid 10, and a child with the pid 11.
+fn meter_of_pair() -> Meter {
+  Fs.files["/proc/sys/kernel/pid_max"] = copy "32768\n".bytes
+  set_children(own_pid, "")
+  var meter = Meter.start()
+  set_children(own_pid, "10")
+  set_process(10, own_pid, born: 1, children: "11")
+  set_process(11, 10, born: 2)
+  _ = meter.sample(1, _ => {})
+  meter
+}
+
+fn parents(meter: Meter) -> List<Size?> { meter.script(100).roles.map(role => role.parent) }
+
+test "another program's process isn't recorded for getting a member's old pid" {
+  var meter = meter_of_pair()
+  set_children(10, "")
+  set_process(11, 1, born: 50)
+  _ = meter.sample(2, _ => {})
+  expect parents(meter) == [none, 0]
+}
+
+test "a member that gets an old pid keeps its parent" {
+  var meter = meter_of_pair()
+  set_children(10, "30")
+  set_process(30, 10, born: 40, children: "11")
+  set_process(11, 30, born: 50)
+  _ = meter.sample(2, _ => {})
+  expect parents(meter) == [none, 0, 0, 2]
+}
