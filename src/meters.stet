@@ -61,9 +61,22 @@ pub fn Meter.sample(edit self, until: Tick, collect: fn(Int) fails error.Error) 
 data Lead { pid: Int, birth: Birth? = none }
 
 fn Meter.read_family(edit self) -> List<Reading> {
-  var waiting = Deque<Lead>(), visited = Set<Int>(), readings = List<Reading>()
-  for birth in @family { waiting.push_back(Lead { pid: birth.pid, birth }) }
-  for pid in @children() { waiting.push_back(Lead { pid }) }
+  var visited = Set<Int>()
+  known = @family.map(birth => Lead { pid: birth.pid, birth })
+  var readings = @read_trees(known + @children().map(pid => Lead { pid }), edit visited)
+
+  // A member may have exited just now. Its orphans have to be in the sample that shows the exit, or
+  // they would be given another parent.
+  if readings.any(reading => reading.has_exited) or known.any(lead => not visited.has(lead.pid)) {
+    readings.append(@read_trees(@children().map(pid => Lead { pid }), edit visited))
+  }
+
+  readings
+}
+
+fn Meter.read_trees(edit self, roots: [Lead], edit visited: Set<Int>) -> List<Reading> {
+  var waiting = Deque<Lead>(), readings = List<Reading>()
+  for lead in roots { waiting.push_back(lead) }
   while waiting.pop_front() is some(lead) {
     if visited.has(lead.pid) { continue }
     sighting = procfs.look_at(lead.pid, @page_bytes) else continue

@@ -2,6 +2,7 @@
 import exec { FakeExec }
 import system { FakeDisk }
 import unix { FakeMachine, FakeProcess }
+import ./orphans
 
 with Fs, Disk, FileInfo, FileControl = FakeDisk.new(),
   Exec = FakeExec.new(),
@@ -49,4 +50,25 @@ test "a member that gets an old pid keeps its parent" {
   set_process(11, 30, born: 50)
   _ = meter.sample(2, _ => {})
   expect parents(meter) == [none, 0, 0, 2]
+}
+
+test "an orphan is seen in the same sample as its parent's exit" {
+  var meter = meter_of_pair()
+  if each(true, false) {
+    set_process(11, 10, born: 2, state: "Z")
+  } else {
+    set_children(10, "")
+    _ = Fs.files.swap_remove("/proc/11/stat")
+  }
+
+  set_process(12, own_pid, born: 3)
+  set_children(own_pid, "10 12")
+
+  // The first look at the meter's own children gets the list from just before that exit.
+  set_children(999, "10")
+  Process.pid.answer_next(999)
+
+  _ = meter.sample(2, _ => {})
+  expect orphans.with_parents(meter.script(100), meter.exit_ticks()).roles.map(role => role.parent)
+    == [none, 0, 1]
 }
