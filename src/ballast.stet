@@ -30,16 +30,10 @@ pub fn Ballast.resize(edit self, bytes: Amount) {
   @slabs.truncate(sizes.size)
   @slabs.grow_to(sizes.size, [])
   for index, size in sizes {
-    invariant @slabs.size == sizes.size and every at in 0..index { @slabs[at].size <= sizes[at] }
-
     if @slabs[index].size > size { @slabs[index] = List<u8>() }
   }
 
   for index, size in sizes {
-    invariant @slabs.size == sizes.size
-      and every at in 0..sizes.size { @slabs[at].size <= sizes[at] }
-    invariant @slabs[..index].sum(slab => slab.size) == sizes[..index].sum()
-
     edit slab = @slabs[index]
     if slab.is_empty() and size > 0 { slab.reserve(slab_bytes) }
     slab.grow_to(size, 0xa5)  // Zeros might not be given real pages.

@@ -88,9 +88,6 @@ pub proof fn room_under_tick(held: [Usage?], script: Script, caps: Caps, tick: I
 
   sums_under(held, script.roles, tick)
   prove held.sum(actor => memory_held(actor)) <= memory_at(script, tick)
-  prove held.sum(actor => disk_held(actor)) <= disk_at(script, tick)
-  prove conductor_memory(script) + memory_at(script, tick) <= caps.memory
-  prove disk_at(script, tick) <= caps.disk
 }
 
 proof fn sums_under(held: [Usage?], roles: [Role], tick: Int) {

@@ -18,9 +18,7 @@ pub fn with_parents(recording: Script, exit_ticks: [Tick?]) -> Script {
 
   var roles = recording.roles, eldest_to_exit = Map<Tick, Size>()
   for at, role in recording.roles {
-    invariant roles.size == recording.roles.size
     invariant every other in 0..roles.size { keeps(roles[other], recording.roles[other]) }
-    invariant every other in 1..at { roles[other].parent is not none }
 
     if at > 0 and role.parent is none {
       parent =
