@@ -105,7 +105,7 @@ fn perform(script: Script, caps: Caps, edit cast: Cast) -> Performance {
     is_room_for(held_with(index, actors, script), script, caps)
   }
 
-  // Each tick is measured in turn, once all of its processes have done just what the script says.
+  // Each tick is measured in turn, once all of its processes have been cued as the script says.
   claim before Meter.sample(_, until, _) {
     until == Meter.sample.calls.size + 1
       and last Cast.cue_together(_, orders) returned _
@@ -178,6 +178,7 @@ fn dismiss_ended(script: Script, tick: Tick, edit cast: Cast) {
 }
 
 fn add_newborns(script: Script, tick: Tick, edit cast: Cast) {
+  // Whatever this tick doesn't need has been given back, which leaves room for the newborns.
   proved require every index: Int {
     if cast.held(index) is some(held) {
       scripted(script, index, tick) is some(next) and is_within(held, next)
@@ -197,6 +198,7 @@ fn add_newborns(script: Script, tick: Tick, edit cast: Cast) {
     }
   }
 
+  // `elders` is how many were started in earlier ticks. This tick's are the next ones, in order.
   claim every elders: Int {
     if succeeds and are_born_before(script, elders, tick) {
       are_born_before(script, elders + Cast.add.calls.size, tick + 1)
