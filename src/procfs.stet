@@ -25,14 +25,20 @@ fn parse_stat(pid: Int, stat: [u8], page_bytes: Int) -> Reading? {
     parent_pid: try number_at(fields, 4),
     // A process whose first thread has exited looks like a zombie while the others run on.
     has_exited: (fields[0].has('Z') or fields[0].has('X')) and (try number_at(fields, 20)) <= 1,
-    own_cpu_us: ((try number_at(fields, 14)) + (try number_at(fields, 15))) * us_per_clock_tick,
-    children_cpu_us: ((try number_at(fields, 16)) + (try number_at(fields, 17)))
-      * us_per_clock_tick,
-    memory_bytes: (try number_at(fields, 24)) * page_bytes,
+    own_cpu_us: try total_at(fields, [14, 15], us_per_clock_tick),
+    children_cpu_us: try total_at(fields, [16, 17], us_per_clock_tick),
+    memory_bytes: try total_at(fields, [24], page_bytes),
   }
 }
 
 fn number_at(fields: [[u8]], number: Int) -> Int? { (try fields.get(number - 3)).to_int() }
+
+// Adds up fields that count in steps of `unit`. Returns none if that's no possible amount.
+fn total_at(fields: [[u8]], numbers: [Int], unit: Int) -> Amount? {
+  var steps = 0
+  for number in numbers { steps = try steps.checked_add(try number_at(fields, number)) }
+  Amount.of(try steps.checked_mul(unit))
+}
 
 // Finds the number in a line such as "Pss:  120 kB".
 fn labeled_number(text: [u8], label: Str) -> Int? {
@@ -116,8 +122,11 @@ pub fn own_memory() -> Amount {
 }
 
 pub fn pid_limit() -> Int {
-  io.read("/proc/sys/kernel/pid_max").trim().to_int()
-    else fail error.other("pid_max isn't a number")
+  if io.read("/proc/sys/kernel/pid_max").trim().to_int() is some(limit) and limit > 0 {
+    return limit
+  }
+
+  fail error.other("pid_max isn't a positive number")
 }
 
 fn numbers_in(path: Path) -> List<Int> {

@@ -25,5 +25,7 @@ test "a process has exited only when all of its threads have" {
 }
 
 expect parse_stat(42, "42 (a) R 7", 4096) is none
+expect parse_stat(42, ")S 1 1 0 1 0 0 0 0 0 0 972036854775808 0 0 0 0 6 0 0 0", 4096) is none
+expect parse_stat(42, ")S 0 1 1 0 1 0 0 0 0 0 0 0 0 -1 1 0 2 0 0", 4096) is none
 expect labeled_number("Rss: 9 kB\nPss_Anon: 5 kB\nPss:   7 kB\n", "Pss:") == 7
 expect labeled_number("", "Pss:") is none

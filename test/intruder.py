@@ -9,7 +9,7 @@ from support import descendants, process, save, stat, wait_until, with_stranger
 
 
 def intrude(command, ticks, mebibytes):
-    """Has the player adopt an orphan that holds some memory, and returns what the player printed."""
+    """Has the player adopt an orphan that holds some memory, and returns what it printed."""
     save("script", [process(parent, ticks, (0, {"write_bytes": 1})) for parent in (None, 0)])
     hold = f"import time; held = b'x' * ({mebibytes} << 20); time.sleep(60)"
     leave_orphan = f"read _ < gate; {shlex.join([sys.executable, '-c', hold])} &"
@@ -31,7 +31,8 @@ os.mkfifo("gate")
 for command in (["play"], ["tune", "--against", "script", "-o", "tuned"]):
     # This script lasts an hour, so the check can't be waiting for its end.
     printed = intrude(command, ticks=36_000, mebibytes=60)
-    assert printed == ["error: playback was stopped, since its measured memory passed the cap"], printed
+    assert printed == ["error: playback was stopped, since its measured memory passed the cap"], \
+        printed
 
     # Under the cap it plays on, but there's no report on a family that isn't the script's.
     printed = intrude(command, ticks=50, mebibytes=30)
