@@ -20,6 +20,11 @@ test "a rhythm is kept while there are stages for it" {
   expect starts(ticks, 20) == List.filled_by(20, index => index * 5)
 }
 
+test "a rhythm that's a little too long keeps most of its beats" {
+  ticks = List.filled_by(120, tick => Usage { cpu_us: (tick % 2) * 100_000 })
+  expect starts(ticks, 100).size == 100
+}
+
 test "a brief peak of memory outlasts a change of pace" {
   var ticks = List.filled_by(100, tick => Usage {
     cpu_us: 70_000 + tick / 50 * 10_000,
