@@ -50,3 +50,9 @@ test "each process does as much in the draft, but for rounding" (
     }
   }
 }
+
+test "no detail is dropped while there's a stage to spare" (sketch: Sketch) {
+  recording = family(sketch, [])
+  wanted = draft(recording, recording.stage_count()).stage_count()
+  for allowed in 1..=wanted { expect draft(recording, allowed).stage_count() == allowed }
+}
