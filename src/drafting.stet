@@ -31,7 +31,8 @@ fn condense(role: Role, tick_ms: TickMs, max_stages: StageLimit) -> Role {
   // The allowed cost rises gradually, so that the most alike are merged first.
   var spans = spans_of(role, tick_ms), allowed_cost = noise_cost / 1000.0
   while allowed_cost <= noise_cost or spans.size > max_stages {
-    spans = merge_neighbors(spans, allowed_cost)
+    fewest = if allowed_cost <= noise_cost { 1 } else { max_stages }
+    spans = merge_neighbors(spans, allowed_cost, fewest)
     allowed_cost *= 1.25
   }
 
@@ -60,11 +61,13 @@ fn spans_of(role: Role, tick_ms: TickMs) -> List<Span> {
   spans
 }
 
-fn merge_neighbors(spans: [Span], allowed_cost: F64) -> List<Span> {
-  var merged = List<Span>(), current = spans[0]
+// Stops at `fewest` spans, since all of a rhythm's merges cost about the same.
+fn merge_neighbors(spans: [Span], allowed_cost: F64, fewest: Int) -> List<Span> {
+  var merged = List<Span>(), current = spans[0], count = spans.size
   for next in spans[1..] {
-    if merge_cost(current, next) <= allowed_cost {
+    if count > fewest and merge_cost(current, next) <= allowed_cost {
       current = merge(current, next)
+      count -= 1
     } else {
       merged.push(current)
       current = next
