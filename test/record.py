@@ -62,6 +62,11 @@ recorder.send_signal(signal.SIGTERM)
 assert recorder.wait(30) == 0
 assert len(processes("stopped")) >= 2 and stat(int(open("pid").read())) is None
 
+# The limit doesn't wait for the end of a tick.
+standin("record", "-o", "prompt", "--for", "100ms", "--tick-ms", "6000", "sh", "-c",
+        "sleep 5; touch overran")
+assert not os.path.exists("overran")
+
 # Each generation gets SIGTERM in turn, and whatever ignores it gets SIGKILL two seconds later.
 with open("stubborn.sh", "w") as file:
     file.write("""
@@ -76,6 +81,10 @@ recorder.send_signal(signal.SIGTERM)
 assert recorder.wait(30) == 0 and time.monotonic() - began >= 2
 assert os.path.exists("warned") and not any(map(stat, open("deaf").read().split()))
 
+# A shell runs its trap only once its foreground child has ended, so that child needs SIGTERM too.
+standin("record", "-o", "tidy", "--for", "1s", "sh", "-c", "trap 'touch tidied' TERM; sleep 60; :")
+assert os.path.exists("tidied")
+
 # A child that the recorder had from the start, as after `2> >(tee log)`, isn't one of the family.
 # So it's not recorded, waited for or stopped.
 for command in (["sleep", "0.2"], ["--for", "200ms", "sleep", "60"]):
@@ -86,6 +95,8 @@ for command in (["sleep", "0.2"], ["--for", "200ms", "sleep", "60"]):
 # Failures are reported, and a program isn't run if its recording couldn't be saved.
 assert "exited with 7" in standin("record", "-o", "failed", "sh", "-c", "exit 7", code=1).stderr
 assert len(processes("failed")) == 1
+failed_first = ["--for", "2s", "sh", "-c", "sleep 60 & exit 7"]
+assert "exited with 7" in standin("record", "-o", "failed", *failed_first, code=1).stderr
 assert "can't start" in standin("record", "-o", "unused", "./missing", code=1).stderr
 standin("record", "-o", "missing/out", "touch", "unused", code=1)
 assert not os.path.exists("unused")
