@@ -30,6 +30,9 @@ pub fn Meter.children(self) -> List<Int> {
   procfs.own_children().filter(pid => not @is_stranger(pid))
 }
 
+// Lists the whole family as it is now, with parents before their children.
+pub fn Meter.members(edit self) -> List<Birth> { @read_family().map(reading => reading.birth) }
+
 fn Meter.is_stranger(self, pid: Int) -> Bool {
   @strangers.any(
     birth => birth.pid == pid and procfs.brief_reading(pid, @page_bytes)?.birth == birth

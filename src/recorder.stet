@@ -4,6 +4,7 @@ import exec
 import sockets
 import system
 import tasks
+import unix
 import ./meters { Meter }
 import ./orphans
 import ./zombies { Ending }
@@ -12,7 +13,7 @@ import ./scripts { Script, TickMs }
 // How long the family gets to exit after SIGTERM, when a recording is stopped early.
 const grace = 2s
 
-// `ending` is none if the program was stopped early.
+// `ending` is none if the command was still running when the recording was stopped.
 pub data Recording {
   script: Script,
   ending: Ending?,
@@ -28,12 +29,13 @@ pub fn record(program: Setting, arguments: [Text], tick_ms: TickMs, limit: Durat
 
   var meter = Meter.start()
   (ending, _) = sockets.until_signal([:int, :term, :hup], 30s, () => {
-    ending = follow(start(program, arguments), edit meter, tick_ms, limit) catch e {
-      tasks.uncanceled(20s, () => stop_orphans(meter))
+    command = start(program, arguments)
+    ending = follow(command, edit meter, tick_ms, limit) catch e {
+      tasks.uncanceled(20s, () => stop_family(command, edit meter))
       fail e
     }
 
-    tasks.uncanceled(20s, () => stop_orphans(meter))
+    tasks.uncanceled(20s, () => stop_family(command, edit meter))
     ending
   })
 
@@ -67,9 +69,10 @@ fn follow(command: exec.Child, edit meter: Meter, tick_ms: TickMs, limit: Durati
   tick = Duration.from_ms(tick_ms)
   var ending: Ending? = none
   loop {
-    _ = tasks.sleep(began + tick * (meter.now() + 1) - Clock.monotonic())
+    _ = tasks.sleep(began + min(tick * (meter.now() + 1), limit) - Clock.monotonic())
     elapsed = Clock.monotonic() - began
     until = max(elapsed.ms() / tick_ms, meter.now() + 1)
+    earlier_ending = ending
     _ = tasks.uncanceled(forever, () => meter.sample(until, pid => {
       if pid == Exec.pid(command) {
         ending = zombies.collect(command)
@@ -78,37 +81,39 @@ fn follow(command: exec.Child, edit meter: Meter, tick_ms: TickMs, limit: Durati
       }
     }))
 
-    if tasks.is_canceled() { break }
-    if ending is some(status) and meter.children().is_empty() { return status }
-    if elapsed >= limit { break }
+    if tasks.is_canceled() { return earlier_ending }  // Ctrl-C may have just ended the command too.
+    if elapsed >= limit or (ending is not none and meter.children().is_empty()) { return ending }
   }
-
-  _ = exec.stop(command, :term, grace)
-  none
 }
 
-// Stops each orphan, and each that it leaves in turn. `exec.stop_adopted` would also stop the
-// children that this program had from the start.
-fn stop_orphans(meter: Meter) {
+// Sends every member SIGTERM, and later kills each that's left as it becomes this program's child.
+// `exec.stop_adopted` would also stop the children that this program had from the start.
+fn stop_family(command: exec.Child, edit meter: Meter) {
+  // A family that can't be read still has to be stopped, which the loop below can do by itself.
+  members = meter.members() catch _ { [] }
+  for birth in members {
+    _ = ProcessControl.signal_exact(birth.pid, birth.time, :term)
+  }
+
   began = Clock.monotonic()
-  var warned = Set<Int>()
+  var warned = Set.of(members.map(birth => birth.pid))
   loop {
+    if Exec.has_ended(command) { _ = exec.wait_for_end(command) }
     zombies.collect_orphans()
-    family = meter.children()
-    if family.is_empty() { return }
+    children = meter.children()
+    if children.is_empty() { return }
 
     waited = Clock.monotonic() - began
     if waited > grace + 5s {
       fail error.other("can't stop the recorded program's processes")
     }
 
-    :ok(running) = Exec.adopted() else fail error.other("can't list the orphans")
-    for pid in running.filter(pid => family.has(pid)) {
-      // A signal fails if the orphan has just exited, or else the wait above runs out.
+    // A child keeps its pid until it's collected. If a signal fails, the wait above runs out.
+    for pid in children {
       if waited >= grace {
-        _ = Exec.signal_adopted(pid, :kill)
+        _ = ProcessControl.signal(pid, :kill)
       } else if warned.add(pid) {
-        _ = Exec.signal_adopted(pid, :term)
+        _ = ProcessControl.signal(pid, :term)
       }
     }
 

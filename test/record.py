@@ -67,7 +67,7 @@ standin("record", "-o", "prompt", "--for", "100ms", "--tick-ms", "6000", "sh", "
         "sleep 5; touch overran")
 assert not os.path.exists("overran")
 
-# Each generation gets SIGTERM in turn, and whatever ignores it gets SIGKILL two seconds later.
+# Every generation gets SIGTERM, and whatever ignores it gets SIGKILL two seconds later.
 with open("stubborn.sh", "w") as file:
     file.write("""
         sh -c 'sh -c "trap \\"touch warned; exit\\" TERM; touch polite; sleep 60 & wait" & wait' &
