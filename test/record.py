@@ -1,5 +1,6 @@
 #!/usr/bin/env python3
 """Records real programs whose work is known."""
+import ctypes
 import os
 import re
 import signal
@@ -84,6 +85,17 @@ assert os.path.exists("warned") and not any(map(stat, open("deaf").read().split(
 # A shell runs its trap only once its foreground child has ended, so that child needs SIGTERM too.
 standin("record", "-o", "tidy", "--for", "1s", "sh", "-c", "trap 'touch tidied' TERM; sleep 60; :")
 assert os.path.exists("tidied")
+
+# The recording is kept even if a member can't be ended, as when a debugger is holding it.
+recorder = subprocess.Popen(
+    [PROGRAM, "record", "-o", "held", "sh", "-c", "echo $$ > new; mv new traced; exec sleep 60"],
+    stderr=subprocess.PIPE, encoding="utf-8")
+wait_until(lambda: os.path.exists("traced"))
+PTRACE_SEIZE = 0x4206
+assert ctypes.CDLL(None).ptrace(PTRACE_SEIZE, int(open("traced").read()), None, None) == 0
+recorder.send_signal(signal.SIGTERM)
+assert recorder.wait(30) == 1 and "can't stop" in recorder.stderr.read()
+assert processes("held")
 
 # A child that the recorder had from the start, as after `2> >(tee log)`, isn't one of the family.
 # So it's not recorded, waited for or stopped.
