@@ -27,6 +27,9 @@ pub fn record(program: Setting, arguments: [Text], tick_ms: TickMs, limit: Durat
     every role in result.script.roles[1..] { role.parent is not none }
   }
 
+  // Once there's a sample, no failure keeps it from being made into a script.
+  claim after Meter.sample(_, _, _) returned _ { Meter.script called }
+
   var meter = Meter.start()
   (ending, _) = sockets.until_signal([:int, :term, :hup], 30s, () => {
     command = start(program, arguments)
