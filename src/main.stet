@@ -117,6 +117,10 @@ fn record(options: Record) {
     )
   }
 
+  if not recording.failures.is_empty() {
+    fail error.other("{system.unquoted_line(recording.failures.join("; "))}")
+  }
+
   match recording.ending else return {
     :exited(0) => {}
     :exited(code) => fail error.other("the recorded program exited with {code}")

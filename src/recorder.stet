@@ -17,6 +17,7 @@ const grace = 2s
 pub data Recording {
   script: Script,
   ending: Ending?,
+  failures: List<Text>,  // the recorder's own, which don't spoil what it had recorded
   has_missed_traffic: Bool,
   inferred_parents: Int,
 }
@@ -30,22 +31,24 @@ pub fn record(program: Setting, arguments: [Text], tick_ms: TickMs, limit: Durat
   // Once there's a sample, no failure keeps it from being made into a script.
   claim after Meter.sample(_, _, _) returned _ { Meter.script called }
 
-  var meter = Meter.start()
-  (ending, _) = sockets.until_signal([:int, :term, :hup], 30s, () => {
+  var meter = Meter.start(), ending: Ending? = none, failures = List<Text>()
+  _ = sockets.until_signal([:int, :term, :hup], 30s, () => {
     command = start(program, arguments)
     ending = follow(command, edit meter, tick_ms, limit) catch e {
-      tasks.uncanceled(20s, () => stop_family(command, edit meter))
-      fail e
+      failures.push("the recording was cut short: {e}")
+      none
     }
 
-    tasks.uncanceled(20s, () => stop_family(command, edit meter))
-    ending
+    tasks.uncanceled(20s, () => stop_family(command, edit meter)) catch e {
+      failures.push("can't stop the recorded program's processes: {e}")
+    }
   })
 
   seen = meter.script(tick_ms)
   Recording {
     script: orphans.with_parents(seen, meter.exit_ticks()),
     ending,
+    failures,
     has_missed_traffic: meter.has_missed_traffic,
     inferred_parents: seen.roles[1..].count(role => role.parent is none),
   }
@@ -107,9 +110,7 @@ fn stop_family(command: exec.Child, edit meter: Meter) {
     if children.is_empty() { return }
 
     waited = Clock.monotonic() - began
-    if waited > grace + 5s {
-      fail error.other("can't stop the recorded program's processes")
-    }
+    if waited > grace + 5s { fail error.other("some are left after SIGKILL") }
 
     // A child keeps its pid until it's collected. If a signal fails, the wait above runs out.
     for pid in children {
