@@ -70,6 +70,10 @@ with playing(family) as (player, folder, memory_cap, disk_cap):
 # However playback ends, no actor is left.
 for victim, sent, code in [
     ("player", signal.SIGTERM, -signal.SIGTERM),
+    ("player", signal.SIGINT, -signal.SIGINT),
+    ("player", signal.SIGHUP, -signal.SIGHUP),
+    ("player", signal.SIGQUIT, -signal.SIGQUIT),
+    ("player", signal.SIGXCPU, -signal.SIGXCPU),
     ("player", signal.SIGKILL, -signal.SIGKILL),
     ("actor", signal.SIGKILL, 1),
 ]:

@@ -43,19 +43,19 @@ def logged(log, event):
 
 
 draw, runs = random.Random(1), []
-for case in range(12):
+for case in range(13):
     log, code = f"log{case}", [None, None, 0, 7][case % 4]  # `code` is the command's early exit.
     members = [
         (draw.randrange(at) if at else None, draw.choice(["leaves", "waits", "stays"]))
         for at in range(draw.randint(2, 7))
     ]
     open(log, "w").close()
-    sent = draw.choice([signal.SIGTERM, signal.SIGHUP, signal.SIGINT]) if case % 4 == 0 else None
+    sent = [signal.SIGINT, signal.SIGHUP, signal.SIGQUIT, signal.SIGTERM][case // 4] \
+        if case % 4 == 0 else None
     recorder = subprocess.Popen(
         [PROGRAM, "record", "-o", f"{log}.json", "--tick-ms", draw.choice(["10", "700", "60000"]),
          *([] if sent else ["--for", "4s"]),
-         sys.executable, "-Sc", FAMILY, json.dumps([log, members, code])],
-        preexec_fn=lambda: sent and signal.signal(sent, signal.SIG_DFL))
+         sys.executable, "-Sc", FAMILY, json.dumps([log, members, code])])
     wait_until(lambda: len(logged(log, "born")) == len(members) - (code is not None))
     if sent:
         recorder.send_signal(sent)

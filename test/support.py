@@ -12,6 +12,10 @@ PROGRAM = os.environ["PROGRAM"]
 WORKLOAD = [sys.executable, os.path.join(os.path.dirname(os.path.abspath(__file__)), "workload.py")]
 MIB = 1 << 20
 
+# A background job starts with these ignored, which the program would inherit and respect.
+for ignored in (signal.SIGINT, signal.SIGHUP, signal.SIGQUIT):
+    signal.signal(ignored, signal.SIG_DFL)
+
 
 def standin(*arguments, code=0, **options):
     done = subprocess.run(
