@@ -179,7 +179,7 @@ fn load_recording_of(script: Script, path: Path) -> Script {
 
 // Lets playback clean up after a signal, and then ends by that signal, as a shell expects.
 fn interruptible<E>(work: fn() fails E) {
-  (_, received) = sockets.until_signal([:int, :term, :hup], 10s, work)
+  (_, received) = sockets.until_signal(recorder.stop_signals, 10s, work)
   if received is some(signal) { Signals.exit_with_signal(signal) }
 }
 

@@ -10,6 +10,8 @@ import ./orphans
 import ./zombies { Ending }
 import ./scripts { Script, TickMs }
 
+pub const stop_signals: List<unix.SignalKind> = [:int, :term, :hup, :quit, :xcpu]
+
 // How long the family gets to exit after SIGTERM, when a recording is stopped early.
 const grace = 2s
 
@@ -32,7 +34,7 @@ pub fn record(program: Setting, arguments: [Text], tick_ms: TickMs, limit: Durat
   claim after Meter.sample(_, _, _) returned _ { Meter.script called }
 
   var meter = Meter.start(), ending: Ending? = none, failures = List<Text>()
-  _ = sockets.until_signal([:int, :term, :hup], 30s, () => {
+  _ = sockets.until_signal(stop_signals, 30s, () => {
     command = start(program, arguments)
     ending = follow(command, edit meter, tick_ms, limit) catch e {
       failures.push("the recording was cut short: {e}")
