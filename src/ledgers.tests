@@ -38,6 +38,15 @@ test "a parent that never gets its child's totals still has its later work count
   expect writes(script.roles[0]) == [0, 0, 0, 7]
 }
 
+test "an orphan's work isn't counted again under a subreaper that collects it" {
+  (shell, wrapper, worker) = (process(11, 10), process(12, 11), process(13, 12, 100))
+  script = script_of([
+    [process(10, recorder), shell, wrapper, worker],
+    [process(10, recorder, 105), shell],
+  ])
+  expect script.roles.map(writes) == [[0, 5], [0, 0], [0], [100]]
+}
+
 test "an orphan keeps the parent that it was born to" {
   script = script_of([[process(10, recorder), process(11, 10)], [process(11, recorder)]])
   expect script.roles.map(role => (role.parent, role.end)) == [(none, 1), (some(0), 2)]
