@@ -19,8 +19,11 @@ pub type Event =
 
 pub type Lateness = Int where 0 <= it <= 2
 
+pub type Quirk = plain | adopts_orphans
+
 pub data Process {
   reading: Reading,
+  quirk: Quirk,
   born_to: Int?,               // a position in the kernel's processes
   is_listed: Bool = true,      // It hasn't been collected.
   unsampled_work: Amount = 0,  // its own, and what the children that it collected left
@@ -34,6 +37,7 @@ pub data Sighting { tick: Int, was_orphan: Bool }
 pub data Sample { readings: List<Reading>, until: Int }
 
 pub data Kernel {
+  quirks: List<Quirk>,  // of the first processes to be born
   processes: List<Process> = [],  // all that there have been, in order of birth
   samples: List<Sample> = [],
   now: Int = 0,
@@ -43,8 +47,8 @@ pub data Kernel {
 }
 
 // Starts one command, and ends with a sample.
-pub fn Kernel.after(events: [Event]) -> Kernel {
-  var kernel = Kernel {}
+pub fn Kernel.after(events: [Event], quirks: [Quirk]) -> Kernel {
+  var kernel = Kernel { quirks }
   kernel.fork(none)
   for event in events { kernel.apply(event) }
   kernel.sample(1, false)
@@ -102,7 +106,8 @@ fn Kernel.fork(edit self, parent: Int?) {
     memory_bytes: 1 + @processes.size,  // This tells the processes apart in a script.
   }
 
-  @processes.push(Process { reading, born_to: parent })
+  quirk = @quirks.get(@processes.size) else :plain
+  @processes.push(Process { reading, quirk, born_to: parent })
 }
 
 fn Kernel.work(edit self, at: Int, amount: Amount) {
@@ -117,7 +122,13 @@ fn Kernel.exit(edit self, at: Int) {
   @processes[at].reading.has_exited = true
   @processes[at].exit_tick = @now
   orphans = @children_of(@processes[at].reading.birth.pid)
-  for orphan in orphans { @processes[orphan].reading.parent_pid = recorder }
+  for orphan in orphans { @processes[orphan].reading.parent_pid = @adopter_above(at) }
+}
+
+fn Kernel.adopter_above(self, at: Int) -> Int {
+  pid = @processes[at].reading.parent_pid
+  parent = @with_pid(pid) else return recorder
+  if @processes[parent].quirk is :adopts_orphans { pid } else { @adopter_above(parent) }
 }
 
 // The recorder collects its own children only as it samples.

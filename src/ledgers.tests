@@ -1,5 +1,5 @@
 import random
-import ./kernel { Event, Kernel, pid_limit, recorder }
+import ./kernel { Event, Kernel, Quirk, pid_limit, recorder }
 import ./orphans
 
 fn process(pid: Int, parent_pid: Int, written: Amount = 0, time: Int = 0) -> Reading {
@@ -87,11 +87,16 @@ test "a late sample is spread over the ticks that it covers" {
   expect script.roles[0].usage_at(each(0..3)) == Usage { memory_bytes: 50, write_bytes: 30 }
 }
 
-// Records a modeled family, and compares the script with what really happened.
-fn check_recording(events: [Event]) {
-  truth = Kernel.after(events)
+fn ledger_of(truth: Kernel) -> Ledger {
   var ledger = Ledger.new()
   for sample in truth.samples { ledger.add_sample(sample.readings, sample.until) }
+  ledger
+}
+
+// Records a modeled family, and compares the script with what really happened.
+fn check_recording(events: [Event]) {
+  truth = Kernel.after(events, [])
+  ledger = ledger_of(truth)
   script = ledger.script(100, pid_limit) else panic("there's a process")
 
   everyone = List.filled_by(truth.processes.size, at => Int(at))
@@ -115,7 +120,10 @@ fn check_recording(events: [Event]) {
     if not is_ambiguous { expect role.parent == parent }
   }
 
-  // All of the family's work is counted exactly once.
+  check_counted_once(truth, recording)
+}
+
+fn check_counted_once(truth: Kernel, recording: Script) {
   done = truth.processes.sum(real => real.reading.own_cpu_us)
   counted = recording.roles.flat_map(ticks_of)
   expect counted.sum(tick => tick.cpu_us) == done
@@ -135,9 +143,9 @@ test "each process keeps its parent, its order of birth and its own work" (event
 }
 
 // Generated lists are seldom long enough for a pid to be used again.
-test "so does each process of a long, busy family" (seed: u64) {
+fn busy_events(seed: u64) -> List<Event> {
   var rng = random.new(seed)
-  check_recording(List.filled_by(150, _ => {
+  List.filled_by(150, _ => {
     who = u8(rng.below(256))
     match rng.below(12) {
       0..=3 => Event.fork(who)
@@ -147,5 +155,29 @@ test "so does each process of a long, busy family" (seed: u64) {
       10 => :pause
       else => :sample(rng.below(3), rng.below(2) == 0)
     }
-  }))
+  })
+}
+
+test "so does each process of a long, busy family" (seed: u64) {
+  check_recording(busy_events(seed))
+}
+
+fn recording_of(truth: Kernel) -> Script {
+  ledger_of(truth).script(100, pid_limit) else panic("there's a process")
+}
+
+// A third of the processes have the quirk. It takes many families to meet the cases where it
+// matters.
+fn families_with(quirk: Quirk, seed: u64) -> List<Kernel> {
+  var rng = random.new(seed)
+  List.filled_by(20, _ => {
+    quirks = List.filled_by(100, _ => if rng.below(3) == 0 { quirk } else { Quirk.plain })
+    Kernel.after(busy_events(u64(rng.below(1 << 30))), quirks)
+  })
+}
+
+test "work is counted once, whoever adopts the orphans" (seed: u64) {
+  for truth in families_with(:adopts_orphans, seed) {
+    check_counted_once(truth, recording_of(truth))
+  }
 }
