@@ -22,6 +22,18 @@ pub fn Counter.counted(self) -> Amount { @highest + @new_repeats + @old_repeats 
 
 pub fn Counter.expect_repeat(edit self, amount: Amount) { @new_repeats += amount }
 
+// Moves the repeats that `total` doesn't show to a counter whose own total has risen enough.
+pub fn Counter.pass_repeats(edit self, total: Amount, edit heir: Counter, heirs_total: Amount) {
+  claim @counted() + heir.counted() == old (@counted() + heir.counted())
+
+  missing = @counted() - max(total, @highest)
+  moved = max(min(missing, heirs_total - heir.counted()), 0)
+  old_moved = min(moved, @old_repeats)
+  @old_repeats -= old_moved
+  @new_repeats -= moved - old_moved
+  heir.expect_repeat(moved)
+}
+
 // Returns the new work. A total that falls, as when it can't be read for a moment, adds none.
 pub fn Counter.advance(edit self, total: Amount) -> Amount {
   claim result == max(total - old (@highest + @new_repeats + @old_repeats), 0)

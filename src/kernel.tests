@@ -37,7 +37,7 @@ pub data Sighting { tick: Int, was_orphan: Bool }
 pub data Sample { readings: List<Reading>, until: Int }
 
 pub data Kernel {
-  quirks: List<Quirk>,  // of the first processes to be born
+  quirks: List<Quirk>,            // of the first processes to be born
   processes: List<Process> = [],  // all that there have been, in order of birth
   samples: List<Sample> = [],
   now: Int = 0,

@@ -52,7 +52,7 @@ pub fn Ledger.new() -> Ledger { Ledger {} }
 pub fn Ledger.add_sample(edit self, readings: [Reading], until: Tick) {
   require until > @now
 
-  @close_accounts_except(Set.of(readings.map(reading => reading.birth)))
+  @close_accounts_except(Map.of(readings, reading => (reading.birth, reading)))
   for reading in readings {
     if not @accounts.has(reading.birth.pid) { @open_account(reading) }
     edit account = @accounts.get(reading.birth.pid) else panic("the account is open")
@@ -68,7 +68,7 @@ pub fn Ledger.add_sample(edit self, readings: [Reading], until: Tick) {
 }
 
 // Children go first, so that what they leave is passed on if their parent has gone too.
-fn Ledger.close_accounts_except(edit self, listed: Set<Birth>) {
+fn Ledger.close_accounts_except(edit self, listed: Map<Birth, Reading>) {
   pids = @accounts.keys()
   for pid in reverse pids {
     account = @accounts.get(pid) else panic("the pid is a key")
@@ -77,7 +77,25 @@ fn Ledger.close_accounts_except(edit self, listed: Set<Birth>) {
     if edit @accounts.get(account.parent_pid) is some(parent) { parent.collect(account) }
   }
 
+  for pid in reverse pids { @pass_repeats_up(pid, listed) }
   @accounts.retain((_, account) => listed.has(@lives[account.life].birth))
+}
+
+// A process that has gone may have outlived its parent for a moment, and been collected by a
+// subreaper further up. So a repeat that hasn't come is looked for in each ancestor, nearest first.
+fn Ledger.pass_repeats_up(edit self, pid: Int, listed: Map<Birth, Reading>) {
+  var account = @accounts.get(pid) else panic("the pid is a key")
+  reading = listed.get(@lives[account.life].birth) else return
+  var below = account
+  while edit @accounts.get(below.parent_pid) is some(ancestor) and ancestor.life < below.life {
+    if listed.get(@lives[ancestor.life].birth) is some(theirs) {
+      account.pass_repeats(reading, edit ancestor, theirs)
+    }
+
+    below = ancestor
+  }
+
+  @accounts[pid] = account
 }
 
 fn Ledger.open_account(edit self, reading: Reading) {
@@ -96,6 +114,12 @@ fn Account.collect(edit self, child: Account) {
   @children_cpu.expect_repeat(child.own_cpu.counted() + child.children_cpu.counted())
   @reads.expect_repeat(child.reads.counted())
   @writes.expect_repeat(child.writes.counted())
+}
+
+fn Account.pass_repeats(edit self, own: Reading, edit heir: Account, theirs: Reading) {
+  @children_cpu.pass_repeats(own.children_cpu_us, edit heir.children_cpu, theirs.children_cpu_us)
+  @reads.pass_repeats(own.read_bytes, edit heir.reads, theirs.read_bytes)
+  @writes.pass_repeats(own.write_bytes, edit heir.writes, theirs.write_bytes)
 }
 
 fn Account.advance(edit self, reading: Reading, ticks: Int) -> Usage {
