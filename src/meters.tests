@@ -72,3 +72,22 @@ test "an orphan is seen in the same sample as its parent's exit" {
   expect orphans.with_parents(meter.script(100), meter.exit_ticks()).roles.map(role => role.parent)
     == [none, 0, 1]
 }
+
+fn set_written(pid: Int, bytes: Int) {
+  Fs.files["/proc/{pid}/io"] = "rchar: 0\nwchar: {bytes}\n".into_bytes()
+}
+
+test "a child's traffic is counted once, however long its parent's is hidden" {
+  var meter = meter_of_pair()
+  set_written(11, 100)
+  _ = meter.sample(2, _ => {})
+  set_children(10, "")
+  _ = Fs.files.swap_remove("/proc/11/stat")
+  for until in 3..6 {
+    _ = meter.sample(until, _ => {})
+  }
+
+  set_written(10, 107)
+  _ = meter.sample(6, _ => {})
+  expect meter.script(100).roles.map(role => role.peak(:writes)) == [7, 100]
+}
