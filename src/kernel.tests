@@ -19,7 +19,7 @@ pub type Event =
 
 pub type Lateness = Int where 0 <= it <= 2
 
-pub type Quirk = plain | adopts_orphans
+pub type Quirk = plain | adopts_orphans | hides_traffic
 
 pub data Process {
   reading: Reading,
@@ -53,6 +53,12 @@ pub fn Kernel.after(events: [Event], quirks: [Quirk]) -> Kernel {
   for event in events { kernel.apply(event) }
   kernel.sample(1, false)
   kernel
+}
+
+// Has every process exit, and takes a last sample.
+pub fn Kernel.run_out(edit self) {
+  while @pick(0, has_exited: false) is some(at) { @exit(at) }
+  @sample(1, false)
 }
 
 fn Kernel.apply(edit self, event: Event) {
@@ -148,12 +154,21 @@ fn Kernel.sample(edit self, ticks: Int, youngest_first: Bool) {
   while not waiting.is_empty() {
     at = waiting.remove(if youngest_first { waiting.size - 1 } else { 0 })
     waiting.append(@children_of(@processes[at].reading.birth.pid))
-    readings.push(@processes[at].reading)
+    readings.push(@processes[at].as_shown())
     @processes[at].be_sampled(@now, ticks)
   }
 
   @now += ticks
   @samples.push(Sample { readings, until: @now })
+}
+
+// The recorder learns even hidden traffic by collecting the process.
+fn Process.as_shown(self) -> Reading {
+  if @quirk is not :hides_traffic or (@reading.has_exited and @reading.parent_pid == recorder) {
+    return @reading
+  }
+
+  Reading { ..@reading, read_bytes: 0, write_bytes: 0 }
 }
 
 fn Process.be_sampled(edit self, now: Int, ticks: Int) {

@@ -181,3 +181,11 @@ test "work is counted once, whoever adopts the orphans" (seed: u64) {
     check_counted_once(truth, recording_of(truth))
   }
 }
+
+test "work is counted once in the end, whoever hides its traffic" (seed: u64) {
+  var families = families_with(:hides_traffic, seed)
+  for edit truth in families {
+    truth.run_out()
+    check_counted_once(truth, recording_of(truth))
+  }
+}
