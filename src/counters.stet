@@ -34,7 +34,7 @@ pub fn Counter.pass_repeats(edit self, total: Amount, edit heir: Counter, heirs_
   heir.expect_repeat(moved)
 }
 
-// Returns the new work. A total that falls, as when it can't be read for a moment, adds none.
+// Returns the new work. A total that falls, as when a thread exits, adds none.
 pub fn Counter.advance(edit self, total: Amount) -> Amount {
   claim result == max(total - old (@highest + @new_repeats + @old_repeats), 0)
   claim @highest == max(old @highest, total)

@@ -168,7 +168,7 @@ fn Process.as_shown(self) -> Reading {
     return @reading
   }
 
-  Reading { ..@reading, read_bytes: 0, write_bytes: 0 }
+  Reading { ..@reading, read_bytes: 0, write_bytes: 0, is_traffic_known: false }
 }
 
 fn Process.be_sampled(edit self, now: Int, ticks: Int) {

@@ -15,6 +15,7 @@ pub data Reading {
   children_cpu_us: Amount = 0,  // of the children that it has collected
   read_bytes: Amount = 0,       // including those children's
   write_bytes: Amount = 0,      // likewise
+  is_traffic_known: Bool = true,
   memory_bytes: Amount = 0,
 }
 
@@ -57,7 +58,10 @@ pub fn Ledger.add_sample(edit self, readings: [Reading], until: Tick) {
     if not @accounts.has(reading.birth.pid) { @open_account(reading) }
     edit account = @accounts.get(reading.birth.pid) else panic("the account is open")
     account.parent_pid = reading.parent_pid
-    if account.has_exited { continue }
+    if account.has_exited {
+      @lives[account.life].add_to_last_tick(account.advance(reading, 1))
+      continue
+    }
 
     account.has_exited = reading.has_exited
     if reading.has_exited { @lives[account.life].exit_tick = @now }
@@ -118,23 +122,38 @@ fn Account.collect(edit self, child: Account) {
 
 fn Account.pass_repeats(edit self, own: Reading, edit heir: Account, theirs: Reading) {
   @children_cpu.pass_repeats(own.children_cpu_us, edit heir.children_cpu, theirs.children_cpu_us)
+  if not own.is_traffic_known { return }
   @reads.pass_repeats(own.read_bytes, edit heir.reads, theirs.read_bytes)
   @writes.pass_repeats(own.write_bytes, edit heir.writes, theirs.write_bytes)
 }
 
 fn Account.advance(edit self, reading: Reading, ticks: Int) -> Usage {
   cpu_us = @own_cpu.advance(reading.own_cpu_us) + @children_cpu.advance(reading.children_cpu_us)
-  Usage {
-    cpu_us: cpu_us / ticks,
-    memory_bytes: reading.memory_bytes,
-    read_bytes: @reads.advance(reading.read_bytes) / ticks,
-    write_bytes: @writes.advance(reading.write_bytes) / ticks,
+  var per_tick = Usage { cpu_us: cpu_us / ticks, memory_bytes: reading.memory_bytes }
+
+  // A repeat can't be seen to come while the totals are hidden, so it mustn't expire then.
+  if reading.is_traffic_known {
+    per_tick.read_bytes = @reads.advance(reading.read_bytes) / ticks
+    per_tick.write_bytes = @writes.advance(reading.write_bytes) / ticks
   }
+
+  per_tick
 }
 
 fn Life.extend(edit self, per_tick: Usage, until: Tick) {
   if @stages.last()?.per_tick != per_tick { @stages.push(Stage { start: @end, per_tick }) }
   @end = until
+}
+
+// Hidden traffic may come to light only when its process is collected, long after it has exited.
+fn Life.add_to_last_tick(edit self, late: Usage) {
+  work = Usage { ..late, memory_bytes: 0 }
+  if work == (Usage {}) { return }
+
+  last = @stages.pop() else panic("a life has a stage")
+  if last.start < @end - 1 { @stages.push(last) }
+  per_tick = Usage.filled_by(resource => last.per_tick.amount(resource) + work.amount(resource))
+  @stages.push(Stage { start: @end - 1, per_tick })
 }
 
 // Within one hundredth of a second, pids give the order. They start again after `pid_limit`.

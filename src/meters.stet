@@ -52,6 +52,7 @@ pub fn Meter.sample(edit self, until: Tick, collect: fn(Int) fails error.Error) 
       traffic = procfs.traffic_gained(() => collect(reading.birth.pid))
       reading.read_bytes = traffic.read_bytes
       reading.write_bytes = traffic.write_bytes
+      reading.is_traffic_known = true
     }
   }
 

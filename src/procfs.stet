@@ -64,6 +64,7 @@ pub fn look_at(pid: Int, page_bytes: Int) -> Sighting? {
     reading.read_bytes = traffic.read_bytes
     reading.write_bytes = traffic.write_bytes
   } else {
+    reading.is_traffic_known = false
     is_traffic_hidden = brief_reading(pid, page_bytes) is some(now) and now.memory_bytes > 0
   }
 
