@@ -5,6 +5,7 @@ import os
 import re
 import signal
 import subprocess
+import sys
 import time
 
 from support import MIB, PROGRAM, WORKLOAD, curve, processes, standin, stat, wait_until, with_stranger
@@ -50,6 +51,24 @@ standin("play", "startup", "--memory-cap", "100M", "--disk-cap", "10M")
 storm = "for i in $(seq 600); do head -c 1048576 /dev/zero > /dev/null; done"
 standin("record", "-o", "storm", "--tick-ms", "10", "sh", "-c", storm)
 assert round(total(processes("storm"), "write_bytes") / MIB) == 600
+
+# A server that leaves its children for Linux to collect keeps its own traffic.
+server = """
+import os, signal, time
+signal.signal(signal.SIGCHLD, signal.SIG_IGN)
+sink = os.open("/dev/null", os.O_WRONLY)
+for _ in range(15):
+    if os.fork() == 0:
+        os.write(sink, bytes(5 << 20))
+        time.sleep(0.25)
+        os._exit(0)
+    os.write(sink, bytes(1 << 20))
+    time.sleep(0.1)
+time.sleep(1)
+"""
+standin("record", "-o", "server", sys.executable, "-c", server)
+written = round(total(processes("server")[:1], "write_bytes") / MIB)
+assert written == 15, written
 
 # A time limit or a signal ends the whole family, and the recording is kept.
 service = ["sh", "-c", "sleep 60 & echo $! > new; mv new pid; wait"]
