@@ -19,7 +19,7 @@ pub type Event =
 
 pub type Lateness = Int where 0 <= it <= 2
 
-pub type Quirk = plain | adopts_orphans | hides_traffic
+pub type Quirk = plain | adopts_orphans | hides_traffic | ignores_children
 
 pub data Process {
   reading: Reading,
@@ -140,12 +140,15 @@ fn Kernel.adopter_above(self, at: Int) -> Int {
 // The recorder collects its own children only as it samples.
 fn Kernel.collect(edit self, at: Int) {
   dead = @processes[at]
-  edit parent = @processes[@with_pid(dead.reading.parent_pid) else return]
+  parent_at = @with_pid(dead.reading.parent_pid) else return
+  @processes[at].is_listed = false
+  edit parent = @processes[parent_at]
+  if parent.quirk is :ignores_children { return }
+
   parent.reading.children_cpu_us += dead.reading.own_cpu_us + dead.reading.children_cpu_us
   parent.reading.read_bytes += dead.reading.read_bytes
   parent.reading.write_bytes += dead.reading.write_bytes
   parent.unsampled_work += dead.unsampled_work
-  @processes[at].is_listed = false
 }
 
 // Parents are read before their children, but that needn't be in order of birth.

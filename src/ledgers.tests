@@ -189,3 +189,11 @@ test "work is counted once in the end, whoever hides its traffic" (seed: u64) {
     check_counted_once(truth, recording_of(truth))
   }
 }
+
+// In the tick that it exits, there's no telling whether a child outlived it.
+test "a command that ignores SIGCHLD keeps its own work while it lives" (seed: u64) {
+  truth = Kernel.after(busy_events(seed), [:ignores_children])
+  real = truth.processes[0]
+  alive = real.exit_tick else truth.now
+  expect ticks_of(recording_of(truth).roles[0])[..alive] == real.ticks[..alive]
+}
