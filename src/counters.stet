@@ -9,7 +9,7 @@ pub type Counter {
   highest: Amount = 0,
   new_repeats: Amount = 0,
   // A parent may be read just before it collects a child, so a repeat waits for one more sample.
-  // It can't wait for ever, since a parent that ignores SIGCHLD never gets its children's totals.
+  // It can't wait for ever, since a parent with SA_NOCLDWAIT never gets its children's totals.
   old_repeats: Amount = 0,
   // How far the kernel's rounding can hold the total back. That much of a repeat never expires.
   rounding: Amount,

@@ -106,13 +106,14 @@ fn Kernel.fork(edit self, parent: Int?) {
   }
 
   if @pids_this_time >= pid_limit / 2 { @pause() }
+  quirk = @quirks.get(@processes.size) else :plain
   reading = Reading {
     birth: Birth { pid: @last_pid, time: @time },
     parent_pid: parent.map(at => @processes[at].reading.birth.pid) else recorder,
+    ignores_children: quirk is :ignores_children,
     memory_bytes: 1 + @processes.size,  // This tells the processes apart in a script.
   }
 
-  quirk = @quirks.get(@processes.size) else :plain
   @processes.push(Process { reading, quirk, born_to: parent })
 }
 

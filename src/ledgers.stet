@@ -11,6 +11,7 @@ pub data Reading {
   birth: Birth,
   parent_pid: Int,
   has_exited: Bool = false,
+  ignores_children: Bool = false,  // It ignores SIGCHLD, so Linux drops its children's totals.
   own_cpu_us: Amount = 0,
   children_cpu_us: Amount = 0,  // of the children that it has collected
   read_bytes: Amount = 0,       // including those children's
@@ -24,6 +25,7 @@ type Account {
   life: Size,       // a position in the ledger's lives
   parent_pid: Int,  // the parent that it has now, and that will collect it
   has_exited: Bool = false,
+  ignores_children: Bool = false,
   own_cpu: Counter = Counter.new(),
   children_cpu: Counter = Counter.new(rounding: 20_000),  // user and system time, 10 ms each
   reads: Counter = Counter.new(),
@@ -58,6 +60,7 @@ pub fn Ledger.add_sample(edit self, readings: [Reading], until: Tick) {
     if not @accounts.has(reading.birth.pid) { @open_account(reading) }
     edit account = @accounts.get(reading.birth.pid) else panic("the account is open")
     account.parent_pid = reading.parent_pid
+    account.ignores_children = reading.ignores_children
     if account.has_exited {
       @lives[account.life].add_to_last_tick(account.advance(reading, 1))
       continue
@@ -78,7 +81,10 @@ fn Ledger.close_accounts_except(edit self, listed: Map<Birth, Reading>) {
     account = @accounts.get(pid) else panic("the pid is a key")
     if listed.has(@lives[account.life].birth) { continue }
     if not account.has_exited { @lives[account.life].exit_tick = @now }
-    if edit @accounts.get(account.parent_pid) is some(parent) { parent.collect(account) }
+    edit parent = @accounts.get(account.parent_pid) else continue
+    if not parent.is_still_ignoring(listed.get(@lives[parent.life].birth)) {
+      parent.collect(account)
+    }
   }
 
   for pid in reverse pids { @pass_repeats_up(pid, listed) }
@@ -112,6 +118,13 @@ fn Ledger.open_account(edit self, reading: Reading) {
 
   @accounts[reading.birth.pid] = Account { life: @lives.size, parent_pid: reading.parent_pid }
   @lives.push(Life { birth: reading.birth, parent, start: @now, end: @now })
+}
+
+fn Account.is_still_ignoring(self, latest: Reading?) -> Bool {
+  @ignores_children
+    and latest is some(reading)
+    and reading.ignores_children
+    and not reading.has_exited
 }
 
 fn Account.collect(edit self, child: Account) {

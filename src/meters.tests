@@ -16,7 +16,8 @@ fn set_children(pid: Int, children: Str) {
 }
 
 fn set_process(pid: Int, parent_pid: Int, born: Int, children: Str = "", state: Str = "S") {
-  stat = "{pid} (a) {state} {parent_pid} 1 1 0 -1 0 0 0 0 0 0 0 0 0 20 0 1 0 {born} 0 0 0\n"
+  stat =
+    "{pid} (a) {state} {parent_pid} 1 1 0 -1 0 0 0 0 0 0 0 0 0 20 0 1 0 {born}{" 0".repeat(12)}\n"
   Fs.files["/proc/{pid}/stat"] = stat.into_bytes()
   set_children(pid, children)
 }

@@ -9,6 +9,7 @@ import ./ledgers { Birth, Reading }
 import ./usage { Amount, kib }
 
 const us_per_clock_tick = 10_000  // USER_HZ is 100.
+const sigchld_bit = 1 << 16
 
 // What /proc/PID/stat says. Its memory is the resident size, and it has no file traffic.
 pub fn brief_reading(pid: Int, page_bytes: Int) -> Reading? {
@@ -25,6 +26,7 @@ fn parse_stat(pid: Int, stat: [u8], page_bytes: Int) -> Reading? {
     parent_pid: try number_at(fields, 4),
     // A process whose first thread has exited looks like a zombie while the others run on.
     has_exited: (fields[0].has('Z') or fields[0].has('X')) and (try number_at(fields, 20)) <= 1,
+    ignores_children: ((try number_at(fields, 33)) & sigchld_bit) != 0,
     own_cpu_us: try total_at(fields, [14, 15], us_per_clock_tick),
     children_cpu_us: try total_at(fields, [16, 17], us_per_clock_tick),
     memory_bytes: try total_at(fields, [24], page_bytes),
