@@ -39,3 +39,18 @@ def check_peak(work):
 
 check_peak("vfork(0.3)")
 check_peak("time.sleep(0.3)\nfor _ in range(100): fork(0, run_true)")
+
+# Children of every kind and length, from the first thread or another.
+check_peak("""
+time.sleep(0.3)
+draw = random.Random(1)
+kinds = [vfork, lambda wait: fork(wait, run_true), lambda wait: fork(wait, lambda: os._exit(0))]
+for _ in range(80):
+    start = threading.Thread(target=draw.choice(kinds), args=[draw.choice([0, 0.002, 0.03])])
+    if draw.random() < 0.5:
+        start.run()
+    else:
+        start.start()
+        start.join()
+    time.sleep(draw.random() / 100)
+""")
