@@ -3,7 +3,7 @@ import error
 import exec
 import unix
 import ./ledgers { Birth, Ledger, Reading }
-import ./procfs
+import ./procfs { Sighting }
 import ./scripts { Script, Tick, TickMs }
 
 pub type Meter {
@@ -31,7 +31,7 @@ pub fn Meter.children(self) -> List<Int> {
 }
 
 // Lists the whole family as it is now, with parents before their children.
-pub fn Meter.members(edit self) -> List<Birth> { @read_family().map(reading => reading.birth) }
+pub fn Meter.members(self) -> List<Birth> { @find_family().map(sighting => sighting.reading.birth) }
 
 fn Meter.is_stranger(self, pid: Int) -> Bool {
   @strangers.any(
@@ -61,25 +61,39 @@ pub fn Meter.sample(edit self, until: Tick, collect: fn(Int) fails error.Error) 
   readings
 }
 
+// Memory is read once everyone has been found. Otherwise a parent could count a page in full, and
+// then fork a child that counts half of it.
+fn Meter.read_family(edit self) -> List<Reading> {
+  sightings = @find_family()
+  if sightings.any(sighting => sighting.is_traffic_hidden) { @has_missed_traffic = true }
+  borrowers = Set.of(sightings.flat_map(sighting => sighting.borrowers))
+  sightings.map(sighting => {
+    is_borrower = borrowers.has(sighting.reading.birth.pid)
+    memory_bytes = if is_borrower { 0 } else { sighting.memory_share(@page_bytes) }
+    Reading { ..sighting.reading, memory_bytes }
+  })
+}
+
 // A pid to read. `birth` is none if it was just listed as a child, and isn't from the last sample.
 data Lead { pid: Int, birth: Birth? = none }
 
-fn Meter.read_family(edit self) -> List<Reading> {
+fn Meter.find_family(self) -> List<Sighting> {
   var visited = Set<Int>()
   known = @family.map(birth => Lead { pid: birth.pid, birth })
-  var readings = @read_trees(known + @children().map(pid => Lead { pid }), edit visited)
+  var sightings = @read_trees(known + @children().map(pid => Lead { pid }), edit visited)
 
   // A member may have exited just now. Its orphans have to be in the sample that shows the exit, or
   // they would be given another parent.
-  if readings.any(reading => reading.has_exited) or known.any(lead => not visited.has(lead.pid)) {
-    readings.append(@read_trees(@children().map(pid => Lead { pid }), edit visited))
+  if sightings.any(sighting => sighting.reading.has_exited)
+      or known.any(lead => not visited.has(lead.pid)) {
+    sightings.append(@read_trees(@children().map(pid => Lead { pid }), edit visited))
   }
 
-  readings
+  sightings
 }
 
-fn Meter.read_trees(edit self, roots: [Lead], edit visited: Set<Int>) -> List<Reading> {
-  var waiting = Deque<Lead>(), readings = List<Reading>()
+fn Meter.read_trees(self, roots: [Lead], edit visited: Set<Int>) -> List<Sighting> {
+  var waiting = Deque<Lead>(), sightings = List<Sighting>()
   for lead in roots { waiting.push_back(lead) }
   while waiting.pop_front() is some(lead) {
     if visited.has(lead.pid) { continue }
@@ -89,12 +103,11 @@ fn Meter.read_trees(edit self, roots: [Lead], edit visited: Set<Int>) -> List<Re
     if lead.birth is some(birth) and birth != sighting.reading.birth { continue }
 
     visited.add(lead.pid)
-    if sighting.is_traffic_hidden { @has_missed_traffic = true }
-    readings.push(sighting.reading)
     for pid in sighting.children { waiting.push_back(Lead { pid }) }
+    sightings.push(sighting)
   }
 
-  readings
+  sightings
 }
 
 pub fn Meter.script(self, tick_ms: TickMs) -> Script {

@@ -48,9 +48,15 @@ fn labeled_number(text: [u8], label: Str) -> Int? {
   (try line.words().get(1)).to_int()
 }
 
-pub data Sighting { reading: Reading, children: List<Int>, is_traffic_hidden: Bool }
+pub data Sighting {
+  reading: Reading,
+  threads: List<Int>,
+  children: List<Int>,
+  borrowers: List<Int>,  // the children of vfork that are still running in this process's memory
+  is_traffic_hidden: Bool,
+}
 
-// Returns none if the process is gone.
+// Returns none if the process is gone. Its memory is only the resident size (see `memory_share`).
 pub fn look_at(pid: Int, page_bytes: Int) -> Sighting? {
   var reading = try brief_reading(pid, page_bytes)
   if reading.parent_pid == 0 { return none }  // It was collected during that read.
@@ -58,7 +64,6 @@ pub fn look_at(pid: Int, page_bytes: Int) -> Sighting? {
   thread_names = unless_hidden(() => io.list_names("/proc/{pid}/task")) else []
   threads = thread_names.filter_map(name => name.to_int())
   reading.own_cpu_us = max(reading.own_cpu_us, precise_cpu_us(pid, threads))
-  reading.memory_bytes = proportional_memory(pid, threads) else reading.memory_bytes
 
   var is_traffic_hidden = false
   if read_unless_hidden("/proc/{pid}/io") is some(text) {
@@ -70,8 +75,36 @@ pub fn look_at(pid: Int, page_bytes: Int) -> Sighting? {
     is_traffic_hidden = brief_reading(pid, page_bytes) is some(now) and now.memory_bytes > 0
   }
 
-  children = threads.flat_map(thread => numbers_in("/proc/{pid}/task/{thread}/children"))
-  Sighting { reading, children, is_traffic_hidden }
+  var children = List<Int>(), borrowers = List<Int>()
+  for thread in threads {
+    started = numbers_in("/proc/{pid}/task/{thread}/children")
+    if started.last() is some(youngest) and is_in_vfork(pid, thread, youngest) {
+      borrowers.push(youngest)
+    }
+
+    children.append(started)
+  }
+
+  Sighting { reading, threads, children, borrowers, is_traffic_hidden }
+}
+
+// Neither sign is enough alone. The thread may not be asleep, or another may be changing the sizes.
+fn is_in_vfork(pid: Int, thread: Int, child: Int) -> Bool {
+  // This names the kernel's function that the thread is asleep in, which differs between versions.
+  place = read_unless_hidden("/proc/{pid}/task/{thread}/wchan") else []
+  if ["kernel_clone", "_do_fork", "wait_for_vfork_done"].any(name => place.starts_with(name)) {
+    return true
+  }
+
+  // A child of plain fork has other sizes, since it starts with no pages of files.
+  sizes = read_unless_hidden("/proc/{child}/statm") else return false
+  read_unless_hidden("/proc/{pid}/statm") == sizes
+}
+
+// Returns the process's share of memory now, or its resident size if Linux hides that.
+pub fn Sighting.memory_share(self, page_bytes: Int) -> Amount {
+  pid = @reading.birth.pid
+  proportional_memory(pid, @threads) else brief_reading(pid, page_bytes)?.memory_bytes else 0
 }
 
 pub data Traffic { read_bytes: Amount, write_bytes: Amount }

@@ -41,7 +41,7 @@ pub fn record(program: Setting, arguments: [Text], tick_ms: TickMs, limit: Durat
       none
     }
 
-    tasks.uncanceled(20s, () => stop_family(command, edit meter)) catch e {
+    tasks.uncanceled(20s, () => stop_family(command, meter)) catch e {
       failures.push("can't stop the recorded program's processes: {e}")
     }
   })
@@ -96,7 +96,7 @@ fn follow(command: exec.Child, edit meter: Meter, tick_ms: TickMs, limit: Durati
 
 // Sends every member SIGTERM, and later kills each that's left as it becomes this program's child.
 // `exec.stop_adopted` would also stop the children that this program had from the start.
-fn stop_family(command: exec.Child, edit meter: Meter) {
+fn stop_family(command: exec.Child, meter: Meter) {
   // A family that can't be read still has to be stopped, which the loop below can do by itself.
   members = meter.members() catch _ { [] }
   for birth in members {
