@@ -11,8 +11,11 @@ listener = socket.socket(socket.AF_UNIX)
 listener.settimeout(30)
 listener.bind("cues")
 listener.listen()
-actor = subprocess.Popen([PROGRAM, "act", "--tick-ms=100", "--folder=."])
-line, _ = listener.accept()
+
+
+def start(tick_ms, **options):
+    started = subprocess.Popen([PROGRAM, "act", f"--tick-ms={tick_ms}", "--folder=."], **options)
+    return started, listener.accept()[0]
 
 
 def send(**cue):
@@ -27,6 +30,8 @@ def obey(**cue):
 def cpu_hundredths():
     return sum(map(int, stat(actor.pid)[11:13]))
 
+
+actor, line = start(100)
 
 # Memory is really taken, and really given back.
 obey(hold={})
@@ -58,8 +63,24 @@ before = cpu_hundredths()
 obey(perform={"cpu_us": 200_000})
 assert cpu_hundredths() - before >= 18
 
+# Nor is it added to its own tick's work, however much traffic there is.
+before = cpu_hundredths()
+obey(perform={"read_bytes": 4000 * MIB})
+asked = 2 * (cpu_hundredths() - before) + 10
+before = cpu_hundredths()
+obey(perform={"cpu_us": asked * 10_000, "read_bytes": 4000 * MIB})
+assert cpu_hundredths() - before <= asked * 1.1 + 2, (asked, cpu_hundredths() - before)
+
 # It leaves with its conductor, even in the middle of endless work.
 send(perform={"cpu_us": 1 << 53, "write_bytes": 1 << 53})
 wait_until(lambda: labeled(actor.pid, "io", "wchar:") > 400 * MIB)
+line.close()
+assert actor.wait(30) == 0
+
+# Three cores' work needs three threads, even in a long tick. The runtime has one of its own.
+actor, line = start(1200, env={"STET_CORES": "8"})
+send(perform={"cpu_us": 3_000_000})
+wait_until(lambda: cpu_hundredths() >= 50)
+assert labeled(actor.pid, "status", "Threads:") >= 4
 line.close()
 assert actor.wait(30) == 0
