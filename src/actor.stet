@@ -20,6 +20,7 @@ const longest_slice = Usage { cpu_us: 1_000_000, read_bytes: 256 * mib, write_by
 type Actor {
   conductor: net.Conn,
   tick_ms: TickMs,
+  core_count: Int,
   brood: Brood,
   scratch: Scratch,
   ballast: Ballast = Ballast.new(),
@@ -38,6 +39,7 @@ pub fn act(folder: Path, tick_ms: TickMs) {
     scratch: Scratch.create(folder),
     conductor: net.connect_at("{folder}/cues"),
     tick_ms,
+    core_count: cores.count(),
     brood: Brood.new(folder, tick_ms),
   }
 
@@ -80,10 +82,18 @@ fn Actor.hold(edit self, per_tick: Usage) {
 }
 
 fn Actor.work(edit self, per_tick: Usage) {
+  // The whole tick's work fits in the threads that it's given, unless the machine has no more
+  // cores.
+  claim before work_slice(_, threads, _, _, _) {
+    per_tick.cpu_us <= threads * old @tick_ms * 1000 or threads == old @core_count
+  }
+
   var left = Usage { ..per_tick, memory_bytes: 0 }
   while left != (Usage {}) and net.read_would_block(@conductor) {
     slice = left.at_most(longest_slice)
-    work_slice(slice, @scratch, @cpu_mark_us + slice.cpu_us, @tick_ms)
+    room_us = @tick_ms * 900  // A tenth of the tick is left for cues and sampling.
+    threads = slice.cpu_us.ceil_div(room_us).clamp(1, @core_count)
+    work_slice(slice, threads, @scratch, @cpu_mark_us + slice.cpu_us, room_us)
     @cpu_mark_us = cpu_used_us()
     left = Usage.filled_by(resource => left.amount(resource) - slice.amount(resource))
   }
@@ -93,9 +103,7 @@ fn Actor.work(edit self, per_tick: Usage) {
 
 // The first thread moves the data, and computes for as much of the tick as it can. Other threads
 // share what wouldn't fit.
-fn work_slice(slice: Usage, file: Scratch, goal_us: Int, tick_ms: TickMs) {
-  room_us = tick_ms * 900  // A tenth of the tick is left for cues and sampling.
-  threads = slice.cpu_us.ceil_div(room_us).clamp(1, cores.count())
+fn work_slice(slice: Usage, threads: Int, file: Scratch, goal_us: Int, room_us: Int) {
   cores.each(threads, thread => {
     if thread == 0 {
       file.write(slice.write_bytes)
