@@ -12,7 +12,7 @@ import ./cues { Cue }
 import ./footprint
 import ./scratch { Scratch }
 import ./scripts { TickMs }
-import ./usage { Amount, Usage, mib }
+import ./usage { Amount, Resource, Usage, mib }
 
 // An actor checks that its conductor is still there after at most this much work.
 const longest_slice = Usage { cpu_us: 1_000_000, read_bytes: 256 * mib, write_bytes: 256 * mib }
@@ -88,21 +88,34 @@ fn Actor.work(edit self, per_tick: Usage) {
     per_tick.cpu_us <= threads * old @tick_ms * 1000 or threads == old @core_count
   }
 
-  var left = Usage { ..per_tick, memory_bytes: 0 }
-  while left != (Usage {}) and net.read_would_block(@conductor) {
-    slice = left.at_most(longest_slice)
-    room_us = @tick_ms * 900  // A tenth of the tick is left for cues and sampling.
-    threads = slice.cpu_us.ceil_div(room_us).clamp(1, @core_count)
-    work_slice(slice, threads, @scratch, @cpu_mark_us + slice.cpu_us, room_us)
-    @cpu_mark_us = cpu_used_us()
+  room_us = @tick_ms * 900  // A tenth of the tick is left for cues and sampling.
+  threads = per_tick.cpu_us.ceil_div(room_us).clamp(1, @core_count)
+
+  // Each slice is the same share of every kind of work, and of the tick.
+  slices = slice_count(per_tick)
+  var left = per_tick
+  for slices_left in reverse 1..slices + 1 {
+    if not net.read_would_block(@conductor) { break }
+    slice = Usage.filled_by(resource => left.amount(resource) / slices_left)
     left = Usage.filled_by(resource => left.amount(resource) - slice.amount(resource))
+    goal_us = @cpu_mark_us + per_tick.cpu_us - left.cpu_us
+    work_slice(slice, threads, @scratch, goal_us, min(room_us / slices, slice.cpu_us))
   }
 
   @cpu_mark_us = cpu_used_us()  // An idle tick's overhead mustn't be taken off later work either.
 }
 
-// The first thread moves the data, and computes for as much of the tick as it can. Other threads
-// share what wouldn't fit.
+fn slice_count(per_tick: Usage) -> Int {
+  var count = 0
+  for resource in [Resource.processor, Resource.reads, Resource.writes] {
+    count = max(count, per_tick.amount(resource).ceil_div(longest_slice.amount(resource)))
+  }
+
+  count
+}
+
+// The first thread moves the data, and computes for as much of the slice as it can. Other threads
+// share what wouldn't fit in `room_us`.
 fn work_slice(slice: Usage, threads: Int, file: Scratch, goal_us: Int, room_us: Int) {
   cores.each(threads, thread => {
     if thread == 0 {
