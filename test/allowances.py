@@ -1,12 +1,15 @@
 #!/usr/bin/env python3
 """Compares the memory that the player takes for itself with what `show` allows for it."""
 import json
+import os
 import re
 import socket
 import subprocess
+import time
 
 from support import MIB, PROGRAM, labeled, process, save, standin
 
+os.nice(10)  # This keeps every core busy, and other tests are timed.
 listener = socket.socket(socket.AF_UNIX)
 listener.settimeout(30)
 listener.bind("cues")
@@ -35,4 +38,40 @@ def check_actor(cores):
     assert held <= allowed, (cores, held, allowed)
 
 
-check_actor(64)
+def tune(script, recording):
+    """Returns the most memory that the conducting process held, and the cap."""
+    cap, most = memory_cap(script), 0
+    save("recording", recording, tick_ms=10)
+    tuner = subprocess.Popen(
+        [PROGRAM, "tune", "script", "--against", "recording", "-o", "tuned", "--rounds", "1",
+         "--memory-cap", str(cap), "--disk-cap", "0"], stdout=subprocess.DEVNULL)
+    while tuner.poll() is None:
+        most = max(most, labeled(tuner.pid, "status", "VmHWM:") * 1024)
+        time.sleep(0.002)
+    assert tuner.returncode == 0
+    return most, cap
+
+
+def brief_processes(ticks):
+    return [process(None, tick + 1, (tick, {})) for tick in range(ticks) for _ in range(5)]
+
+
+def many_stages(ticks):
+    stages = [(tick, {"memory_bytes": 1_000_000 + tick}) for tick in range(ticks)]
+    return [process(None, ticks, *stages)] * 40
+
+
+def long_stages(ticks):
+    return [process(None, ticks, (0, {"memory_bytes": 1_000_000}))] * 40
+
+
+for cores in (1, 7, 14, 30, 64, 256):
+    check_actor(cores)
+
+# In whichever way a script grows, its cap grows at least as fast as the conductor does.
+for script, recording in [
+    (brief_processes, brief_processes), (many_stages, many_stages), (long_stages, many_stages)
+]:
+    (small, small_cap), (large, large_cap) = [tune(script(n), recording(n)) for n in (10, 400)]
+    allowed = large_cap - small_cap + MIB  # The caps are rounded.
+    assert large - small <= allowed, (script, large - small, allowed)
