@@ -10,6 +10,10 @@ const conductor_bytes = 16 * mib
 // three sets: the recorded, the best and the latest.
 const reading_bytes = 256
 
+// It also holds several copies of the script, and its text while that's read or saved.
+const role_bytes = 2 * kib
+const stage_bytes = 512
+
 // An actor goes round its scratch file as often as it has to, so heavy traffic needs little disk.
 const max_scratch_bytes = 8 * mib
 pub const block_bytes = 64 * kib
@@ -40,7 +44,9 @@ fn memory_of(role: Role, tick: Int) -> Size {
 
 fn conductor_base(script: Script) -> Size { conductor_bytes + script.tick_count() * reading_bytes }
 
-fn readings_of(role: Role) -> Size { (role.end - role.start) * reading_bytes }
+fn records_of(role: Role) -> Int {
+  role_bytes + role.stages.size * stage_bytes + (role.end - role.start) * reading_bytes
+}
 
 spec fn memory_at(script: Script, tick: Tick) -> Int {
   script.roles.sum(role => memory_of(role, tick))
@@ -49,7 +55,7 @@ spec fn memory_at(script: Script, tick: Tick) -> Int {
 spec fn disk_at(script: Script, tick: Tick) -> Int { script.roles.sum(role => disk_of(role, tick)) }
 
 spec fn conductor_memory(script: Script) -> Int {
-  conductor_base(script) + script.roles.sum(role => readings_of(role))
+  conductor_base(script) + script.roles.sum(role => records_of(role))
 }
 
 // In every tick, all of the processes together stay within the caps.
@@ -124,7 +130,7 @@ pub fn peak(script: Script) -> Footprint {
   }
 
   var conductor = i128(conductor_base(script))
-  for role in script.roles { conductor += readings_of(role) }
+  for role in script.roles { conductor += records_of(role) }
 
   Footprint { memory: conductor + most.memory, disk: most.disk }
 }

@@ -7,8 +7,9 @@ fn two_giants(second_start: Int) -> Footprint {
 }
 
 test "processes count together only if they overlap" {
-  expect two_giants(5) == Footprint { memory: 128 * mib + (10 + 10) * 256, disk: 8 * mib }
-  expect two_giants(4) == Footprint { memory: 240 * mib + (10 + 9) * 256, disk: 16 * mib }
+  roles = 2 * (2048 + 512)
+  expect two_giants(5) == Footprint { memory: 128 * mib + roles + (10 + 10) * 256, disk: 8 * mib }
+  expect two_giants(4) == Footprint { memory: 240 * mib + roles + (10 + 9) * 256, disk: 16 * mib }
 }
 
 test "a crowd of empty processes isn't free" {
