@@ -1,9 +1,10 @@
 #!/usr/bin/env python3
-"""Drafts an hour's recording, and records and plays a family of hundreds."""
+"""Drafts long recordings, and records and plays a family of hundreds."""
 import json
 import random
+import time
 
-from support import processes, standin
+from support import process, processes, save, standin
 
 noise = random.Random(1)
 stages = [
@@ -14,6 +15,16 @@ with open("hour", "w") as file:
     family = [{"start": 0, "end": len(stages), "stages": stages}] * 10
     file.write(json.dumps({"tick_ms": 100, "processes": family}))
 assert "10 processes and 120 stages" in standin("draft", "hour", "-o", "script").stdout
+
+# A day's service that runs a job each second.
+day = 864_000
+jobs = [process(0, start + 5, (start, {})) for start in range(0, day, 10)]
+save("day", [process(None, day, (0, {})), *jobs])
+began = time.monotonic()
+standin("show", "day")
+standin("draft", "day", "-o", "script")
+standin("play", "day", "--memory-cap", "1M", "--disk-cap", "0", code=1)
+assert time.monotonic() - began < 60
 
 standin("record", "-o", "crowd", "sh", "-c", "for i in $(seq 300); do sleep 3 & done; wait")
 assert len(processes("crowd")) >= 301
