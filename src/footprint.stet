@@ -48,11 +48,11 @@ fn records_of(role: Role) -> Int {
   role_bytes + role.stages.size * stage_bytes + (role.end - role.start) * reading_bytes
 }
 
-spec fn memory_at(script: Script, tick: Tick) -> Int {
+spec fn memory_at(script: Script, tick: Int) -> Int {
   script.roles.sum(role => memory_of(role, tick))
 }
 
-spec fn disk_at(script: Script, tick: Tick) -> Int { script.roles.sum(role => disk_of(role, tick)) }
+spec fn disk_at(script: Script, tick: Int) -> Int { script.roles.sum(role => disk_of(role, tick)) }
 
 spec fn conductor_memory(script: Script) -> Int {
   conductor_base(script) + script.roles.sum(role => records_of(role))
@@ -116,8 +116,11 @@ proof fn sums_under(held: [Usage?], roles: [Role], tick: Int) {
 pub fn peak(script: Script) -> Footprint {
   claim every caps: Caps { caps.cover(result) == stays_within(script, caps) }
 
-  var most = actors_at(script, 0)
-  for tick in 1..script.tick_count() {
+  tick_count = script.tick_count()
+  var start: Tick = 0, window = window_from(script, 0)
+  var most = window[0]
+  for tick in 1..tick_count {
+    invariant start <= tick <= start + window.size and is_window_of(script, start, window)
     invariant every past in 0..tick {
       memory_at(script, past) <= most.memory and disk_at(script, past) <= most.disk
     }
@@ -125,7 +128,13 @@ pub fn peak(script: Script) -> Footprint {
     invariant any past in 0..tick { memory_at(script, past) == most.memory }
     invariant any past in 0..tick { disk_at(script, past) == most.disk }
 
-    now = actors_at(script, tick)
+    if tick == start + window.size {
+      start = tick
+      window = window_from(script, tick)
+    }
+
+    now = window[tick - start]
+    prove now.memory == memory_at(script, tick) and now.disk == disk_at(script, tick)
     most = Footprint { memory: max(most.memory, now.memory), disk: max(most.disk, now.disk) }
   }
 
@@ -135,11 +144,46 @@ pub fn peak(script: Script) -> Footprint {
   Footprint { memory: conductor + most.memory, disk: most.disk }
 }
 
-fn actors_at(script: Script, tick: Tick) -> Footprint {
-  claim result.memory == memory_at(script, tick) and result.disk == disk_at(script, tick)
+// Ticks are added up this many at a time, so that a long script takes little time or memory.
+const window_ticks = 16_384
 
-  Footprint {
-    memory: script.roles.sum(role => i128(memory_of(role, tick))),
-    disk: script.roles.sum(role => i128(disk_of(role, tick))),
+spec fn is_window_of(script: Script, start: Int, window: [Footprint]) -> Bool {
+  every at in 0..window.size {
+    window[at].memory == memory_at(script, start + at)
+      and window[at].disk == disk_at(script, start + at)
+  }
+}
+
+// Returns what all of the actors need, in each of the next ticks.
+fn window_from(script: Script, start: Tick) -> List<Footprint> {
+  require start < script.tick_count()
+  claim result.size > 0 and is_window_of(script, start, result)
+
+  size = min(script.tick_count() - start, window_ticks)
+  var window = List.filled(size, Footprint { memory: 0, disk: 0 })
+  for index, role in script.roles {
+    invariant window.size == size and every at in 0..size {
+      window[at].memory == script.roles[..index].sum(elder => memory_of(elder, start + at))
+        and window[at].disk == script.roles[..index].sum(elder => disk_of(elder, start + at))
+    }
+
+    add_role(edit window, start, role)
+  }
+
+  window
+}
+
+fn add_role(edit window: [Footprint], start: Tick, role: Role) {
+  claim every at in 0..window.size {
+    window[at].memory == (old window)[at].memory + memory_of(role, start + at)
+      and window[at].disk == (old window)[at].disk + disk_of(role, start + at)
+  }
+
+  (first, end) = (max(role.start - start, 0), min(role.end - start, window.size))
+  if first >= end { return }
+
+  for at in first..end {
+    window[at].memory += memory_of(role, start + at)
+    window[at].disk += disk_of(role, start + at)
   }
 }
