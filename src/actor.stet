@@ -20,7 +20,7 @@ const longest_slice = Usage { cpu_us: 1_000_000, read_bytes: 256 * mib, write_by
 type Actor {
   conductor: net.Conn,
   tick_ms: TickMs,
-  core_count: Int,
+  core_count: footprint.ThreadCount,
   brood: Brood,
   scratch: Scratch,
   ballast: Ballast = Ballast.new(),
@@ -88,8 +88,13 @@ fn Actor.work(edit self, per_tick: Usage) {
     per_tick.cpu_us <= threads * old @tick_ms * 1000 or threads == old @core_count
   }
 
-  room_us = @tick_ms * 900  // A tenth of the tick is left for cues and sampling.
-  threads = per_tick.cpu_us.ceil_div(room_us).clamp(1, @core_count)
+  // And there are no more of them than the memory cap allows for.
+  claim before work_slice(_, threads, _, _, _) {
+    threads <= footprint.threads_for(per_tick.cpu_us, old @tick_ms)
+  }
+
+  room_us = footprint.room_us(@tick_ms)
+  threads = min(footprint.threads_for(per_tick.cpu_us, @tick_ms), @core_count)
 
   // Each slice is the same share of every kind of work, and of the tick.
   slices = slice_count(per_tick)

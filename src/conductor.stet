@@ -148,6 +148,8 @@ fn perform(script: Script, caps: Caps, edit cast: Cast) -> Performance {
     check_memory(readings, caps)
   }
 
+  prove script.roles[script.roles.size - 1].start < script.tick_count()
+  prove Cast.add.calls.size == script.roles.size
   dismiss_ended(script, script.tick_count(), edit cast)
   measured = meter.script(script.tick_ms)
   if not measured.has_family_of(script) {

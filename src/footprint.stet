@@ -1,9 +1,10 @@
 // How much memory and disk playback needs, and whether the recipient's caps allow that.
-import ./scripts { Role, Script, Tick }
+import ./scripts { Role, Script, Tick, TickMs }
 import ./usage { Amount, Usage, is_within, kib, mib }
 
 // Allowances for what the player uses besides what the stages ask for.
-const actor_bytes = 4 * mib
+const least_actor_bytes = 4 * mib  // This covers its first eight threads.
+const thread_bytes = 256 * kib
 const conductor_bytes = 16 * mib
 
 // The conductor keeps readings for each tick of each process, and of the whole family. Tuning holds
@@ -25,6 +26,22 @@ pub fn scratch_bytes(per_tick: Usage) -> Amount {
   min(max(per_tick.read_bytes, per_tick.write_bytes), max_scratch_bytes).round_up(block_bytes)
 }
 
+// How long a thread can work in one tick. A tenth is left for cues and sampling.
+pub fn room_us(tick_ms: TickMs) -> Int { tick_ms * 900 }
+
+const max_threads = 256  // This is the runtime's limit.
+pub type ThreadCount = Int where 1 <= it <= max_threads
+
+// How many threads an actor uses, on a machine with enough cores.
+pub fn threads_for(cpu_us: Amount, tick_ms: TickMs) -> ThreadCount {
+  cpu_us.ceil_div(room_us(tick_ms)).clamp(1, max_threads)
+}
+
+// An actor keeps the threads that it has started, so its busiest stage counts for its whole life.
+fn actor_bytes(role: Role, tick_ms: TickMs) -> Size {
+  least_actor_bytes + max(threads_for(role.peak(:processor), tick_ms) - 8, 0) * thread_bytes
+}
+
 // These are wide because a script that someone else wrote may ask for any amount.
 pub data Footprint { memory: i128, disk: i128 }
 
@@ -34,12 +51,14 @@ pub fn Caps.cover(self, footprint: Footprint) -> Bool {
   footprint.memory <= @memory and footprint.disk <= @disk
 }
 
-fn disk_of(role: Role, tick: Int) -> Size { scratch_bytes(role.usage_at(tick) else return 0) }
-
-// A scratch file counts as memory too, since it's in the page cache, or may be on a tmpfs.
-fn memory_of(role: Role, tick: Int) -> Size {
+spec fn disk_of(role: Role, tick: Int) -> Int {
   per_tick = role.usage_at(tick) else return 0
-  actor_bytes + per_tick.memory_bytes + scratch_bytes(per_tick)
+  scratch_bytes(per_tick)
+}
+
+spec fn memory_of(role: Role, tick: Int, tick_ms: TickMs) -> Int {
+  per_tick = role.usage_at(tick) else return 0
+  memory_held(per_tick, role, tick_ms)
 }
 
 fn conductor_base(script: Script) -> Size { conductor_bytes + script.tick_count() * reading_bytes }
@@ -49,7 +68,7 @@ fn records_of(role: Role) -> Int {
 }
 
 spec fn memory_at(script: Script, tick: Int) -> Int {
-  script.roles.sum(role => memory_of(role, tick))
+  script.roles.sum(role => memory_of(role, tick, script.tick_ms))
 }
 
 spec fn disk_at(script: Script, tick: Int) -> Int { script.roles.sum(role => disk_of(role, tick)) }
@@ -69,15 +88,24 @@ pub spec fn stays_within(script: Script, caps: Caps) -> Bool {
 // Whether actors that hold these usages at the same moment are within the caps. There's an item for
 // each of the script's roles, which is none if that role has no actor.
 pub spec fn is_room_for(held: [Usage?], script: Script, caps: Caps) -> Bool {
-  conductor_memory(script) + held.sum(actor => memory_held(actor)) <= caps.memory
+  held.size == script.roles.size
+    and conductor_memory(script) + all_memory_held(held, script.roles, script.tick_ms)
+      <= caps.memory
     and held.sum(actor => disk_held(actor)) <= caps.disk
 }
 
 spec fn disk_held(actor: Usage?) -> Int { scratch_bytes(actor else Usage {}) }
 
-spec fn memory_held(actor: Usage?) -> Int {
+// A scratch file counts as memory too, since it's in the page cache, or may be on a tmpfs.
+spec fn memory_held(actor: Usage?, role: Role, tick_ms: TickMs) -> Int {
   per_tick = actor else return 0
-  actor_bytes + per_tick.memory_bytes + scratch_bytes(per_tick)
+  actor_bytes(role, tick_ms) + per_tick.memory_bytes + scratch_bytes(per_tick)
+}
+
+spec fn all_memory_held(held: [Usage?], roles: [Role], tick_ms: TickMs) -> Int {
+  if held.is_empty() or held.size > roles.size { return 0 }
+  last = held.size - 1
+  all_memory_held(held[..last], roles, tick_ms) + memory_held(held[last], roles[last], tick_ms)
 }
 
 // There's room for actors that each hold no more than one and the same tick gives them.
@@ -92,24 +120,23 @@ pub proof fn room_under_tick(held: [Usage?], script: Script, caps: Caps, tick: I
 
   claim is_room_for(held, script, caps)
 
-  sums_under(held, script.roles, tick)
-  prove held.sum(actor => memory_held(actor)) <= memory_at(script, tick)
+  sums_under(held, script.roles, tick, script.tick_ms)
+  prove all_memory_held(held, script.roles, script.tick_ms) <= memory_at(script, tick)
 }
 
-proof fn sums_under(held: [Usage?], roles: [Role], tick: Int) {
-  require held.size == roles.size
+proof fn sums_under(held: [Usage?], roles: [Role], tick: Int, tick_ms: TickMs) {
+  require held.size <= roles.size
   require every at in 0..held.size {
     if held[at] is some(has) {
       roles[at].usage_at(tick) is some(may) and is_within(has, may)
     }
   }
 
-  claim held.sum(actor => memory_held(actor)) <= roles.sum(role => memory_of(role, tick))
-  claim held.sum(actor => disk_held(actor)) <= roles.sum(role => disk_of(role, tick))
+  claim all_memory_held(held, roles, tick_ms)
+    <= roles[..held.size].sum(role => memory_of(role, tick, tick_ms))
+  claim held.sum(actor => disk_held(actor)) <= roles[..held.size].sum(role => disk_of(role, tick))
 
-  if held.size > 0 {
-    sums_under(held[..held.size - 1], roles[..roles.size - 1], tick)
-  }
+  if held.size > 0 { sums_under(held[..held.size - 1], roles, tick, tick_ms) }
 }
 
 // Returns the smallest caps that the script can be played under.
@@ -161,29 +188,24 @@ fn window_from(script: Script, start: Tick) -> List<Footprint> {
 
   size = min(script.tick_count() - start, window_ticks)
   var window = List.filled(size, Footprint { memory: 0, disk: 0 })
-  for index, role in script.roles {
-    invariant window.size == size and every at in 0..size {
-      window[at].memory == script.roles[..index].sum(elder => memory_of(elder, start + at))
-        and window[at].disk == script.roles[..index].sum(elder => disk_of(elder, start + at))
-    }
-
-    add_role(edit window, start, role)
-  }
+  for role in script.roles { add_role(edit window, start, role, script.tick_ms) }
 
   window
 }
 
-fn add_role(edit window: [Footprint], start: Tick, role: Role) {
+fn add_role(edit window: [Footprint], start: Tick, role: Role, tick_ms: TickMs) {
   claim every at in 0..window.size {
-    window[at].memory == (old window)[at].memory + memory_of(role, start + at)
+    window[at].memory == (old window)[at].memory + memory_of(role, start + at, tick_ms)
       and window[at].disk == (old window)[at].disk + disk_of(role, start + at)
   }
 
   (first, end) = (max(role.start - start, 0), min(role.end - start, window.size))
   if first >= end { return }
 
+  own_bytes = actor_bytes(role, tick_ms)
   for at in first..end {
-    window[at].memory += memory_of(role, start + at)
-    window[at].disk += disk_of(role, start + at)
+    per_tick = role.usage_at(start + at) else panic("the tick is within the process's life")
+    window[at].memory += own_bytes + per_tick.memory_bytes + scratch_bytes(per_tick)
+    window[at].disk += scratch_bytes(per_tick)
   }
 }

@@ -24,3 +24,10 @@ test "huge demands can't wrap around to fit" {
 }
 
 expect scratch_bytes(Usage { read_bytes: 1 }) == 64 * kib
+
+test "a peak is found wherever it is in a long script" {
+  start = each(0, window_ticks - 1, window_ticks, 2 * window_ticks)
+  burst = steady(0, start, start + 1, Usage { write_bytes: mib })
+  roles = [steady(none, 0, 2 * window_ticks + 1, Usage {}), burst]
+  expect peak(Script { tick_ms: 100, roles }).disk == mib
+}

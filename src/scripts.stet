@@ -93,6 +93,8 @@ pub fn Role.mean(self, start: Tick, end: Tick) -> Usage {
 }
 
 pub fn Role.peak(self, resource: Resource) -> Amount {
+  claim every stage in @stages { stage.per_tick.amount(resource) <= result }
+
   @stages.map(stage => stage.per_tick.amount(resource)).max() else panic("a process has a stage")
 }
 
