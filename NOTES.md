@@ -4,13 +4,20 @@
 - **Is an inferred parent good enough for rule 2?** Sampling can't always meet that rule, since /proc
   forgets who started a process once that parent exits. If that happens before the child is first
   seen, `record` infers the parent, as below, and warns. Being sure would take tracing every fork,
-  which slows the program, or needs privileges.
+  which slows the program, or needs privileges. In `sleep 1; (daemon &)`, the daemon gets `sleep`.
+- **Should the memory cap be enforced by Linux?** It's kept by counting, with measured allowances
+  for the player, and checked at each tick's end. That leaves out the kernel's own memory, and reading
+  a file, which is done whole even if the script is then refused. A control group would cover those,
+  but the recipient would have to provide one.
+- **Is the mean the right memory for a merged stage?** It gives the closest curve, but a peak can be
+  lost once a process has more changes than `--stages`. The maximum would never undersize a machine.
 - **Should the stand-in run faster on a faster processor?** The spec asks that the readings match,
   so a stage asks for processor *time*, and not for a count of instructions. Playback shows whether
-  a machine has enough cores, memory and file bandwidth. It doesn't show how fast one core is.
+  a machine has enough cores and memory. It doesn't show how fast one core is.
 - **Is "file traffic" what a process asks for, or what reaches the drive?** It's taken as the bytes
   that pass through read and write calls, which don't depend on the recording machine's cache.
-  Linux counts pipes and terminals in those, and leaves out mapped files.
+  Linux counts pipes and terminals in those, and leaves out mapped files. Playback's traffic stays in
+  the page cache, so it can't show whether a drive is fast enough.
 - **Is the shape of a workload a secret too?** It's taken not to be. A script shows how many
   processes ran, when, and how hard they worked.
 
@@ -25,7 +32,8 @@
 ## Other rules
 - A process that lives and dies between two samples isn't recorded. Its processor time and traffic
   count as its parent's, as do a recorded child's last moments. Its memory is missed.
-- That work is lost if the parent ignores SIGCHLD, and so may be two ticks of the parent's traffic.
+- That work is lost if the parent ignores SIGCHLD. With SA_NOCLDWAIT, which /proc doesn't show, each
+  child may also cost its ancestors two ticks of their traffic.
 - A process that's already an orphan when it's first seen gets, of the older recorded processes, the
   eldest that exited in that tick, or else the eldest that's alive, or else the one that lived
   latest. That parent's life is extended, idle, to cover the birth.
@@ -33,17 +41,22 @@
 - A child that `standin` has from the start, such as `tee` in `2> >(tee log)`, isn't measured, waited
   for or stopped. But an orphan that it leaves can't be told from one of the family.
 - Memory is the proportional set size, so a shared page counts once. Where Linux hides that, as for
-  a set-user-ID program, it's the resident size. `record` warns if traffic was hidden.
-- A recording that's stopped early sends its family SIGTERM, and SIGKILL two seconds later.
-- If the recorded program fails, its recording is still saved, and `record` exits with 1.
+  a set-user-ID program, it's the resident size. `record` warns if traffic was hidden, and counts it
+  when the process is collected. A child of vfork has no memory until it runs its own program.
+- Processes are read one after another. So memory can dip in a tick in which a forked child comes or
+  goes, or rise in one in which a process that shared pages exits.
+- A recording that's stopped early sends its family SIGTERM, and SIGKILL two seconds later. Its last
+  tick counts as a whole one, however little of it had passed.
+- If the recorded program fails, its recording is still saved, and `record` exits with 1. Ending
+  because the recording was stopped isn't a failure.
 - A recording has the same format as a script, so it can be shown or played.
 - A stage holds the mean of its ticks, so too few stages flatten peaks. `draft` prints both peaks.
 - An error is a share of at least 1% of a core, 1 MiB or 64 KiB/s, so that idle curves match.
 - Tuning reduces the mean of the four curves' errors, from one playback each. After an adjustment
   that's dropped, or is over a cap and so isn't played, later ones are half as large.
-- The memory cap covers the stages, the scratch files, 4 MiB for each living process, and for the
-  conducting process 16 MiB and 256 bytes a reading. It leaves out the kernel's own memory, and
-  reading the script's file.
+- The memory cap covers the stages, the scratch files, and 4 MiB for each living process, with
+  256 KiB for each thread past eight that its busiest stage needs. For the conducting process it
+  covers 16 MiB, 2 KiB a process, 512 bytes a stage and 256 bytes a reading.
 - A process's scratch file is as large as one tick's traffic, in blocks of 64 KiB, up to 8 MiB. It's
   never synced.
 - A playing process adds up to 8 bytes of writes a tick, which shows only in a large idle family.
