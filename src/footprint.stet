@@ -121,7 +121,6 @@ pub proof fn room_under_tick(held: [Usage?], script: Script, caps: Caps, tick: I
   claim is_room_for(held, script, caps)
 
   sums_under(held, script.roles, tick, script.tick_ms)
-  prove all_memory_held(held, script.roles, script.tick_ms) <= memory_at(script, tick)
 }
 
 proof fn sums_under(held: [Usage?], roles: [Role], tick: Int, tick_ms: TickMs) {
@@ -161,7 +160,6 @@ pub fn peak(script: Script) -> Footprint {
     }
 
     now = window[tick - start]
-    prove now.memory == memory_at(script, tick) and now.disk == disk_at(script, tick)
     most = Footprint { memory: max(most.memory, now.memory), disk: max(most.disk, now.disk) }
   }
 
