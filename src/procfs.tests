@@ -44,3 +44,4 @@ expect parse_stat(42, ")S 0 1 1 0 1 0 0 0 0 0 0 0 0 -1 1 0 2 0 0 0 0 0 0 0 0 0 0
 
 expect labeled_number("Rss: 9 kB\nPss_Anon: 5 kB\nPss:   7 kB\n", "Pss:") == 7
 expect labeled_number("", "Pss:") is none
+expect labeled_number("rchar: -2", "rchar:") is none
