@@ -43,9 +43,9 @@ fn total_at(fields: [[u8]], numbers: [Int], unit: Int) -> Amount? {
 }
 
 // Finds the number in a line such as "Pss:  120 kB".
-fn labeled_number(text: [u8], label: Str) -> Int? {
+fn labeled_number(text: [u8], label: Str) -> Amount? {
   line = try text.split('\n').first_where(line => line.starts_with(label))
-  (try line.words().get(1)).to_int()
+  Amount.of(try (try line.words().get(1)).to_int())
 }
 
 pub data Sighting {
@@ -140,7 +140,7 @@ fn precise_cpu_us(pid: Int, threads: [Int]) -> Amount {
 fn proportional_memory(pid: Int, threads: [Int]) -> Amount? {
   for thread in threads {
     text = read_unless_hidden("/proc/{pid}/task/{thread}/smaps_rollup") else continue
-    if labeled_number(text, "Pss:") is some(size) { return size * kib }
+    if labeled_number(text, "Pss:") is some(size) { return Amount.of(try size.checked_mul(kib)) }
   }
 
   none
