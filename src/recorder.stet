@@ -46,7 +46,11 @@ pub fn record(program: Setting, arguments: [Text], tick_ms: TickMs, limit: Durat
     }
   })
 
-  seen = meter.script(tick_ms)
+  seen = meter.script(tick_ms) catch e {
+    failures.push("{e}")
+    fail error.other("{system.unquoted_line(failures.join("; "))}")
+  }
+
   Recording {
     script: orphans.with_parents(seen, meter.exit_ticks()),
     ending,
