@@ -1,5 +1,7 @@
 // These run main on a simulated machine. The scripts in test/ try what needs real processes.
+import json
 import server/scenarios { CommandResult, read_file, run_command, write_file }
+import ./samples { holding }
 
 const pair = `{"tick_ms":100,"processes":[{"start":0,"end":20,"stages":[`
   + `{"start":0,"per_tick":{"cpu_us":50000}},{"start":10,"per_tick":{"cpu_us":51000}}]},`
@@ -78,5 +80,87 @@ test "tune refuses another family's recording, and a script that's over a cap" w
     expect run_command("{tune_against} other").stderr.contains("wasn't drafted from")
     expect run_command("{tune_against} pair").stderr.contains("over the memory cap")
     expect read_file("tuned") is none
+  })
+}
+
+// Drafts processes that hold these many MiB in each second, and returns the report.
+fn draft_holding(mebibytes: [List<Int>], stages: Int) -> Text {
+  write_file("run", json.encode(holding(mebibytes)))
+  outcome = run_command("draft run -o script --stages {stages}")
+  expect outcome.exit_code == 0
+  outcome.stdout
+}
+
+test "a brief peak gets a stage of its own, and the memory cap covers it" with scenarios {
+  rhythm =
+    List.filled_by(25, tick => if tick == 18 { 600 } else if tick / 6 == 1 { 410 } else { 20 })
+  drafted = """
+    drafted 1 process and 3 stages over 25s
+    processor: 100.00% match
+      recorded  ▁▁▁▁▁▁▁▁▁▁▁▁▁▁▁▁▁▁▁▁▁▁▁▁▁  mean 0.00 cores, peak 0.00 cores
+      script    ▁▁▁▁▁▁▁▁▁▁▁▁▁▁▁▁▁▁▁▁▁▁▁▁▁  mean 0.00 cores, peak 0.00 cores
+    memory: 37.35% match
+      recorded  ▁▁▁▁▁▁▆▆▆▆▆▆▁▁▁▁▁▁█▁▁▁▁▁▁  mean 136.8 MiB, peak 600.0 MiB
+      script    ▃▃▃▃▃▃▃▃▃▃▃▃▃▃▃▃▃▃█▁▁▁▁▁▁  mean 136.8 MiB, peak 600.0 MiB
+    reads: 100.00% match
+      recorded  ▁▁▁▁▁▁▁▁▁▁▁▁▁▁▁▁▁▁▁▁▁▁▁▁▁  mean 0 B/s, peak 0 B/s
+      script    ▁▁▁▁▁▁▁▁▁▁▁▁▁▁▁▁▁▁▁▁▁▁▁▁▁  mean 0 B/s, peak 0 B/s
+    writes: 100.00% match
+      recorded  ▁▁▁▁▁▁▁▁▁▁▁▁▁▁▁▁▁▁▁▁▁▁▁▁▁  mean 0 B/s, peak 0 B/s
+      script    ▁▁▁▁▁▁▁▁▁▁▁▁▁▁▁▁▁▁▁▁▁▁▁▁▁  mean 0 B/s, peak 0 B/s
+    mean error: 15.66%
+
+    """
+  shown = """
+    1 process and 3 stages over 25s
+    process  parent  born  ends  stages  peak processor  peak memory  peak reads  peak writes
+    0        -       0s    25s   3       0.00 cores      600.0 MiB    0 B/s       0 B/s
+    playback needs --memory-cap 621M --disk-cap 0M
+
+    """
+  with_tool(() => {
+    expect draft_holding([rhythm], 3) == drafted
+    expect run_command("show script") == CommandResult { stdout: shown }
+    refusal = run_command("play script --memory-cap 500M --disk-cap 1M")
+    expect refusal.exit_code == 1 and refusal.stdout == "" and refusal.stderr.contains("621M")
+  })
+}
+
+// Returns the report's lines for the memory's match, the script's memory and the mean error.
+fn memory_lines(drafted: Str) -> Text {
+  lines = drafted.lines()
+  [lines[4], lines[6].trim(), lines[13]].join("; ")
+}
+
+test "a draft that needs all of its stages is the recording" with scenarios {
+  with_tool(() => {
+    expect memory_lines(draft_holding([[20, 20, 420, 20, 20]], 3))
+      == "memory: 100.00% match; script    ▁▁█▁▁  mean 100.0 MiB, peak 420.0 MiB; mean error: 0.00%"
+  })
+}
+
+test "a single stage holds the larger of its mean and its share of the family's peak"
+    with scenarios {
+  with_tool(() => {
+    expect memory_lines(draft_holding([[20, 20, 20, 420]], 1))
+      == "memory: 28.57% match; script    ████  mean 420.0 MiB, peak 420.0 MiB; mean error: 17.86%"
+    expect memory_lines(draft_holding([[300, 200, 10], [10, 200, 300], [40, 10, 40]], 1))
+      == "memory: 86.05% match; script    ███  mean 430.0 MiB, peak 430.0 MiB; mean error: 3.49%"
+  })
+}
+
+test "of two equal peaks, the first is kept" with scenarios {
+  shown = """
+    2 processes and 2 stages over 3s
+    process  parent  born  ends  stages  peak processor  peak memory  peak reads  peak writes
+    0        -       0s    3s    1       0.00 cores      100.0 MiB    0 B/s       0 B/s
+    1        0       0s    3s    1       0.00 cores      40.0 MiB     0 B/s       0 B/s
+    playback needs --memory-cap 165M --disk-cap 0M
+
+    """
+  with_tool(() => {
+    expect memory_lines(draft_holding([[100, 10, 10], [10, 10, 100]], 1))
+      == "memory: 57.14% match; script    ███  mean 140.0 MiB, peak 140.0 MiB; mean error: 10.71%"
+    expect run_command("show script") == CommandResult { stdout: shown }
   })
 }

@@ -12,6 +12,16 @@ pub fn solo(ticks: [Usage]) -> Script {
   Script { tick_ms: 100, roles: [Role { parent: none, start: 0, end: ticks.size, stages }] }
 }
 
+// A process and its children, which each hold these many MiB in each second.
+pub fn holding(mebibytes: [List<Int>]) -> Script {
+  roles = List.filled_by(mebibytes.size, at => {
+    alone = solo(mebibytes[at].map(size => Usage { memory_bytes: size * mib })).roles[0]
+    Role { ..alone, parent: if at == 0 { none } else { 0 } }
+  })
+
+  Script { tick_ms: 1000, roles }
+}
+
 pub type Level = Int where 0 <= it <= 3
 pub data Step { extra_ticks: Level, cpu: Level, memory: Level, reads: Level, writes: Level }
 

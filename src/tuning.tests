@@ -1,5 +1,5 @@
 import ./curves { Curves }
-import ./samples { solo }
+import ./samples { solo, steady }
 import ./usage { mib }
 
 // Plays on a machine that multiplies processor time by `factor`, and adds 3 MiB to each process.
@@ -37,4 +37,14 @@ test "a correction that overshoots is dropped, and a smaller one is tried" {
   expect not tuner.consider(trial_on(4, tuner.propose(recording), recording))
   expect tuner.consider(trial_on(4, tuner.propose(recording), recording))
   expect tuner.best.script == solo([Usage { cpu_us: 20_000 }])
+}
+
+test "a stage that holds the peak is aimed at the peak, and not at its mean" {
+  recording = solo([Usage { memory_bytes: 20 * mib }, Usage { memory_bytes: 420 * mib }])
+  tuner = Tuner.new(Trial { script: flat(420 * mib), measured: flat(422 * mib), error: 0 })
+  expect tuner.propose(recording) == flat(418 * mib)
+}
+
+fn flat(memory_bytes: Amount) -> Script {
+  Script { tick_ms: 100, roles: [steady(none, 0, 2, Usage { memory_bytes })] }
 }

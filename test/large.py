@@ -4,7 +4,7 @@ import json
 import random
 import time
 
-from support import process, processes, save, standin
+from support import MIB, process, processes, save, standin
 
 noise = random.Random(1)
 stages = [
@@ -15,6 +15,15 @@ with open("hour", "w") as file:
     family = [{"start": 0, "end": len(stages), "stages": stages}] * 10
     file.write(json.dumps({"tick_ms": 100, "processes": family}))
 assert "10 processes and 120 stages" in standin("draft", "hour", "-o", "script").stdout
+
+# An hour's rhythm has far more changes than stages, and its one higher peak is still kept.
+held = [420 if tick // 10 % 10 == 9 else 20 for tick in range(36_000)]
+held[20_050:20_052] = [600, 600]
+rhythm = [(tick, {"memory_bytes": size * MIB}) for tick, size in enumerate(held)]
+save("rhythm", [process(None, len(held), *rhythm)])
+assert "1 process and 100 stages" in standin("draft", "rhythm", "-o", "script").stdout
+shown = standin("show", "script").stdout
+assert "600.0 MiB" in shown and "--memory-cap 638M" in shown, shown
 
 # A day's service that runs a job each second.
 day = 864_000
