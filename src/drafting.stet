@@ -20,6 +20,11 @@ pub fn draft(recording: Script, max_stages: StageLimit) -> Script {
   claim is_same_family(result, recording)
   claim every role in result.roles { role.stages.size <= max_stages }
 
+  // A draft's peak memory is never below its recording's.
+  claim any top in 0..recording.tick_count() {
+    every tick in 0..recording.tick_count() { recording.memory_at(tick) <= result.memory_at(top) }
+  }
+
   roles = recording.roles.map(role => condense(role, recording.tick_ms, max_stages))
   Script { tick_ms: recording.tick_ms, roles }
 }

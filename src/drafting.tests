@@ -1,5 +1,5 @@
 import random
-import ./samples { Level, Sketch, family, solo }
+import ./samples { Level, Sketch, family, memory_curve, solo }
 import ./usage { Usage, mib }
 
 fn starts(ticks: [Usage], max_stages: StageLimit) -> List<Int> {
@@ -55,4 +55,25 @@ test "no detail is dropped while there's a stage to spare" (sketch: Sketch) {
   recording = family(sketch, [])
   wanted = draft(recording, recording.stage_count()).stage_count()
   for allowed in 1..=wanted { expect draft(recording, allowed).stage_count() == allowed }
+}
+
+test "every amount is its stage's mean, but for what's held in the peak tick" (
+  root: Sketch,
+  others: List<Sketch>,
+  extra: Level,
+) {
+  recording = family(root, others)
+  totals = memory_curve(recording)
+  top = totals.find_where(total => total == totals.max()) else panic("there's a tick")
+  for index, role in draft(recording, 1 + extra).roles {
+    recorded = recording.roles[index]
+    for at, stage in role.stages {
+      var wanted = recorded.mean(stage.start, role.stage_end(at))
+      if stage.start <= top < role.stage_end(at) and recorded.usage_at(top) is some(used) {
+        wanted.memory_bytes = max(wanted.memory_bytes, used.memory_bytes)
+      }
+
+      expect stage.per_tick == wanted
+    }
+  }
 }

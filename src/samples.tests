@@ -56,3 +56,11 @@ fn role_of(sketch: Sketch, parent: Size?, start: Tick) -> Role {
 
   Role { parent, start, end, stages }
 }
+
+// The whole family's memory in each tick, worked out in the plainest way.
+pub fn memory_curve(script: Script) -> List<Int> {
+  List.filled_by(
+    script.tick_count(),
+    tick => script.roles.sum(role => Int(role.usage_at(tick)?.memory_bytes else 0)),
+  )
+}

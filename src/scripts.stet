@@ -98,6 +98,11 @@ pub fn Role.peak(self, resource: Resource) -> Amount {
   @stages.map(stage => stage.per_tick.amount(resource)).max() else panic("a process has a stage")
 }
 
+// A process holds nothing outside its life.
+pub fn Role.memory_at(self, tick: Int) -> Amount { @usage_at(tick)?.memory_bytes else 0 }
+
+pub spec fn Script.memory_at(self, tick: Int) -> Int { @roles.sum(role => role.memory_at(tick)) }
+
 pub fn Script.tick_count(self) -> Tick {
   claim result > 0 and every role in @roles { role.end <= result }
 

@@ -1,5 +1,7 @@
 import ./curves { Curves }
-import ./samples { solo, steady }
+import ./drafting
+import ./footprint
+import ./samples { Level, Sketch, family, memory_curve, solo, steady }
 import ./usage { mib }
 
 // Plays on a machine that multiplies processor time by `factor`, and adds 3 MiB to each process.
@@ -47,4 +49,35 @@ test "a stage that holds the peak is aimed at the peak, and not at its mean" {
 
 fn flat(memory_bytes: Amount) -> Script {
   Script { tick_ms: 100, roles: [steady(none, 0, 2, Usage { memory_bytes })] }
+}
+
+// The rounds measure these many MiB too much in every process, which may be far more than an actor
+// needs for itself. Each is kept, which is the worst that the errors could do.
+test "whatever is measured, a tuned draft's memory cap covers its recording's peak" (
+  root: Sketch,
+  others: List<Sketch>,
+  extra: Level,
+  excesses: List<u8>,
+) {
+  recording = family(root, others)
+  peak = memory_curve(recording).max() else panic("there's a tick")
+  var script = drafting.draft(recording, 1 + extra)
+  for excess in excesses {
+    measured = Script {
+      ..script,
+      roles: script.roles.map(role => with_more_memory(role, Int(excess) * mib)),
+    }
+
+    script = Tuner.new(Trial { script, measured, error: 0 }).propose(recording)
+    expect footprint.peak(script).memory >= peak
+  }
+}
+
+fn with_more_memory(role: Role, bytes: Amount) -> Role {
+  stages = role.stages.map(stage => Stage {
+    ..stage,
+    per_tick: Usage { ..stage.per_tick, memory_bytes: stage.per_tick.memory_bytes + bytes },
+  })
+
+  Role { ..role, stages }
 }
