@@ -9,8 +9,6 @@
   for the player, and checked at each tick's end. That leaves out the kernel's own memory, and reading
   a file, which is done whole even if the script is then refused. A control group would cover those,
   but the recipient would have to provide one.
-- **Is the mean the right memory for a merged stage?** It gives the closest curve, but a peak can be
-  lost once a process has more changes than `--stages`. The maximum would never undersize a machine.
 - **Should the stand-in run faster on a faster processor?** The spec asks that the readings match,
   so a stage asks for processor *time*, and not for a count of instructions. Playback shows whether
   a machine has enough cores and memory. It doesn't show how fast one core is.
@@ -28,6 +26,8 @@
 4. An adjustment is kept only if it reduces the measured error.
 5. Work is counted once: a child's isn't counted again when its parent collects it.
 6. When playback ends, however it ends, none of its processes or scratch files are left.
+7. A draft's peak memory is never below its recording's. Once it's tuned, the memory cap that `show`
+   prints still isn't.
 
 ## Other rules
 - A process that lives and dies between two samples isn't recorded. Its processor time and traffic
@@ -50,7 +50,13 @@
 - If the recorded program fails, its recording is still saved, and `record` exits with 1. Ending
   because the recording was stopped isn't a failure.
 - A recording has the same format as a script, so it can be shown or played.
-- A stage holds the mean of its ticks, so too few stages flatten peaks. `draft` prints both peaks.
+- The *peak tick* is the first in which the whole recorded family's memory is highest. A stage that
+  covers it holds the larger of its mean memory and what its process was recorded with in that tick.
+  Every other amount is its stage's mean, so too few stages flatten the other peaks.
+- With `--stages` 3 or more, each process's mean memory stays as recorded, but for rounding. Where
+  that needs it, the ticks around the peak are kept apart, even from noise. With 1 or 2 it may rise.
+- `tune` aims the peak tick's stage at the same amount as `draft`. It may take off the player's own
+  memory, but never lowers it to more than 4 MiB below what was recorded in that tick.
 - An error is a share of at least 1% of a core, 1 MiB or 64 KiB/s, so that idle curves match.
 - Tuning reduces the mean of the four curves' errors, from one playback each. After an adjustment
   that's dropped, or is over a cap and so isn't played, later ones are half as large.

@@ -1,5 +1,6 @@
 // Reduces a recording to a compact script, by merging neighboring stages that are alike.
 import ./curves
+import ./peaks
 import ./scripts { Role, Script, Stage, Tick, TickMs, is_same_family }
 import ./usage { Resource }
 
@@ -25,24 +26,57 @@ pub fn draft(recording: Script, max_stages: StageLimit) -> Script {
     every tick in 0..recording.tick_count() { recording.memory_at(tick) <= result.memory_at(top) }
   }
 
-  roles = recording.roles.map(role => condense(role, recording.tick_ms, max_stages))
-  Script { tick_ms: recording.tick_ms, roles }
+  peak_tick = peaks.peak_tick(recording)
+  roles = recording.roles.map(role => condense(role, recording.tick_ms, max_stages, peak_tick))
+  proof peaks.sums_in_order(recording.roles, roles, peak_tick)
+  script = Script { tick_ms: recording.tick_ms, roles }
+  prove recording.memory_at(peak_tick) <= script.memory_at(peak_tick)
+  script
 }
 
-fn condense(role: Role, tick_ms: TickMs, max_stages: StageLimit) -> Role {
+fn condense(role: Role, tick_ms: TickMs, max_stages: StageLimit, peak_tick: Tick) -> Role {
   claim result.parent == role.parent and result.start == role.start and result.end == role.end
   claim result.stages.size <= max_stages
+  claim result.memory_at(peak_tick) >= role.memory_at(peak_tick)
+
+  var spans = merge_alike(spans_of(role, tick_ms), max_stages, fences: [])
+
+  // Raising a stage to the peak would raise the process's mean. It takes three stages to be sure of
+  // avoiding that: one for the peak, and one on each side of it.
+  if max_stages >= 3 and spans.any(span => span.flattens(role, peak_tick)) {
+    spans = merge_alike(spans_of(role, tick_ms), max_stages, fences: plateau(role, peak_tick))
+  }
+
+  stages = List.filled_by(spans.size, at => {
+    (start, end) = (spans[at].start, spans.get(at + 1)?.start else role.end)
+    Stage { start, per_tick: peaks.stage_usage(role, start, end, peak_tick) }
+  })
+
+  Role { parent: role.parent, start: role.start, end: role.end, stages }
+}
+
+// Returns the start and the end of the ticks around this one in which the process holds no less.
+fn plateau(role: Role, tick: Tick) -> [Tick; 2] {
+  held = role.memory_at(tick)
+  var start = tick, end = tick + 1
+  while start > role.start and role.memory_at(start - 1) >= held { start -= 1 }
+  while end < role.end and role.memory_at(end) >= held { end += 1 }
+  [start, end]
+}
+
+// No merge crosses one of the `fences`, so there have to be fewer of those than `max_stages`.
+fn merge_alike(take spans: List<Span>, max_stages: StageLimit, fences: [Tick]) -> List<Span> {
+  require fences.size < max_stages
 
   // The allowed cost rises gradually, so that the most alike are merged first.
-  var spans = spans_of(role, tick_ms), allowed_cost = noise_cost / 1000.0
+  var allowed_cost = noise_cost / 1000.0
   while allowed_cost <= noise_cost or spans.size > max_stages {
     fewest = if allowed_cost <= noise_cost { 1 } else { max_stages }
-    spans = merge_neighbors(spans, allowed_cost, fewest)
+    spans = merge_neighbors(spans, allowed_cost, fewest, fences)
     allowed_cost *= 1.25
   }
 
-  stages = spans.map(span => Stage { start: span.start, per_tick: role.mean(span.start, span.end) })
-  Role { parent: role.parent, start: role.start, end: role.end, stages }
+  spans
 }
 
 // A run of ticks, with the mean of each resource as a weighted share of the process's peak.
@@ -67,10 +101,10 @@ fn spans_of(role: Role, tick_ms: TickMs) -> List<Span> {
 }
 
 // Stops at `fewest` spans, since all of a rhythm's merges cost about the same.
-fn merge_neighbors(spans: [Span], allowed_cost: F64, fewest: Int) -> List<Span> {
+fn merge_neighbors(spans: [Span], allowed_cost: F64, fewest: Int, fences: [Tick]) -> List<Span> {
   var merged = List<Span>(), current = spans[0], count = spans.size
   for next in spans[1..] {
-    if count > fewest and merge_cost(current, next) <= allowed_cost {
+    if count > fewest and merge_cost(current, next) <= allowed_cost and not fences.has(next.start) {
       current = merge(current, next)
       count -= 1
     } else {
@@ -84,6 +118,11 @@ fn merge_neighbors(spans: [Span], allowed_cost: F64, fewest: Int) -> List<Span> 
 }
 
 fn Span.ticks(self) -> F64 { F64(@end - @start) }
+
+// Whether the span covers the tick, and its mean memory is less than the process held then.
+fn Span.flattens(self, role: Role, tick: Tick) -> Bool {
+  @start <= tick < @end and role.mean(@start, @end).memory_bytes < role.memory_at(tick)
+}
 
 // The squared error that a merge adds, as in Ward's method of clustering.
 fn merge_cost(first: Span, second: Span) -> F64 {

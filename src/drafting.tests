@@ -46,7 +46,11 @@ test "each process does as much in the draft, but for rounding" (
     (drafted, recorded) =
       (role.mean(role.start, role.end), recording.roles[index].mean(role.start, role.end))
     for resource in Resource.all {
-      expect (drafted.amount(resource) - recorded.amount(resource)).abs() <= 1
+      gain = drafted.amount(resource) - recorded.amount(resource)
+
+      // It has too few stages to set a peak apart.
+      may_rise = resource == :memory and 1 + extra < 3
+      expect gain >= -1 and (gain <= 1 or may_rise)
     }
   }
 }
@@ -76,4 +80,10 @@ test "every amount is its stage's mean, but for what's held in the peak tick" (
       expect stage.per_tick == wanted
     }
   }
+}
+
+test "a peak that's within the noise is kept whole, and the mean with it" {
+  var ticks = List.filled_by(60, tick => Usage { cpu_us: tick % 2 * 100, memory_bytes: 100 * mib })
+  for tick in 20..25 { ticks[tick].memory_bytes += 4096 }
+  expect starts(ticks, each(3, 100)) == [0, 20, 25]
 }

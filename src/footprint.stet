@@ -3,7 +3,7 @@ import ./scripts { Role, Script, Tick, TickMs }
 import ./usage { Amount, Usage, is_within, kib, mib }
 
 // Allowances for what the player uses besides what the stages ask for.
-const least_actor_bytes = 4 * mib  // This covers its first eight threads.
+pub const least_actor_bytes = 4 * mib  // This covers its first eight threads.
 const thread_bytes = 256 * kib
 const conductor_bytes = 16 * mib
 

@@ -1,6 +1,8 @@
 // Corrects a script by the difference between its recording and what its playback measured.
 import ./curves { Mismatch }
-import ./scripts { Role, Script, Stage, is_same_family }
+import ./footprint { least_actor_bytes }
+import ./peaks
+import ./scripts { Role, Script, Stage, Tick, is_same_family }
 import ./usage { Amount, Usage, max_amount }
 
 // A script, what was measured when it was played, and how far that was from the recording.
@@ -19,6 +21,7 @@ pub fn Tuner.propose(self, recording: Script) -> Script {
   claim is_same_family(result, recording)
 
   script = @best.script
+  peak_tick = peaks.peak_tick(recording)
   roles = List.filled_by(
     script.roles.size,
     at => corrected_role(
@@ -26,6 +29,7 @@ pub fn Tuner.propose(self, recording: Script) -> Script {
       recording.roles[at],
       @best.measured.roles[at],
       @step_percent,
+      peak_tick,
     ),
   )
   Script { tick_ms: script.tick_ms, roles }
@@ -48,14 +52,21 @@ pub fn Tuner.consider(edit self, take trial: Trial) -> Bool {
 // Makes the next proposal more cautious than the last.
 pub fn Tuner.shorten_step(edit self) { @step_percent = @step_percent.ceil_div(2) }
 
-fn corrected_role(role: Role, recorded: Role, measured: Role, step_percent: Percent) -> Role {
+fn corrected_role(
+  role: Role,
+  recorded: Role,
+  measured: Role,
+  step_percent: Percent,
+  peak_tick: Tick,
+) -> Role {
   claim result.parent == role.parent and result.start == role.start and result.end == role.end
 
   var stages = List<Stage>()
   for index, stage in role.stages {
-    wanted = recorded.mean(stage.start, role.stage_end(index))
-    got = measured.mean(stage.start, role.stage_end(index))
-    per_tick = Usage.filled_by(
+    end = role.stage_end(index)
+    wanted = peaks.stage_usage(recorded, stage.start, end, peak_tick)
+    got = measured.mean(stage.start, end)
+    var per_tick = Usage.filled_by(
       resource => corrected(
         stage.per_tick.amount(resource),
         wanted.amount(resource),
@@ -63,6 +74,13 @@ fn corrected_role(role: Role, recorded: Role, measured: Role, step_percent: Perc
         step_percent,
       )
     )
+
+    // Whatever was measured, no more comes off the peak than the memory cap adds back for an actor.
+    if stage.start <= peak_tick < end {
+      least = min(stage.per_tick.memory_bytes, recorded.memory_at(peak_tick) - least_actor_bytes)
+      per_tick.memory_bytes = max(per_tick.memory_bytes, least)
+    }
+
     stages.push(Stage { start: stage.start, per_tick })
   }
 
