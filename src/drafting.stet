@@ -26,6 +26,8 @@ pub fn draft(recording: Script, max_stages: StageLimit) -> Script {
     every tick in 0..recording.tick_count() { recording.memory_at(tick) <= result.memory_at(top) }
   }
 
+  claim peaks.keeps_peak(result, recording)
+
   peak_tick = peaks.peak_tick(recording)
   roles = recording.roles.map(role => condense(role, recording.tick_ms, max_stages, peak_tick))
   proof peaks.sums_in_order(recording.roles, roles, peak_tick)

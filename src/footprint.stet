@@ -1,5 +1,5 @@
 // How much memory and disk playback needs, and whether the recipient's caps allow that.
-import ./scripts { Role, Script, Tick, TickMs }
+import ./scripts { Role, Script, Tick, TickMs, is_same_family }
 import ./usage { Amount, Usage, is_within, kib, mib }
 
 // Allowances for what the player uses besides what the stages ask for.
@@ -167,6 +167,35 @@ pub fn peak(script: Script) -> Footprint {
   for role in script.roles { conductor += records_of(role) }
 
   Footprint { memory: conductor + most.memory, disk: most.disk }
+}
+
+// The memory cap adds back what an actor needs for itself, if that was taken off its stage.
+pub proof fn cap_covers_tick(script: Script, recording: Script, caps: Caps, tick: Int) {
+  require stays_within(script, caps),
+    is_same_family(script, recording),
+    0 <= tick < script.tick_count()
+  require every at in 0..script.roles.size {
+    script.roles[at].memory_at(tick) + least_actor_bytes >= recording.roles[at].memory_at(tick)
+  }
+
+  claim recording.memory_at(tick) <= caps.memory
+
+  sums_cover(script.roles, recording.roles, tick, script.tick_ms)
+  prove conductor_memory(script) >= 0
+}
+
+proof fn sums_cover(roles: [Role], recorded: [Role], tick: Int, tick_ms: TickMs) {
+  require roles.size == recorded.size
+  require every at in 0..roles.size {
+    recorded[at].memory_at(tick) <= memory_of(roles[at], tick, tick_ms)
+  }
+
+  claim recorded.sum(role => role.memory_at(tick))
+    <= roles.sum(role => memory_of(role, tick, tick_ms))
+
+  if roles.size > 0 {
+    sums_cover(roles[..roles.size - 1], recorded[..roles.size - 1], tick, tick_ms)
+  }
 }
 
 // Ticks are added up this many at a time, so that a long script takes little time or memory.

@@ -1,15 +1,18 @@
 // The supplier sizes memory by a script, so drafting and tuning both keep its recording's peak.
-import ./scripts { Role, Script, Tick }
+import ./footprint { Caps, least_actor_bytes, stays_within }
+import ./scripts { Role, Script, Tick, is_same_family }
 import ./usage { Usage }
 
-// Returns the first tick in which the whole family's memory is highest.
-pub fn peak_tick(recording: Script) -> Tick {
-  claim result < recording.tick_count()
-  claim every tick in 0..recording.tick_count() {
-    recording.memory_at(tick) <= recording.memory_at(result)
+// Whether it's the first tick in which the whole family's memory is highest.
+spec fn is_peak_tick(recording: Script, top: Int) -> Bool {
+  0 <= top < recording.tick_count() and every tick in 0..recording.tick_count() {
+    recording.memory_at(tick) < recording.memory_at(top)
+      or recording.memory_at(tick) == recording.memory_at(top) and tick >= top
   }
+}
 
-  claim every tick in 0..result { recording.memory_at(tick) < recording.memory_at(result) }
+pub fn peak_tick(recording: Script) -> Tick {
+  claim is_peak_tick(recording, result)
 
   var totals = List.filled(recording.tick_count(), i128(0))
   for at, role in recording.roles {
@@ -45,5 +48,26 @@ pub proof fn sums_in_order(lower: [Role], higher: [Role], tick: Int) {
 
   if lower.size > 0 {
     sums_in_order(lower[..lower.size - 1], higher[..lower.size - 1], tick)
+  }
+}
+
+// In the peak tick each process holds what it was recorded with, but for an actor's own memory.
+pub spec fn keeps_peak(script: Script, recording: Script) -> Bool {
+  is_same_family(script, recording) and any top in 0..recording.tick_count() {
+    is_peak_tick(recording, top) and every at in 0..script.roles.size {
+      script.roles[at].memory_at(top) + least_actor_bytes >= recording.roles[at].memory_at(top)
+    }
+  }
+}
+
+// Then no memory cap that it can be played under is below what was recorded in any tick.
+pub proof fn cap_covers_recording(script: Script, recording: Script, caps: Caps) {
+  require keeps_peak(script, recording), stays_within(script, caps)
+  claim every tick in 0..recording.tick_count() { recording.memory_at(tick) <= caps.memory }
+
+  prove every top in 0..recording.tick_count() {
+    if is_peak_tick(recording, top) { recording.memory_at(top) <= caps.memory }
+  } by {
+    if is_peak_tick(recording, top) { footprint.cap_covers_tick(script, recording, caps, top) }
   }
 }

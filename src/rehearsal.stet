@@ -3,6 +3,7 @@ import system
 import ./conductor { Performance }
 import ./curves { Curves }
 import ./footprint { Caps }
+import ./peaks { keeps_peak }
 import ./report
 import ./script_file
 import ./scripts { Script, is_same_family }
@@ -46,6 +47,11 @@ pub fn tune(script: Script, recording: Script, caps: Caps, rounds: Size, out: Pa
 
   claim before script_file.save(_, saved) { is_same_family(saved, script) }
 
+  // No number of rounds wears away the peak that a draft kept.
+  claim before script_file.save(_, saved) {
+    if keeps_peak(script, recording) { keeps_peak(saved, recording) }
+  }
+
   conductor.check_caps(script, caps)  // A very long script's curves alone could pass the cap.
   target = Curves.of(recording)
   (first, first_curves) = try_out(script, target, caps)
@@ -67,6 +73,7 @@ pub fn tune(script: Script, recording: Script, caps: Caps, rounds: Size, out: Pa
     }
 
     invariant last script_file.save(_, tuner.best.script) returned _
+    invariant if keeps_peak(script, recording) { keeps_peak(tuner.best.script, recording) }
 
     proposal = tuner.propose(recording)
     if not caps.cover(footprint.peak(proposal)) {

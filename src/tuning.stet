@@ -1,7 +1,7 @@
 // Corrects a script by the difference between its recording and what its playback measured.
 import ./curves { Mismatch }
 import ./footprint { least_actor_bytes }
-import ./peaks
+import ./peaks { keeps_peak }
 import ./scripts { Role, Script, Stage, Tick, is_same_family }
 import ./usage { Amount, Usage, max_amount }
 
@@ -19,6 +19,7 @@ pub fn Tuner.new(take first: Trial) -> Tuner { Tuner { best: first } }
 pub fn Tuner.propose(self, recording: Script) -> Script {
   require recording.has_family_of(@best.script), @best.measured.has_family_of(@best.script)
   claim is_same_family(result, recording)
+  claim if keeps_peak(@best.script, recording) { keeps_peak(result, recording) }
 
   script = @best.script
   peak_tick = peaks.peak_tick(recording)
@@ -60,9 +61,21 @@ fn corrected_role(
   peak_tick: Tick,
 ) -> Role {
   claim result.parent == role.parent and result.start == role.start and result.end == role.end
+  claim result.memory_at(peak_tick)
+    >= min(role.memory_at(peak_tick), recorded.memory_at(peak_tick) - least_actor_bytes)
 
   var stages = List<Stage>()
   for index, stage in role.stages {
+    invariant stages.size == index and every at in 0..index {
+      stages[at].start == role.stages[at].start
+        and if role.stages[at].start <= peak_tick < role.stage_end(at) {
+          stages[at].per_tick.memory_bytes >= min(
+            role.stages[at].per_tick.memory_bytes,
+            recorded.memory_at(peak_tick) - least_actor_bytes,
+          )
+        }
+    }
+
     end = role.stage_end(index)
     wanted = peaks.stage_usage(recorded, stage.start, end, peak_tick)
     got = measured.mean(stage.start, end)
