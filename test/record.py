@@ -123,6 +123,14 @@ for command in (["sleep", "0.2"], ["--for", "200ms", "sleep", "60"]):
         assert recorder.wait(30) == 0
         assert len(processes("alone")) == 1 and stat(stranger)
 
+# Nor is an orphan that such a child leaves.
+leave_orphan = "sleep 0.3; (sleep 30 & echo $! > orphan)"
+with with_stranger(leave_orphan, "record", "-o", "alone", "--for", "2s", "sleep", "1") as (recorder, _):
+    assert recorder.wait(30) == 0
+    printed = recorder.stdout.read()
+    assert re.fullmatch(r"recorded 1 process and \d+ stages? over 1(\.\d)?s\n", printed), printed
+    assert stat(int(open("orphan").read()))
+
 # Failures are reported, and a program isn't run if its recording couldn't be saved.
 assert "exited with 7" in standin("record", "-o", "failed", "sh", "-c", "exit 7", code=1).stderr
 assert len(processes("failed")) == 1
