@@ -1,0 +1,94 @@
+#!/usr/bin/env python3
+"""Runs the program beside drawn families that it inherited, whose members leave it their orphans."""
+import contextlib
+import json
+import os
+import random
+import shlex
+import signal
+import sys
+
+from support import process, processes, save, stat, wait_until, with_stranger
+
+# Each member waits, starts its children, and then exits or stays. It logs how it ends up.
+STRANGERS = """
+import json, os, sys, time
+log, members = json.loads(sys.argv[1])
+
+def live(me):
+    _, delay, fate = members[me]
+    time.sleep(delay)
+    if fate == "detaches":
+        os.setsid()
+    for at, (parent, _, _) in enumerate(members):
+        if parent == me and os.fork() == 0:
+            live(at)
+    with open(log, "a") as file:
+        file.write(f"{fate} {os.getpid()}\\n")
+    time.sleep(0 if fate == "exits" else 60)
+    os._exit(0)
+
+live(0)
+"""
+draw = random.Random(1)
+
+
+def logged(log):
+    with open(log) as file:
+        return [line.split() for line in file]
+
+
+@contextlib.contextmanager
+def among_strangers(*arguments):
+    """Yields the program once its strangers are all born, and then checks that none was stopped."""
+    members = [
+        (draw.randrange(at) if at else None, draw.choice([0, 0.1, 0.3]),
+         draw.choice(["exits", "exits", "stays", "detaches"]))
+        for at in range(draw.randint(1, 5))
+    ]
+    members += [(0, 0.2, "exits"), (len(members), 0, draw.choice(["stays", "detaches"]))]
+    open("log", "w").close()
+    strangers = shlex.join(["exec", sys.executable, "-Sc", STRANGERS, json.dumps(["log", members])])
+    with with_stranger(strangers, *arguments) as (program, _):
+        try:
+            wait_until(lambda: len(logged("log")) == len(members))
+            yield program
+            assert all(stat(pid) for fate, pid in logged("log") if fate != "exits"), members
+        finally:
+            for fate, pid in logged("log"):
+                if fate == "detaches" and stat(pid):
+                    os.kill(int(pid), signal.SIGKILL)
+
+
+# The recorded program leaves an orphan of its own, in another session. That one is a member.
+FAMILY = """
+import os, sys, time
+if os.fork() == 0:
+    os.setsid()
+    time.sleep(0.7)
+    with open("new", "w") as file:
+        file.write(str(os.getpid()))
+    os.rename("new", "member")
+    time.sleep(float(sys.argv[1]))
+else:
+    time.sleep(0.5)
+"""
+for ending in ["exit", "limit", signal.SIGTERM, signal.SIGINT, signal.SIGHUP] * 2:
+    limit, seconds = ["--for", "2s"] * (ending == "limit"), "1" if ending == "exit" else "60"
+    command = [sys.executable, "-Sc", FAMILY, seconds]
+    with among_strangers("record", "-o", "recording", *limit, *command) as recorder:
+        wait_until(lambda: os.path.exists("member"))
+        if isinstance(ending, signal.Signals):
+            recorder.send_signal(ending)
+        assert recorder.wait(30) == 0
+        family = processes("recording")
+        assert [member.get("parent") for member in family] == [None, 0], (ending, family)
+        assert "warning" not in recorder.stdout.read()
+        assert not stat(open("member").read())
+    os.remove("member")
+
+# Playback is measured in the same way, and takes no stranger for an actor.
+save("script", [process(None, 5, (0, {})), process(0, 15, (0, {}))])
+for command in (["play"], ["tune", "--against", "script", "-o", "tuned", "--rounds", "1"]):
+    with among_strangers(*command, "script", "--memory-cap", "25M", "--disk-cap", "0") as player:
+        assert player.wait(30) == 0, player.stdout.read()
