@@ -28,6 +28,7 @@
 6. When playback ends, however it ends, none of its processes or scratch files are left.
 7. A draft's peak memory is never below its recording's. Once it's tuned, the memory cap that `show`
    prints still isn't.
+8. `record` stops only what my program started.
 
 ## Other rules
 - A process that lives and dies between two samples isn't recorded. Its processor time and traffic
@@ -39,7 +40,8 @@
   latest. That parent's life is extended, idle, to cover the birth.
 - A process that a subreaper in the family adopts before it's seen is recorded as that one's child.
 - A child that `standin` has from the start, such as `tee` in `2> >(tee log)`, isn't measured, waited
-  for or stopped. But an orphan that it leaves can't be told from one of the family.
+  for or stopped, and nor are its orphans. With such a child, or as a container's first process,
+  `record`, `play` and `tune` do their work in a second `standin` process, and pass signals on to it.
 - Memory is the proportional set size, so a shared page counts once. Where Linux hides that, as for
   a set-user-ID program, it's the resident size. `record` warns if traffic was hidden, and counts it
   when the process is collected. A child of vfork has no memory until it runs its own program.

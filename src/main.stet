@@ -14,6 +14,7 @@ import ./drafting
 import ./footprint { Caps }
 import ./recorder
 import ./rehearsal
+import ./relaunch
 import ./report
 import ./script_file
 import ./scripts { Script, TickMs }
@@ -192,8 +193,13 @@ fn show(path: Path) {
 
 fn main() -> u8 {
   action = cli.read<Action>("standin") catch e { return cli.report(e) }
+  measures = action is :record(_) | :tune(_, _) | :play(_, _)
+  if measures and relaunch.can_get_strangers() { return relaunch.run_in_child() }
+
   match action {
-    :record(options) => record(options)
+    // A signal to the whole group comes again from `run_in_child`, perhaps as the recording is
+    // being saved. The runtime drops a repeat of the other signals by itself.
+    :record(options) => sockets.ignore_signals([:quit, :xcpu], () => record(options))
     :draft(recording, options) => draft(recording.path(), options)
     :tune(script, options) => interruptible(() => tune(script.path(), options))
     :play(script, options) => interruptible(() => play(script.path(), options))

@@ -9,8 +9,6 @@ import ./scripts { Script, Tick, TickMs }
 pub type Meter {
   ledger: Ledger = Ledger.new(),
   family: List<Birth> = [],  // as of the last sample, with parents before their children
-  // Children that this program had from the start, as it has `tee` after `2> >(tee log)`.
-  strangers: List<Birth>,
   page_bytes: Int,
   pub readonly has_missed_traffic: Bool = false,
 }
@@ -20,24 +18,17 @@ pub fn Meter.start() -> Meter {
   if Exec.adopt_orphans() is :failed(reason) { fail error.other("can't adopt orphans: {reason}") }
   :ok(memory) = Machine.memory() else fail error.other("can't learn the size of a page")
 
-  // This fails now, with nothing started, on a kernel that can't list them.
-  strangers = procfs.own_children().filter_map(pid => procfs.brief_reading(pid, memory.page)?.birth)
-  Meter { strangers, page_bytes: memory.page }
-}
+  // Every descendant is taken for a member, so main leaves any others behind (see relaunch.stet).
+  // This also fails now, with nothing started, on a kernel that can't list them.
+  if not procfs.own_children().is_empty() {
+    fail error.other("can't measure beside other children")
+  }
 
-// Lists the members of the family that are this program's own children, even if they have exited.
-pub fn Meter.children(self) -> List<Int> {
-  procfs.own_children().filter(pid => not @is_stranger(pid))
+  Meter { page_bytes: memory.page }
 }
 
 // Lists the whole family as it is now, with parents before their children.
 pub fn Meter.members(self) -> List<Birth> { @find_family().map(sighting => sighting.reading.birth) }
-
-fn Meter.is_stranger(self, pid: Int) -> Bool {
-  @strangers.any(
-    birth => birth.pid == pid and procfs.brief_reading(pid, @page_bytes)?.birth == birth
-  )
-}
 
 pub fn Meter.now(self) -> Tick { @ledger.now }
 
@@ -80,13 +71,13 @@ data Lead { pid: Int, birth: Birth? = none }
 fn Meter.find_family(self) -> List<Sighting> {
   var visited = Set<Int>()
   known = @family.map(birth => Lead { pid: birth.pid, birth })
-  var sightings = @read_trees(known + @children().map(pid => Lead { pid }), edit visited)
+  var sightings = @read_trees(known + procfs.own_children().map(pid => Lead { pid }), edit visited)
 
   // A member may have exited just now. Its orphans have to be in the sample that shows the exit, or
   // they would be given another parent.
   if sightings.any(sighting => sighting.reading.has_exited)
       or known.any(lead => not visited.has(lead.pid)) {
-    sightings.append(@read_trees(@children().map(pid => Lead { pid }), edit visited))
+    sightings.append(@read_trees(procfs.own_children().map(pid => Lead { pid }), edit visited))
   }
 
   sightings

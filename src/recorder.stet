@@ -7,6 +7,7 @@ import tasks
 import unix
 import ./meters { Meter }
 import ./orphans
+import ./procfs
 import ./zombies { Ending }
 import ./scripts { Script, TickMs }
 
@@ -94,12 +95,13 @@ fn follow(command: exec.Child, edit meter: Meter, tick_ms: TickMs, limit: Durati
     }))
 
     if tasks.is_canceled() { return earlier_ending }  // Ctrl-C may have just ended the command too.
-    if elapsed >= limit or (ending is not none and meter.children().is_empty()) { return ending }
+    if elapsed >= limit or (ending is not none and procfs.own_children().is_empty()) {
+      return ending
+    }
   }
 }
 
 // Sends every member SIGTERM, and later kills each that's left as it becomes this program's child.
-// `exec.stop_adopted` would also stop the children that this program had from the start.
 fn stop_family(command: exec.Child, meter: Meter) {
   // A family that can't be read still has to be stopped, which the loop below can do by itself.
   members = meter.members() catch _ { [] }
@@ -112,7 +114,7 @@ fn stop_family(command: exec.Child, meter: Meter) {
   loop {
     if Exec.has_ended(command) { _ = exec.wait_for_end(command) }
     zombies.collect_orphans()
-    children = meter.children()
+    children = procfs.own_children()
     if children.is_empty() { return }
 
     waited = Clock.monotonic() - began

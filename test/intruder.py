@@ -1,33 +1,72 @@
 #!/usr/bin/env python3
 """Reaches the two checks that playback makes as it runs, by slipping a process into its family."""
+import contextlib
+import ctypes
+import glob
+import json
 import os
-import shlex
-import sys
+import socket
+import struct
+import subprocess
 import tempfile
 
-from support import descendants, process, save, stat, wait_until, with_stranger
+from support import MIB, PROGRAM, descendants, labeled, process, save, stat, wait_until
+
+PIDFD_GETFD = 438
+
+
+def line_to(actor, player):
+    """Returns a copy of the socket on which the player cues an actor."""
+    handle = os.pidfd_open(player)
+    for path in glob.glob(f"/proc/{player}/fd/*"):
+        with contextlib.suppress(FileNotFoundError):
+            if os.readlink(path).startswith("socket:"):
+                number = int(os.path.basename(path))
+                line = socket.socket(fileno=ctypes.CDLL(None).syscall(PIDFD_GETFD, handle, number, 0))
+                if struct.unpack("i", line.getsockopt(socket.SOL_SOCKET, socket.SO_PEERCRED, 4)) == (actor,):
+                    return line
+
+
+@contextlib.contextmanager
+def intruder(parent, player, folder):
+    """Has an actor start a child that the player knows nothing of, and yields the line to it."""
+    [cues] = glob.glob(f"{folder}/*/cues")
+    os.remove(cues)
+    with socket.socket(socket.AF_UNIX) as listener:
+        listener.settimeout(30)
+        listener.bind(cues)
+        listener.listen()
+        with line_to(parent, player) as line:
+            line.sendall(b'"start_child"\n')
+            line.settimeout(30)
+            assert line.recv(1) == b"\n"
+        with listener.accept()[0] as line:
+            yield line
 
 
 def intrude(command, ticks, mebibytes):
-    """Has the player adopt an orphan that holds some memory, and returns what it printed."""
-    save("script", [process(parent, ticks, (0, {"write_bytes": 1})) for parent in (None, 0)])
-    hold = f"import time; held = b'x' * ({mebibytes} << 20); time.sleep(60)"
-    leave_orphan = f"read _ < gate; {shlex.join([sys.executable, '-c', hold])} &"
+    """Gives the family a process that holds some memory, and returns what the player printed."""
+    save("script", [process(parent, ticks, (0, {"write_bytes": 1000})) for parent in (None, 0)])
     arguments = [*command, "script", "--memory-cap", "60M", "--disk-cap", "1M"]
     with tempfile.TemporaryDirectory(dir="/tmp") as folder:
-        with with_stranger(leave_orphan, *arguments, env={"TMPDIR": folder}) as (player, stranger):
-            wait_until(lambda: len(descendants(player.pid)) == 3)
-            actors = set(descendants(player.pid)) - {stranger}
-            with open("gate", "w") as gate:
-                gate.write("go\n")
-            assert player.wait(30) == 1
-            assert not any(map(stat, actors)) and os.listdir(folder) == []
-            assert not os.path.exists("tuned")
-            # The build for tests adds a trace to an error, in indented lines.
-            return [line.rstrip() for line in player.stdout if not line.startswith("  ")]
+        player = subprocess.Popen(
+            [PROGRAM, *arguments], env={"TMPDIR": folder},
+            stdout=subprocess.PIPE, stderr=subprocess.STDOUT, encoding="utf-8")
+        try:
+            wait_until(lambda: len(descendants(player.pid)) == 2)
+            actors = list(descendants(player.pid))
+            wait_until(lambda: labeled(actors[1], "io", "wchar:") >= 1000)
+            with intruder(actors[0], player.pid, folder) as line:
+                line.sendall(json.dumps({"hold": {"memory_bytes": mebibytes * MIB}}).encode() + b"\n")
+                assert line.recv(1) == b"\n" and player.wait(30) == 1
+        finally:
+            player.kill()
+        assert not any(map(stat, actors)) and os.listdir(folder) == []
+        assert not os.path.exists("tuned")
+        # The build for tests adds a trace to an error, in indented lines.
+        return [line.rstrip() for line in player.stdout if not line.startswith("  ")]
 
 
-os.mkfifo("gate")
 for command in (["play"], ["tune", "--against", "script", "-o", "tuned"]):
     # This script lasts an hour, so the check can't be waiting for its end.
     printed = intrude(command, ticks=36_000, mebibytes=60)

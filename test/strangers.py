@@ -7,8 +7,9 @@ import random
 import shlex
 import signal
 import sys
+import tempfile
 
-from support import process, processes, save, stat, wait_until, with_stranger
+from support import descendants, process, processes, save, stat, wait_until, with_stranger
 
 # Each member waits, starts its children, and then exits or stays. It logs how it ends up.
 STRANGERS = """
@@ -92,3 +93,38 @@ save("script", [process(None, 5, (0, {})), process(0, 15, (0, {}))])
 for command in (["play"], ["tune", "--against", "script", "-o", "tuned", "--rounds", "1"]):
     with among_strangers(*command, "script", "--memory-cap", "25M", "--disk-cap", "0") as player:
         assert player.wait(30) == 0, player.stdout.read()
+
+# Strangers change nothing else. The program gets its arguments, input and descriptors, and its
+# failure is reported.
+with open("input", "w") as file:
+    file.write("typed\n")
+with open("input") as typed, open("copy", "wb") as copy:
+    echo = f'{{ cat; printf "[%s]" "$@"; }} > /proc/self/fd/{copy.fileno()}; exit 7'
+    command = ["sh", "-c", echo, "sh", "", "--for", "a b", b"\xff"]
+    with with_stranger("exec sleep 60", "record", "-o", "echo", *command,
+                       stdin=typed, pass_fds=[copy.fileno()]) as (recorder, _):
+        assert recorder.wait(30) == 1 and "exited with 7" in recorder.stdout.read()
+assert open("copy", "rb").read() == b"typed\n[][--for][a b][\xff]"
+
+# A terminal signals the whole group, and the recording is still kept. On one core, the signal that's
+# passed on tends to come late.
+os.sched_setaffinity(0, [min(os.sched_getaffinity(0))])
+for sent in [signal.SIGINT, signal.SIGHUP, signal.SIGQUIT, signal.SIGTERM] * 3:
+    with with_stranger("exec sleep 60", "record", "-o", "stopped", "sleep", "60") as (recorder, _):
+        wait_until(lambda: len(descendants(recorder.pid)) == 3)
+        os.killpg(recorder.pid, sent)
+        assert recorder.wait(30) == 0 and len(processes("stopped")) == 1, sent
+    os.remove("stopped")
+
+# Playback ends by the signal that it's sent, and leaves no process of its own.
+save("script", [process(None, 600, (0, {}))])
+play = ["play", "script", "--memory-cap", "25M", "--disk-cap", "0"]
+for sent in (signal.SIGINT, signal.SIGTERM, signal.SIGKILL):
+    with tempfile.TemporaryDirectory(dir="/tmp") as folder:
+        with with_stranger("exec sleep 60", *play, env={"TMPDIR": folder}) as (player, stranger):
+            wait_until(lambda: len(descendants(player.pid)) == 3)
+            own = set(descendants(player.pid)) - {stranger}
+            player.send_signal(sent)
+            assert player.wait(30) == -sent
+            wait_until(lambda: not any(map(stat, own)))
+            assert stat(stranger) and (os.listdir(folder) == [] or sent == signal.SIGKILL)
