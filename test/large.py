@@ -4,7 +4,7 @@ import json
 import random
 import time
 
-from support import MIB, process, processes, save, standin
+from support import MIB, process, processes, save, standin, with_peak_memory
 
 noise = random.Random(1)
 stages = [
@@ -34,6 +34,13 @@ standin("show", "day")
 standin("draft", "day", "-o", "script")
 standin("play", "day", "--memory-cap", "1M", "--disk-cap", "0", code=1)
 assert time.monotonic() - began < 60
+
+# A day with a stage in every tick takes about 100 MB, and refusing it doesn't pass the cap.
+busy = {"cpu_us": 50_000, "memory_bytes": 100 * MIB, "read_bytes": 1000, "write_bytes": 1000}
+save("busy", [process(None, day, *((tick, busy) for tick in range(day)))])
+code, errors, peak = with_peak_memory("play", "busy", "--memory-cap", "30M", "--disk-cap", "1G")
+assert code == 1 and peak <= 30 * MIB, (code, peak)
+assert "over the memory cap" in errors and "show" in errors, errors
 
 standin("record", "-o", "crowd", "sh", "-c", "for i in $(seq 300); do sleep 3 & done; wait")
 assert len(processes("crowd")) >= 301

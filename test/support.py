@@ -95,3 +95,20 @@ def scratch_bytes(pid):
     """Returns the size of the nameless files that a process has opened."""
     files = [os.stat(fd) for fd in glob.glob(f"/proc/{pid}/fd/*") if int(os.path.basename(fd)) > 2]
     return sum(file.st_size for file in files if file.st_nlink == 0)
+
+
+# Linux counts a process's memory from before its exec too, so a small launcher starts the program.
+LAUNCHER = """
+import os, sys
+_, status, used = os.wait4(os.posix_spawn(sys.argv[1], sys.argv[1:], os.environ), 0)
+print(os.waitstatus_to_exitcode(status), used.ru_maxrss * 1024)
+"""
+
+
+def with_peak_memory(*arguments, **options):
+    """Returns the program's exit code, its errors and the most memory that it held."""
+    done = subprocess.run(
+        [sys.executable, "-ISc", LAUNCHER, PROGRAM, *arguments],
+        capture_output=True, encoding="utf-8", timeout=120, check=True, **options)
+    code, peak = map(int, done.stdout.splitlines()[-1].split())
+    return code, done.stderr, peak
