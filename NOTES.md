@@ -22,7 +22,7 @@
 ## Rules that must always hold
 1. A script gives away none of my program's names, arguments or file contents.
 2. Every recorded process keeps its parent and its order of birth, in the script and when it's played.
-3. Playback never takes more memory or disk than I allowed. If it would, it refuses.
+3. Playback never takes more memory or disk than I allowed, even to refuse. If it would, it refuses.
 4. An adjustment is kept only if it reduces the measured error.
 5. Work is counted once: a child's isn't counted again when its parent collects it.
 6. When playback ends, however it ends, none of its processes or scratch files are left.
@@ -65,6 +65,10 @@
 - The memory cap covers the stages, the scratch files, and 4 MiB for each living process, with
   256 KiB for each thread past eight that its busiest stage needs. For the conducting process it
   covers 16 MiB, 2 KiB a process, 512 bytes a stage and 256 bytes a reading.
+- Under any memory cap of 16M or more, `play` and `tune` stay within it while they read their files.
+  A file of up to 1 MiB is always read. Larger ones share what the cap has above 16 MiB, and one that
+  might not fit is refused, with a pointer to `show`. The cap that a script needs always has room for
+  it and its recording, as `standin` writes them.
 - A process's scratch file is as large as one tick's traffic, in blocks of 64 KiB, up to 8 MiB. It's
   never synced.
 - A playing process adds up to 8 bytes of writes a tick, which shows only in a large idle family.

@@ -3,7 +3,7 @@ import ./usage { Amount, mib }
 
 // The allocator gives a freed list back to Linux only if it has at least this much room. Room
 // that has never been written to takes no memory.
-const slab_bytes = 32 * mib
+pub const slab_bytes = 32 * mib
 
 // Past its first huge page a slab takes whole ones, so an odd remainder gets a slab of its own.
 const huge_page_bytes = 2 * mib

@@ -51,6 +51,9 @@ pub fn Caps.cover(self, footprint: Footprint) -> Bool {
   footprint.memory <= @memory and footprint.disk <= @disk
 }
 
+// How much memory large files may take while they're read, before any actor has started.
+pub fn Caps.room_for_files(self) -> Int { @memory - conductor_bytes }
+
 spec fn disk_of(role: Role, tick: Int) -> Int {
   per_tick = role.usage_at(tick) else return 0
   scratch_bytes(per_tick)

@@ -147,20 +147,22 @@ fn check_is_not_recording(out: Path, recording: Path) {
 
 fn tune(path: Path, options: Tune) {
   out = options.out.path()
-  script = script_file.load(path)
-  recording = load_recording_of(script, options.against.path())
+  caps = Caps { memory: options.memory_cap.bytes, disk: options.disk_cap.bytes }
+  var room = caps.room_for_files()
+  script = script_file.load_within(path, edit room) else fail too_large(path)
+  recording = load_recording_of(script, options.against.path(), caps, edit room)
   check_is_not_recording(out, options.against.path())
   script_file.check_can_save(out)
-  caps = Caps { memory: options.memory_cap.bytes, disk: options.disk_cap.bytes }
   rehearsal.tune(script, recording, caps, options.rounds, out)
 }
 
 fn play(path: Path, options: Play) {
-  script = script_file.load(path)
   caps = Caps { memory: options.memory_cap.bytes, disk: options.disk_cap.bytes }
+  var room = caps.room_for_files()
+  script = script_file.load_within(path, edit room) else fail too_large(path)
   conductor.check_caps(script, caps)  // A very long script's curves alone could pass the cap.
   (target, label) = match options.against {
-    some(file) => (Curves.of(load_recording_of(script, file.path())), "recorded")
+    some(file) => (Curves.of(load_recording_of(script, file.path(), caps, edit room)), "recorded")
     none => (Curves.of(script), "script")
   }
 
@@ -169,13 +171,21 @@ fn play(path: Path, options: Play) {
   Console.print(report.comparison(target, label, performance.curves(), "played"))
 }
 
-fn load_recording_of(script: Script, path: Path) -> Script {
-  recording = script_file.load(path)
+fn load_recording_of(script: Script, path: Path, caps: Caps, edit room: Int) -> Script {
+  recording = script_file.load_within(path, edit room) else {
+    conductor.check_caps(script, caps)  // If the script is over a cap too, this says what's needed.
+    fail too_large(path)
+  }
+
   if not recording.has_family_of(script) {
     fail error.other("the script wasn't drafted from {path}")
   }
 
   recording
+}
+
+fn too_large(path: Path) -> error.Error {
+  error.other("{path} is over the memory cap: `standin show` gives the caps it needs")
 }
 
 // Lets playback clean up after a signal, and then ends by that signal, as a shell expects.

@@ -68,6 +68,23 @@ test "a script that's over a cap is refused" with scenarios {
   })
 }
 
+test "a file that's too large for the memory cap is refused, and a small one is always read"
+    with scenarios {
+  with_tool(() => {
+    write_file("large", pair + " ".repeat(1 << 20))
+    stderr = "error: \"large\" is over the memory cap: `standin show` gives the caps it needs\n"
+    for command in ["play large", "tune large --against pair -o tuned"] {
+      expect run_command("{command} --memory-cap 16M --disk-cap 1G")
+        == CommandResult { exit_code: 1, stderr }
+    }
+
+    for command in ["play pair", "tune pair --against large -o tuned"] {
+      expect run_command("{command} --memory-cap 0 --disk-cap 1G").stderr
+        .contains("needs --memory-cap 126M")
+    }
+  })
+}
+
 test "playback has to be given both caps" with scenarios {
   caps = each("", "--memory-cap 1G", "--disk-cap 1G", "--memory-cap lots --disk-cap 1G")
   with_tool(() => { expect run_command("play pair {caps}").exit_code == 2 })

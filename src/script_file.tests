@@ -1,4 +1,7 @@
-import ./samples { Sketch, family }
+import ./footprint { Caps }
+import ./samples { Sketch, family, steady }
+import ./scripts { Role, Stage }
+import ./usage { Usage, max_amount }
 
 test "a saved script reads back the same" (root: Sketch, others: List<Sketch>) {
   script = family(root, others)
@@ -15,3 +18,40 @@ test "a saved script has only numbers and the format's own words" (
   for word in words.words() { rest = rest.replace("\"{word}\":", "") }
   expect rest.bytes.all(byte => byte.is_digit() or "\{}[],\n".has(byte))
 }
+
+// Every number is as long as it can be, in a stage for every tick.
+fn wordiest(role: Role) -> Role {
+  per_tick = Usage.filled_by(_ => max_amount)
+  stages = List.filled_by(role.end - role.start, at => Stage { start: role.start + at, per_tick })
+  Role { ..role, stages }
+}
+
+// The script's own amounts are left out of its cap, and its cap is as low as it could then be.
+fn check_fits(script: Script) {
+  idle = script.roles.map(role => Role {
+    ..role,
+    stages: role.stages.map(stage => Stage { ..stage, per_tick: Usage {} }),
+  })
+
+  cap = Int(footprint.peak(Script { ..script, roles: idle }).memory)
+  recording = Script { ..script, roles: script.roles.map(wordiest) }
+  expect loading_cost(text_of(script)) + loading_cost(text_of(recording))
+    <= Caps { memory: cap, disk: 0 }.room_for_files()
+}
+
+test "the cap that a script needs has room to read it, and any recording of its family" (
+  root: Sketch,
+  others: List<Sketch>,
+) {
+  check_fits(family(root, others))
+}
+
+// Many short lives, one after another, leave the least to spare.
+test "it has room however many processes and stages there are" {
+  (count, ticks) = each((1, 20_000), (5000, 1), (200, 100))
+  roles = List.filled_by(count, at => steady(none, at * ticks, (at + 1) * ticks, Usage {}))
+  check_fits(Script { tick_ms: 100, roles })
+  check_fits(Script { tick_ms: 100, roles: roles.map(wordiest) })
+}
+
+expect longest_string(`{"ab": "c\"de"      , "f`) == 6
