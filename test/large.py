@@ -2,6 +2,7 @@
 """Drafts long recordings, and records and plays a family of hundreds."""
 import json
 import random
+import resource
 import time
 
 from support import MIB, process, processes, save, standin, with_peak_memory
@@ -45,3 +46,10 @@ assert "over the memory cap" in errors and "show" in errors, errors
 standin("record", "-o", "crowd", "sh", "-c", "for i in $(seq 300); do sleep 3 & done; wait")
 assert len(processes("crowd")) >= 301
 standin("play", "crowd", "--memory-cap", "2G", "--disk-cap", "100M")
+
+# A larger crowd needs more open files than the usual limit allows, and playback says so.
+save("throng", [process(parent, 3, (0, {})) for parent in [None] + [0] * 1100])
+refusal = standin(
+    "play", "throng", "--memory-cap", "8G", "--disk-cap", "0", code=1,
+    preexec_fn=lambda: resource.setrlimit(resource.RLIMIT_NOFILE, (1024, 1024)))
+assert "the limit on open files is too low for this script" in refusal.stderr, refusal.stderr
