@@ -71,5 +71,8 @@
   it and its recording, as `standin` writes them.
 - A process's scratch file is as large as one tick's traffic, in blocks of 64 KiB, up to 8 MiB. It's
   never synced.
+- Playback needs an open file for each living process, and about 12 more. If the hard limit on open
+  files is lower, it refuses before it starts, with exit code 1, and says what limit it needs.
+  A process with many threads can run out later, as it starts a child, which is reported too.
 - A playing process adds up to 8 bytes of writes a tick, which shows only in a large idle family.
 - SIGKILL leaves playback's temporary folder behind, with only a socket in it.

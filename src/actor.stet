@@ -1,6 +1,7 @@
 // One process of the stand-in. It knows nothing of the script, and does as the conductor cues it.
 import cores
 import error
+import io
 import json
 import net
 import streams
@@ -29,7 +30,7 @@ type Actor {
   cpu_mark_us: Int = 0,
 }
 
-pub fn act(folder: Path, tick_ms: TickMs) {
+pub fn act(folder: Path, tick_ms: TickMs) -> u8 {
   // The conductor takes an answer to mean that its cue has been carried out.
   claim before Net.write(_, _) {
     Net.write.calls.size < Actor.obey.calls.size and Actor.obey never failed
@@ -46,11 +47,14 @@ pub fn act(folder: Path, tick_ms: TickMs) {
   var lines = streams.LineReader.new(system.no_limit)
   while actor.conductor.next_line(edit lines) {
     actor.brood.collect_exited()
-    actor.obey(json.decode<Cue>(lines.line()))
+
+    // It has to say why while its socket is still open, since the conductor then kills it.
+    actor.obey(json.decode<Cue>(lines.line())) catch e { return io.report(1, "error: {e}") }
     if Net.write(actor.conductor, "\n") is not :sent { break }
   }
 
   actor.brood.collect_exited()
+  0
 }
 
 fn Actor.obey(edit self, cue: Cue) {

@@ -5,6 +5,8 @@ import system
 import ./scripts { TickMs }
 import ./zombies
 
+pub const too_few_files: LogLine = "the limit on open files is too low for this script"
+
 pub type Brood { folder: Path, tick_ms: TickMs, children: List<exec.ChildId> = [] }
 
 pub fn Brood.new(folder: Path, tick_ms: TickMs) -> Brood { Brood { folder, tick_ms } }
@@ -18,6 +20,8 @@ pub fn Brood.start_child(edit self) {
   match exec.start_detached(command, options) {
     :started(child) => @children.push(child)
     :not_runnable => fail error.other("can't start an actor")
+    // Each of an actor's threads takes two descriptors if it can, which may leave none for this.
+    :failed(:too_many) => fail error.other("can't start an actor: {too_few_files}")
     :failed(reason) => fail error.other("can't start an actor: {reason}")
   }
 }

@@ -8,6 +8,8 @@ import file_changes
 import io
 import system
 import tasks
+import unix
+import ./broods { too_few_files }
 import ./casts { Cast }
 import ./cues { Cue }
 import ./curves { Curves }
@@ -38,6 +40,25 @@ pub fn check_caps(script: Script, caps: Caps) {
   }
 }
 
+// The runtime keeps five. Playback holds two for its folder and one to listen on, and reads /proc
+// with another.
+const own_open_files = 9
+
+// The conductor also has a socket for each living actor. Without one, it would only wait in vain.
+fn check_open_files(script: Script) {
+  // The limit is on the descriptors' numbers, so one that's above the rest takes up no room.
+  var needed = own_open_files + script.most_alive()
+  for number in procfs.inherited_descriptors() {
+    if number < needed { needed += 1 }
+  }
+
+  :ok(limit, _) =
+    Process.resource_limit(:files) else fail error.other("can't learn the limit on open files")
+  if needed > limit {
+    fail error.other("{too_few_files}: playback needs ulimit -n {needed}")
+  }
+}
+
 pub fn play(script: Script, caps: Caps) -> Performance {
   // A script that's over a cap is refused before any process or file is made.
   claim if not stays_within(script, caps) { fails }
@@ -47,6 +68,7 @@ pub fn play(script: Script, caps: Caps) -> Performance {
   claim before perform(played, allowed, _) { played == script and allowed == caps }
 
   check_caps(script, caps)
+  check_open_files(script)
   place = io.temp_folder()
   file_changes.with_temp_folder_in(place, (name, _) => {
     var cast = Cast.open("{place}/{name}", script.tick_ms)

@@ -152,7 +152,9 @@ fn tune(path: Path, options: Tune) {
   script = script_file.load_within(path, edit room) else fail too_large(path)
   recording = load_recording_of(script, options.against.path(), caps, edit room)
   check_is_not_recording(out, options.against.path())
-  script_file.check_can_save(out)
+
+  // Playback needs more open files than a save does, and says how many.
+  script_file.check_can_save(out) catch io.Error { reason: :too_many, .. } {}
   rehearsal.tune(script, recording, caps, options.rounds, out)
 }
 
@@ -214,7 +216,7 @@ fn main() -> u8 {
     :tune(script, options) => interruptible(() => tune(script.path(), options))
     :play(script, options) => interruptible(() => play(script.path(), options))
     :show(script) => show(script.path())
-    :act(options) => actor.act(options.folder.path(), options.tick_ms)
+    :act(options) => return actor.act(options.folder.path(), options.tick_ms)
   }
 
   0

@@ -10,6 +10,7 @@ import ./usage { Amount, kib }
 
 const us_per_clock_tick = 10_000  // USER_HZ is 100.
 const sigchld_bit = 1 << 16
+const close_on_exec_bit = 1 << 19
 
 // What /proc/PID/stat says. Its memory is the resident size, and it has no file traffic.
 pub fn brief_reading(pid: Int, page_bytes: Int) -> Reading? {
@@ -43,9 +44,9 @@ fn total_at(fields: [[u8]], numbers: [Int], unit: Int) -> Amount? {
 }
 
 // Finds the number in a line such as "Pss:  120 kB".
-fn labeled_number(text: [u8], label: Str) -> Amount? {
+fn labeled_number(text: [u8], label: Str, radix: Int = 10) -> Amount? {
   line = try text.split('\n').first_where(line => line.starts_with(label))
-  Amount.of(try (try line.words().get(1)).to_int())
+  Amount.of(try (try line.words().get(1)).parse_digits(radix))
 }
 
 pub data Sighting {
@@ -150,6 +151,20 @@ fn proportional_memory(pid: Int, threads: [Int]) -> Amount? {
 pub fn own_children() -> List<Int> {
   pid = Process.pid()
   io.read("/proc/{pid}/task/{pid}/children").words().filter_map(word => word.to_int())
+}
+
+// Lists the descriptors that this program was started with, in order. Any that it opens for itself
+// are marked to close on exec.
+pub fn inherited_descriptors() -> List<Int> {
+  folder: Path = "/proc/{Process.pid()}/fdinfo"
+  var numbers = List<Int>()
+  for name in io.list_names(folder) {
+    text = read_unless_hidden("{folder}/{name}") else continue  // It has been closed.
+    flags = labeled_number(text, "flags:", radix: 8) else fail error.other("/proc gave no flags")
+    if (flags & close_on_exec_bit) == 0 and name.to_int() is some(number) { numbers.push(number) }
+  }
+
+  numbers.sorted()
 }
 
 pub fn own_memory() -> Amount {

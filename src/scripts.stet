@@ -109,6 +109,17 @@ pub fn Script.tick_count(self) -> Tick {
   @roles.map(role => role.end).max() else panic("a script has a process")
 }
 
+// Returns the most processes that are alive in one tick.
+pub fn Script.most_alive(self) -> Int {
+  ends = @roles.map(role => role.end).sorted()
+  var most = 0
+  for elders, role in @roles {
+    most = max(most, elders + 1 - ends.partition_point(end => end <= role.start))
+  }
+
+  most
+}
+
 pub fn Script.stage_count(self) -> Int { @roles.sum(role => role.stages.size) }
 
 pub fn Script.tick(self) -> Duration { Duration.from_ms(@tick_ms) }

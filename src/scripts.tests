@@ -15,3 +15,10 @@ test "a mean is rounded to the nearest unit" {
   expect role.mean(0, 3) == Usage { cpu_us: 1 }
   expect role.mean(2, 3) == Usage {}
 }
+
+test "the most that are alive at once is found" (root: Sketch, others: List<Sketch>) {
+  script = family(root, others)
+  alive =
+    List.filled_by(script.tick_count(), tick => script.roles.count(role => role.is_alive(tick)))
+  expect script.most_alive() == alive.max()
+}

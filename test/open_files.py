@@ -16,13 +16,13 @@ def drawn_family():
     for _ in range(draw.randint(1, 14)):
         start += draw.choice([0, 0, 0, 1])
         living = [at for at, member in enumerate(family) if member["end"] > start]
-        load = {"cpu_us": draw.choice([0, 30_000]), "write_bytes": draw.choice([0, 1000])}
+        load = {"cpu_us": draw.choice([0, 5000]), "write_bytes": draw.choice([0, 1000])}
         family.append(process(draw.choice([None, *living]), start + draw.randint(1, 4), (start, load)))
     return family
 
 
-def plays_under(limit, command, inherited):
-    """Returns whether it played. If it didn't, it has to say why, and leave nothing behind."""
+def refusal(limit, command, inherited=()):
+    """Returns None if it played. If it didn't, it has to say why, and leave nothing behind."""
     with tempfile.TemporaryDirectory(dir="/tmp") as folder:
         done = subprocess.run(
             [PROGRAM, *command, "script", "--memory-cap", "1G", "--disk-cap", "1G"],
@@ -30,10 +30,11 @@ def plays_under(limit, command, inherited):
             pass_fds=inherited,
             preexec_fn=lambda: resource.setrlimit(resource.RLIMIT_NOFILE, (limit, limit)))
         assert os.listdir(folder) == []
-    if done.returncode != 0:
-        assert done.returncode == 1, done
-        assert "the limit on open files is too low for this script" in done.stderr, done
-    return done.returncode == 0
+    if done.returncode == 0:
+        return None
+    assert done.returncode == 1, done
+    assert "the limit on open files is too low for this script" in done.stderr, done
+    return done.stderr
 
 
 spares = [os.open("/dev/null", os.O_RDONLY) for _ in range(6)]
@@ -47,6 +48,14 @@ for case in range(16):
         for member in family)
 
     # Under 9 the runtime may not get as far as the script. Nothing that could play is refused.
-    limits = range(9 + len(inherited), 12 + len(inherited) + most_alive + 2)
-    played = [plays_under(limit, command, [*inherited, beyond]) for limit in limits]
-    assert played[-2:] == [True, True], (family, played)
+    enough = 12 + len(inherited) + most_alive
+    for limit in range(9 + len(inherited), enough):
+        assert f"ulimit -n {enough}\n" in refusal(limit, command, [*inherited, beyond]), family
+    for limit in (enough, enough + 1):
+        assert refusal(limit, command, [*inherited, beyond]) is None, family
+
+# A parent's threads may use up its own files before it starts a child, if there are cores for them.
+save("script", [process(None, 2, (0, {"cpu_us": 36_000})), process(0, 2, (1, {}))], tick_ms=10)
+for limit in [14, 15, 16] * 8:
+    refusal(limit, ["play"])
+assert refusal(17, ["play"]) is None
