@@ -1,27 +1,13 @@
 # Notes
 
 ## Open questions
-- **Is an inferred parent good enough for rule 2?** Sampling can't always meet that rule, since /proc
-  forgets who started a process once that parent exits. If that happens before the child is first
-  seen, `record` infers the parent, as below, and warns. Being sure would take tracing every fork,
-  which slows the program, or needs privileges. In `sleep 1; (daemon &)`, the daemon gets `sleep`.
-- **Should the memory cap be enforced by Linux?** It's kept by counting, with measured allowances
-  for the player, and checked at each tick's end. That leaves out the kernel's own memory, and reading
-  a file, which is done whole even if the script is then refused. A control group would cover those,
-  but the recipient would have to provide one.
-- **Should the stand-in run faster on a faster processor?** The spec asks that the readings match,
-  so a stage asks for processor *time*, and not for a count of instructions. Playback shows whether
-  a machine has enough cores and memory. It doesn't show how fast one core is.
-- **Is "file traffic" what a process asks for, or what reaches the drive?** It's taken as the bytes
-  that pass through read and write calls, which don't depend on the recording machine's cache.
-  Linux counts pipes and terminals in those, and leaves out mapped files. Playback's traffic stays in
-  the page cache, so it can't show whether a drive is fast enough.
-- **Is the shape of a workload a secret too?** It's taken not to be. A script shows how many
-  processes ran, when, and how hard they worked.
+None.
 
 ## Rules that must always hold
 1. A script gives away none of my program's names, arguments or file contents.
 2. Every recorded process keeps its parent and its order of birth, in the script and when it's played.
+   The exception is a process whose parent exits before it's first seen. `record` infers that
+   parent, and warns.
 3. Playback never takes more memory or disk than I allowed, even to refuse. If it would, it refuses.
 4. An adjustment is kept only if it reduces the measured error.
 5. Work is counted once: a child's isn't counted again when its parent collects it.
@@ -59,9 +45,15 @@
   that needs it, the ticks around the peak are kept apart, even from noise. With 1 or 2 it may rise.
 - `tune` aims the peak tick's stage at the same amount as `draft`. It may take off the player's own
   memory, but never lowers it to more than 4 MiB below what was recorded in that tick.
+- A stage asks for processor time, and not for a count of instructions.
+- File traffic is the bytes of read and write calls. That includes pipes and terminals, and leaves
+  out mapped files.
+- A workload's shape isn't secret. A script shows how many processes ran, when, and how hard.
 - An error is a share of at least 1% of a core, 1 MiB or 64 KiB/s, so that idle curves match.
 - Tuning reduces the mean of the four curves' errors, from one playback each. After an adjustment
   that's dropped, or is over a cap and so isn't played, later ones are half as large.
+- The memory cap is kept by counting, and checked at each tick's end. Linux doesn't enforce it, and it
+  leaves out the kernel's own memory.
 - The memory cap covers the stages, the scratch files, and 4 MiB for each living process, with
   256 KiB for each thread past eight that its busiest stage needs. For the conducting process it
   covers 16 MiB, 2 KiB a process, 512 bytes a stage and 256 bytes a reading.
