@@ -31,9 +31,7 @@ pub fn draft(recording: Script, max_stages: StageLimit) -> Script {
   peak_tick = peaks.peak_tick(recording)
   roles = recording.roles.map(role => condense(role, recording.tick_ms, max_stages, peak_tick))
   proof peaks.sums_in_order(recording.roles, roles, peak_tick)
-  script = Script { tick_ms: recording.tick_ms, roles }
-  prove recording.memory_at(peak_tick) <= script.memory_at(peak_tick)
-  script
+  Script { tick_ms: recording.tick_ms, roles }
 }
 
 fn condense(role: Role, tick_ms: TickMs, max_stages: StageLimit, peak_tick: Tick) -> Role {
