@@ -9,12 +9,16 @@ None.
    The exception is a process whose parent exits before it's first seen. `record` infers that
    parent, and warns.
 3. Playback never takes more memory or disk than I allowed, even to refuse. If it would, it refuses.
+   That holds however many rounds a script has.
 4. An adjustment is kept only if it reduces the measured error.
 5. Work is counted once: a child's isn't counted again when its parent collects it.
 6. When playback ends, however it ends, none of its processes or scratch files are left.
 7. A draft's peak memory is never below its recording's. Once it's tuned, the memory cap that `show`
    prints still isn't.
 8. `record` stops only what my program started.
+9. A script with repeats asks each process, in each tick, for just what the same script written out
+   does.
+10. Repeats never make a draft worse: its mean error is never above the one with `--no-repeats`.
 
 ## Other rules
 - A process that lives and dies between two samples isn't recorded. Its processor time and traffic
@@ -38,6 +42,15 @@ None.
 - If the recorded program fails, its recording is still saved, and `record` exits with 1. Ending
   because the recording was stopped isn't a failure.
 - A recording has the same format as a script, so it can be shown or played.
+- Every command reads repeats, in a recording too, as if their rounds were written out. But their
+  stages count once: for `--stages`, in every printed count, and for the memory cap.
+- `record` writes no repeats, and a script that has none is written as it was before there were any.
+- Rounds that are exactly alike lose nothing but noise in a draft, if `--stages` has room for one
+  round and the stages around it. With a one-off event in the middle, that's a round on each side.
+- A process gets repeats only if they lower its own mean error, and the draft keeps them only if
+  together they lower the family's. Otherwise, and on a tie, it's the draft of `--no-repeats`.
+- A stage in a repeat covers its ticks in all of the rounds. The rules below apply to it as to any
+  stage, so the peak may have to stand outside a repeat.
 - The *peak tick* is the first in which the whole recorded family's memory is highest. A stage that
   covers it holds the larger of its mean memory and what its process was recorded with in that tick.
   Every other amount is its stage's mean, so too few stages flatten the other peaks.
@@ -45,6 +58,7 @@ None.
   that needs it, the ticks around the peak are kept apart, even from noise. With 1 or 2 it may rise.
 - `tune` aims the peak tick's stage at the same amount as `draft`. It may take off the player's own
   memory, but never lowers it to more than 4 MiB below what was recorded in that tick.
+- `tune` corrects a stage in a repeat once, from all of its rounds. It changes nothing but amounts.
 - A stage asks for processor time, and not for a count of instructions.
 - File traffic is the bytes of read and write calls. That includes pipes and terminals, and leaves
   out mapped files.
