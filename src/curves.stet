@@ -14,11 +14,9 @@ pub fn Curves.of(script: Script) -> Curves {
 fn totals(script: Script, resource: Resource) -> List<F64> {
   var curve = List.filled(script.tick_count(), 0.0)
   for role in script.roles {
-    for index, stage in role.stages {
-      for tick in stage.start..role.stage_end(index) {
-        curve[tick] += F64(stage.per_tick.amount(resource))
-      }
-    }
+    role.write_out((start, end, per_tick) => {
+      for tick in start..end { curve[tick] += F64(per_tick.amount(resource)) }
+    })
   }
 
   curve

@@ -1,7 +1,7 @@
 // Reduces a recording to a compact script, by merging neighboring stages that are alike.
 import ./curves
 import ./peaks
-import ./scripts { Role, Script, Stage, Tick, TickMs, is_same_family }
+import ./scripts { Coverage, Part, Role, Script, Stage, Tick, TickMs, is_same_family }
 import ./usage { Resource }
 
 pub type StageLimit = Int where it >= 1
@@ -19,7 +19,7 @@ table weight(resource: Resource) -> F64 {
 
 pub fn draft(recording: Script, max_stages: StageLimit) -> Script {
   claim is_same_family(result, recording)
-  claim every role in result.roles { role.stages.size <= max_stages }
+  claim every role in result.roles { role.stage_count() <= max_stages }
 
   // A draft's peak memory is never below its recording's.
   claim any top in 0..recording.tick_count() {
@@ -36,7 +36,7 @@ pub fn draft(recording: Script, max_stages: StageLimit) -> Script {
 
 fn condense(role: Role, tick_ms: TickMs, max_stages: StageLimit, peak_tick: Tick) -> Role {
   claim result.parent == role.parent and result.start == role.start and result.end == role.end
-  claim result.stages.size <= max_stages
+  claim result.stage_count() <= max_stages
   claim result.memory_at(peak_tick) >= role.memory_at(peak_tick)
 
   var spans = merge_alike(spans_of(role, tick_ms), max_stages, fences: [])
@@ -47,12 +47,15 @@ fn condense(role: Role, tick_ms: TickMs, max_stages: StageLimit, peak_tick: Tick
     spans = merge_alike(spans_of(role, tick_ms), max_stages, fences: plateau(role, peak_tick))
   }
 
-  stages = List.filled_by(spans.size, at => {
+  parts = List.filled_by(spans.size, at => {
     (start, end) = (spans[at].start, spans.get(at + 1)?.start else role.end)
-    Stage { start, per_tick: peaks.stage_usage(role, start, end, peak_tick) }
+    Part.stage(Stage {
+      start,
+      per_tick: peaks.stage_usage(role, Coverage.once(start, end), peak_tick),
+    })
   })
 
-  Role { parent: role.parent, start: role.start, end: role.end, stages }
+  Role { parent: role.parent, start: role.start, end: role.end, parts }
 }
 
 // Returns the start and the end of the ticks around this one in which the process holds no less.
@@ -83,19 +86,19 @@ fn merge_alike(take spans: List<Span>, max_stages: StageLimit, fences: [Tick]) -
 data Span { start: Tick, end: Tick, levels: [F64; 4] }
 
 fn spans_of(role: Role, tick_ms: TickMs) -> List<Span> {
-  var spans = List.filled_by(role.stages.size, index => Span {
-    start: role.stages[index].start,
-    end: role.stage_end(index),
-    levels: [0.0; 4],
-  })
+  tops = Resource.all.map(
+    resource => max(F64(role.peak(resource)), 5.0 * curves.negligible(resource, tick_ms))
+  )
 
-  for resource in Resource.all {
-    top = max(F64(role.peak(resource)), 5.0 * curves.negligible(resource, tick_ms))
-    for index, stage in role.stages {
-      spans[index].levels[Int(resource)] =
-        weight(resource) * F64(stage.per_tick.amount(resource)) / top
+  var spans = List<Span>()
+  role.write_out((start, end, per_tick) => {
+    var levels = [0.0; 4]
+    for at, resource in Resource.all {
+      levels[at] = weight(resource) * F64(per_tick.amount(resource)) / tops[at]
     }
-  }
+
+    spans.push(Span { start, end, levels })
+  })
 
   spans
 }
@@ -121,7 +124,8 @@ fn Span.ticks(self) -> F64 { F64(@end - @start) }
 
 // Whether the span covers the tick, and its mean memory is less than the process held then.
 fn Span.flattens(self, role: Role, tick: Tick) -> Bool {
-  @start <= tick < @end and role.mean(@start, @end).memory_bytes < role.memory_at(tick)
+  @start <= tick < @end
+    and role.mean(Coverage.once(@start, @end)).memory_bytes < role.memory_at(tick)
 }
 
 // The squared error that a merge adds, as in Ward's method of clustering.

@@ -1,9 +1,11 @@
 import random
-import ./samples { Level, Sketch, family, memory_curve, solo }
+import ./samples {
+  Level, Sketch, family, lifelong_mean, listed_stages, mean_of, memory_curve, solo,
+}
 import ./usage { Usage, mib }
 
 fn starts(ticks: [Usage], max_stages: StageLimit) -> List<Int> {
-  draft(solo(ticks), max_stages).roles[0].stages.map(stage => Int(stage.start))
+  draft(solo(ticks), max_stages).roles[0].parts.map(part => Int(part.start()))
 }
 
 test "noisy phases become one stage each" {
@@ -43,8 +45,7 @@ test "each process does as much in the draft, but for rounding" (
 ) {
   recording = family(root, others)
   for index, role in draft(recording, 1 + extra).roles {
-    (drafted, recorded) =
-      (role.mean(role.start, role.end), recording.roles[index].mean(role.start, role.end))
+    (drafted, recorded) = (lifelong_mean(role), lifelong_mean(recording.roles[index]))
     for resource in Resource.all {
       gain = drafted.amount(resource) - recorded.amount(resource)
 
@@ -71,9 +72,9 @@ test "every amount is its stage's mean, but for what's held in the peak tick" (
   top = totals.find_where(total => total == totals.max()) else panic("there's a tick")
   for index, role in draft(recording, 1 + extra).roles {
     recorded = recording.roles[index]
-    for at, stage in role.stages {
-      var wanted = recorded.mean(stage.start, role.stage_end(at))
-      if stage.start <= top < role.stage_end(at) and recorded.usage_at(top) is some(used) {
+    for stage in listed_stages(role) {
+      var wanted = mean_of(recorded, stage.ticks)
+      if stage.ticks.has(top) and recorded.usage_at(top) is some(used) {
         wanted.memory_bytes = max(wanted.memory_bytes, used.memory_bytes)
       }
 

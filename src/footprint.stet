@@ -67,7 +67,7 @@ spec fn memory_of(role: Role, tick: Int, tick_ms: TickMs) -> Int {
 fn conductor_base(script: Script) -> Size { conductor_bytes + script.tick_count() * reading_bytes }
 
 fn records_of(role: Role) -> Int {
-  role_bytes + role.stages.size * stage_bytes + (role.end - role.start) * reading_bytes
+  role_bytes + role.stage_count() * stage_bytes + (role.end - role.start) * reading_bytes
 }
 
 spec fn memory_at(script: Script, tick: Int) -> Int {

@@ -1,6 +1,6 @@
 // Builds a script from samples of a process family.
 import ./counters { Counter }
-import ./scripts { Role, Script, Stage, Tick, TickMs }
+import ./scripts { Part, Role, Script, Stage, Tick, TickMs }
 import ./usage { Amount, Usage }
 
 // Names one process, even after its pid has been reused. `time` is in hundredths of a second.
@@ -212,7 +212,7 @@ pub fn Ledger.script(self, tick_ms: TickMs, pid_limit: Int) -> Script? {
       parent: life.parent.map(parent => ranks[parent]),
       start,
       end: life.end,
-      stages,
+      parts: stages.map(stage => Part.stage(stage)),
     })
   }
 

@@ -46,6 +46,52 @@ test "a damaged script is refused, with the reason" with scenarios {
   })
 }
 
+// A stage, two rounds of 5 ticks, and a stage.
+const two_rounds = `{"tick_ms":1000,"processes":[{"start":0,"end":15,"stages":[`
+  + `{"start":0,"per_tick":{"cpu_us":7}},`
+  + `{"start":3,"every":5,"stages":[{"start":0,"per_tick":{}},{"start":1,"per_tick":{}}]},`
+  + `{"start":13,"per_tick":{}}]}]}`
+
+const inner_repeat = `"every":2,"stages":[{"start":0,"per_tick":{}},{"start":1,"per_tick":{}}]`
+
+table BadRepeat | good: Str                               | bad: Str                                | complaint: Str {
+  cut_by_next   | `"start":13`                            | `"start":12`                            | "two whole rounds"
+  long_round    | `"every":5`                             | `"every":6`                             | "two whole rounds"
+  one_stage     | `,{"start":1,"per_tick":{}}`            | ""                                      | "two or more stages"
+  no_stages     | `{"start":0,"per_tick":{}},{"start":1,"per_tick":{}}` | ""                        | "two or more stages"
+  late_first    | `[{"start":0,"per_tick":{}},{"start":1` | `[{"start":1,"per_tick":{}},{"start":2` | "rise from 0"
+  tied          | `"start":1,`                            | `"start":0,`                            | "rise from 0"
+  past_round    | `"start":1,`                            | `"start":5,`                            | "stay below"
+  no_time       | `"every":5`                             | `"every":0`                             | "stay below"
+  no_every      | `"every":5,`                            | ""                                      | "either"
+  both_kinds    | `"every":5`                             | `"every":5,"per_tick":{}`               | "either"
+  null_amounts  | `"every":5`                             | `"every":5,"per_tick":null`             | "per_tick"
+  stray_every   | `"start":13`                            | `"start":13,"every":1`                  | "either"
+  neither_kind  | `"start":13,"per_tick":{}`              | `"start":13`                            | "either"
+  nested        | `"start":1,"per_tick":{}`               | `"start":1,` + inner_repeat             | "isn't allowed here"
+}
+
+test "a file with a faulty repeat isn't a script" with scenarios {
+  damage = each(BadRepeat.all)
+  with_tool(() => {
+    write_file("whole", two_rounds)
+    expect run_command("show whole").stdout.starts_with("1 process and 4 stages over 15s")
+    write_file("damaged", two_rounds.replace(damage.good, damage.bad))
+    outcome = run_command("show damaged")
+    expect outcome.exit_code == 1 and outcome.stdout == ""
+    expect outcome.stderr.contains("isn't a script") and outcome.stderr.contains(damage.complaint)
+  })
+}
+
+test "a process's end can't cut a repeat's second round short" with scenarios {
+  (end, exit_code) = each((12, 1), (13, 0))
+  with_tool(() => {
+    last = two_rounds.replace(`,{"start":13,"per_tick":{}}`, "")
+    write_file("short", last.replace(`"end":15`, "\"end\":{end}"))
+    expect run_command("show short").exit_code == exit_code
+  })
+}
+
 test "draft saves a shorter script, and never over its recording" with scenarios {
   with_tool(() => {
     expect run_command("draft pair -o short").stdout.contains("processor: 99.01% match")

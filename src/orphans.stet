@@ -2,7 +2,7 @@
 //
 // Linux forgets who started a process as soon as that parent exits. But the parent was older than
 // the orphan, and has exited since the sample before. All of a recording descends from one command.
-import ./scripts { Role, Script, Stage, Tick }
+import ./scripts { Part, Role, Script, Stage, Tick }
 import ./usage { Usage }
 
 // For each process, `exit_ticks` has the start of the first sample that showed it to have exited.
@@ -39,14 +39,14 @@ spec fn keeps(role: Role, seen: Role) -> Bool {
   role.start == seen.start
     and role.end >= seen.end
     and (seen.parent is none or role.parent == seen.parent)
-    and role.stages.size >= seen.stages.size
+    and role.parts.size >= seen.parts.size
     and (role.end == seen.end
-      or role.stages.size > seen.stages.size and role.stages[seen.stages.size].start == seen.end)
-    and every at, stage in role.stages {
-      if at < seen.stages.size {
-        stage == seen.stages[at]
+      or role.parts.size > seen.parts.size and role.parts[seen.parts.size].start() == seen.end)
+    and every at, part in role.parts {
+      if at < seen.parts.size {
+        part == seen.parts[at]
       } else {
-        stage.start >= seen.end and stage.per_tick == Usage {}
+        part is :stage(stage) and stage.start >= seen.end and stage.per_tick == Usage {}
       }
     }
 }
@@ -65,6 +65,6 @@ fn kept_alive(role: Role, tick: Tick) -> Role {
   Role {
     ..role,
     end: tick + 1,
-    stages: role.stages + [Stage { start: role.end, per_tick: Usage {} }],
+    parts: role.parts + [Part.stage(Stage { start: role.end, per_tick: Usage {} })],
   }
 }

@@ -1,6 +1,6 @@
 // The supplier sizes memory by a script, so drafting and tuning both keep its recording's peak.
 import ./footprint { Caps, least_actor_bytes, stays_within }
-import ./scripts { Role, Script, Tick, is_same_family }
+import ./scripts { Coverage, Role, Script, Tick, is_same_family }
 import ./usage { Usage }
 
 // Whether it's the first tick in which the whole family's memory is highest.
@@ -32,12 +32,12 @@ fn add_memory(edit totals: [i128], role: Role) {
   for tick in role.start..role.end { totals[tick] += role.memory_at(tick) }
 }
 
-// Returns what a stage that covers the ticks `start..end` should use in each of them.
-pub fn stage_usage(recorded: Role, start: Tick, end: Tick, peak_tick: Tick) -> Usage {
-  claim if start <= peak_tick < end { result.memory_bytes >= recorded.memory_at(peak_tick) }
+// Returns what a stage that covers these ticks should use in each of them.
+pub fn stage_usage(recorded: Role, ticks: Coverage, peak_tick: Tick) -> Usage {
+  claim if ticks.has(peak_tick) { result.memory_bytes >= recorded.memory_at(peak_tick) }
 
-  mean = recorded.mean(start, end)
-  if not (start <= peak_tick < end) { return mean }
+  mean = recorded.mean(ticks)
+  if not ticks.has(peak_tick) { return mean }
   Usage { ..mean, memory_bytes: max(mean.memory_bytes, recorded.memory_at(peak_tick)) }
 }
 

@@ -50,7 +50,7 @@ pub fn family_table(script: Script) -> Text {
       if role.parent is some(parent) { "{parent}" } else { "-" },
       "{script.tick() * role.start}",
       "{script.tick() * role.end}",
-      "{role.stages.size}",
+      "{role.stage_count()}",
     ]
 
     rows.push(life + Resource.all.map(resource => peak_text(role, resource, script.tick_ms)))

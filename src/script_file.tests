@@ -1,5 +1,5 @@
 import ./footprint { Caps }
-import ./samples { Sketch, family, steady }
+import ./samples { Score, Sketch, family, rhythmic_family, staged, steady }
 import ./scripts { Role, Stage }
 import ./usage { Usage, max_amount }
 
@@ -8,13 +8,33 @@ test "a saved script reads back the same" (root: Sketch, others: List<Sketch>) {
   expect json.decode_strict<Script>(text_of(script)) == script
 }
 
+test "so does one with repeats" (root: Score, others: List<Score>) {
+  script = rhythmic_family(root, others)
+  expect json.decode_strict<Script>(text_of(script)) == script
+}
+
+test "a file has a line for each process, repeat and stage" {
+  idle = `"per_tick":{"cpu_us":0,"memory_bytes":0,"read_bytes":0,"write_bytes":0}`
+  text = """
+    \{"tick_ms":100,"processes":[
+    \{"start":0,"end":70,"stages":[
+    \{"start":0,{idle}},
+    \{"start":30,"every":20,"stages":[
+    \{"start":0,{idle}},
+    \{"start":3,{idle}}]}]}]}
+
+    """
+  expect text_of(json.decode_strict<Script>(text)) == text
+}
+
 test "a saved script has only numbers and the format's own words" (
   root: Sketch,
   others: List<Sketch>,
+  score: Score,
 ) {
-  words =
-    "tick_ms processes parent start end stages per_tick cpu_us memory_bytes read_bytes write_bytes"
-  var rest = text_of(family(root, others))
+  words = "tick_ms processes parent start end stages every per_tick "
+    + "cpu_us memory_bytes read_bytes write_bytes"
+  var rest = text_of(family(root, others)) + text_of(rhythmic_family(score, []))
   for word in words.words() { rest = rest.replace("\"{word}\":", "") }
   expect rest.bytes.all(byte => byte.is_digit() or "\{}[],\n".has(byte))
 }
@@ -23,16 +43,12 @@ test "a saved script has only numbers and the format's own words" (
 fn wordiest(role: Role) -> Role {
   per_tick = Usage.filled_by(_ => max_amount)
   stages = List.filled_by(role.end - role.start, at => Stage { start: role.start + at, per_tick })
-  Role { ..role, stages }
+  staged(role.parent, role.end, stages)
 }
 
 // The script's own amounts are left out of its cap, and its cap is as low as it could then be.
 fn check_fits(script: Script) {
-  idle = script.roles.map(role => Role {
-    ..role,
-    stages: role.stages.map(stage => Stage { ..stage, per_tick: Usage {} }),
-  })
-
+  idle = script.roles.map(role => role.with_amounts((_, _) => Usage {}))
   cap = Int(footprint.peak(Script { ..script, roles: idle }).memory)
   recording = Script { ..script, roles: script.roles.map(wordiest) }
   expect loading_cost(text_of(script)) + loading_cost(text_of(recording))
@@ -42,8 +58,10 @@ fn check_fits(script: Script) {
 test "the cap that a script needs has room to read it, and any recording of its family" (
   root: Sketch,
   others: List<Sketch>,
+  score: Score,
 ) {
   check_fits(family(root, others))
+  check_fits(rhythmic_family(score, []))
 }
 
 // Many short lives, one after another, leave the least to spare.

@@ -1,5 +1,5 @@
-// A script describes a family of processes, each as a list of stages. A recording is a script too,
-// with a stage for every change that was sampled.
+// A script describes a family of processes, each as a list of stages and repeats. A recording is a
+// script too, with a stage for every change that was sampled.
 //
 // These types hold only numbers, so no name, argument or file content can be saved in one. Keep it
 // that way.
@@ -11,17 +11,79 @@ pub type Tick = Int where 0 <= it <= 1_000_000_000  // Over three years, at ten 
 // Linux counts some processor time in steps of 10 ms, so a shorter tick would measure nothing more.
 pub type TickMs = Int where 10 <= it <= 60_000
 
-// The process uses `per_tick` in every tick from `start` until its next stage, or its end.
-pub data Stage { start: Tick, per_tick: Usage }
+// The process uses `per_tick` in every tick from `start` until whatever comes next.
+pub data Stage is Json { start: Tick, per_tick: Usage }
+
+// Rounds of `period` ticks follow one another from `start`, until whatever comes next. The last may
+// be cut short. The stages' starts count from their round's.
+pub data Repeat { start: Tick, period: Tick, stages: List<Stage> } where is_round(stages, period)
+
+fn is_round(stages: [Stage], period: Tick) -> Bool {
+  stages.size >= 2
+    and stages[0].start == 0
+    and every at in 1..stages.size { stages[at - 1].start < stages[at].start }
+    and stages.all(stage => stage.start < period)
+}
+
+pub type Part = stage(Stage) | repeat(Repeat)
+
+// In a file, only its members tell a stage from a repeat.
+pub data WrittenPart { start: Tick, per_tick: Usage?, period: Tick?, stages: List<Stage>? }
+
+pub WrittenPart is Json {
+  null_is_none = false
+  period as "every"
+}
+
+pub Part is StandIn {
+  fn stand_in(self) -> WrittenPart {
+    match self {
+      :stage(Stage { start, per_tick }) => WrittenPart {
+        start,
+        per_tick,
+        period: none,
+        stages: none,
+      }
+      :repeat(Repeat { start, period, stages }) => WrittenPart {
+        start,
+        per_tick: none,
+        period,
+        stages,
+      }
+    }
+  }
+
+  rejection =
+    "must have either per_tick, or every and two or more stages that rise from 0 and stay below it"
+
+  fn from_stand_in(take written: WrittenPart) -> Part? {
+    WrittenPart { start, per_tick, period, stages } = take written
+    match take (per_tick, period, stages) {
+      (some(used), none, none) => :stage(Stage { start, per_tick: used })
+      (none, some(ticks), some(round)) if is_round(round, ticks) =>
+        :repeat(Repeat { start, period: ticks, stages: round })
+      else => none
+    }
+  }
+}
 
 // One process, which lives in the ticks `start..end`. `parent` is a position in the script's roles.
 // It's none for the recorded command, and for any other process that the player starts itself.
-pub data Role { parent: Size?, start: Tick, end: Tick, stages: List<Stage> }
-  where stages.size > 0 and stages[0].start == start,
+pub data Role { parent: Size?, start: Tick, end: Tick, parts: List<Part> }
+  where parts.size > 0 and parts[0].start() == start,
     "the first stage has to start with its process",
-    every at in 1..stages.size { stages[at - 1].start < stages[at].start },
+    every at in 1..parts.size { parts[at - 1].start() < parts[at].start() },
     "the stages are out of order",
-    every stage in stages { start <= stage.start < end }, "a stage is outside its process's life"
+    every part in parts { start <= part.start() < end }, "a stage is outside its process's life",
+    every at in 0..parts.size {
+      if parts[at] is :repeat(repeat) { repeat.start + 2 * repeat.period <= end_of(parts, at, end) }
+    }, "a repeat has fewer than two whole rounds"
+
+pub Role is Json { parts as "stages" }
+
+fn end_of(parts: [Part], index: Size, role_end: Tick) -> Tick {
+  if index + 1 < parts.size { parts[index + 1].start() } else { role_end }
+}
 
 // The roles are in order of birth.
 pub data Script { tick_ms: TickMs, roles: List<Role> }
@@ -60,42 +122,148 @@ pub fn Script.has_family_of(self, other: Script) -> Bool {
   true
 }
 
+// The ticks that a stage covers, which are `from..to` of each round in `start..end`.
+pub data Coverage { start: Tick, end: Tick, period: Tick, from: Tick, to: Tick }
+  where from < to <= period <= end - start
+
+// A stage that's outside any repeat has the whole of a single round.
+pub fn Coverage.once(start: Tick, end: Tick) -> Coverage {
+  Coverage { start, end, period: end - start, from: 0, to: end - start }
+}
+
+pub fn Coverage.has(self, tick: Int) -> Bool {
+  @start <= tick < @end and @from <= (tick - @start) % @period < @to
+}
+
+pub fn Repeat.stage_end(self, index: Size) -> Tick {
+  if index + 1 < @stages.size { @stages[index + 1].start } else { @period }
+}
+
+// Returns the ticks that one of its stages covers, if the repeat lasts until `end`.
+pub fn Repeat.coverage(self, index: Size, end: Tick) -> Coverage {
+  Coverage {
+    start: @start,
+    end,
+    period: @period,
+    from: @stages[index].start,
+    to: @stage_end(index),
+  }
+}
+
+pub fn Part.start(self) -> Tick {
+  match self {
+    :stage(stage) => stage.start
+    :repeat(repeat) => repeat.start
+  }
+}
+
+// A repeat's stages count only once.
+pub fn Part.stage_count(self) -> Size {
+  match self {
+    :stage(_) => 1
+    :repeat(repeat) => repeat.stages.size
+  }
+}
+
+fn Part.usage_at(self, tick: Tick) -> Usage {
+  require @start() <= tick
+
+  match self {
+    :stage(stage) => stage.per_tick
+    :repeat(repeat) => {
+      in_round = (tick - repeat.start) % repeat.period
+      repeat.stages[repeat.stages.partition_point(stage => stage.start <= in_round) - 1].per_tick
+    }
+  }
+}
+
+fn Part.peak(self, resource: Resource) -> Amount {
+  match self {
+    :stage(stage) => stage.per_tick.amount(resource)
+    :repeat(repeat) => repeat.stages.map(stage => stage.per_tick.amount(resource)).max()
+      else panic("a repeat has a stage")
+  }
+}
+
 pub fn Role.is_alive(self, tick: Int) -> Bool { @start <= tick < @end }
 
-pub fn Role.stage_end(self, index: Size) -> Tick {
-  if index + 1 < @stages.size { @stages[index + 1].start } else { @end }
-}
+pub fn Role.part_end(self, index: Size) -> Tick { end_of(@parts, index, @end) }
+
+pub fn Role.stage_count(self) -> Int { @parts.sum(part => part.stage_count()) }
 
 // Returns none outside the process's life.
 pub fn Role.usage_at(self, tick: Int) -> Usage? {
   claim (result is not none) == (@start <= tick < @end)
-  claim every at in 0..@stages.size {
-    if @stages[at].start <= tick < @stage_end(at) { result == @stages[at].per_tick }
+  claim every at in 0..@parts.size {
+    if @parts[at] is :stage(stage) and stage.start <= tick < @part_end(at) {
+      result == stage.per_tick
+    }
   }
 
   if not @is_alive(tick) { return none }
-  @stages[@stages.partition_point(stage => stage.start <= tick) - 1].per_tick
+  @parts[@parts.partition_point(part => part.start() <= tick) - 1].usage_at(tick)
 }
 
-// Returns the mean usage of the ticks `start..end`, to the nearest unit.
-pub fn Role.mean(self, start: Tick, end: Tick) -> Usage {
-  require @start <= start < end <= @end
-
-  Usage.filled_by(resource => {
-    var total = i128((end - start) / 2)
-    for tick in start..end {
-      used = @usage_at(tick) else panic("the ticks are within the process's life")
-      total += used.amount(resource)
+// Passes on the start, the end and the usage of each stage, as if the rounds were written out.
+pub fn Role.write_out(self, add: fn(Tick, Tick, Usage)) {
+  for at, part in @parts {
+    end = @part_end(at)
+    match part {
+      :stage(stage) => add(stage.start, end, stage.per_tick)
+      :repeat(repeat) => for round in repeat.start..end by repeat.period {
+        for index, stage in repeat.stages {
+          if round + stage.start >= end { break }
+          add(round + stage.start, min(round + repeat.stage_end(index), end), stage.per_tick)
+        }
+      }
     }
+  }
+}
 
-    Int(total / (end - start))
+// Keeps the same repeats and stages. `amounts` gets what a stage covers and what it uses now.
+pub fn Role.with_amounts(self, amounts: fn(Coverage, Usage) -> Usage) -> Role {
+  parts = List<Part>.filled_by(@parts.size, at => match @parts[at] {
+    :stage(stage) => :stage(Stage {
+      ..stage,
+      per_tick: amounts(Coverage.once(stage.start, @part_end(at)), stage.per_tick),
+    })
+    :repeat(repeat) => :repeat(Repeat {
+      ..repeat,
+      stages: List.filled_by(repeat.stages.size, index => Stage {
+        start: repeat.stages[index].start,
+        per_tick: amounts(repeat.coverage(index, @part_end(at)), repeat.stages[index].per_tick),
+      }),
+    })
   })
+
+  Role { parent: @parent, start: @start, end: @end, parts }
+}
+
+// Returns the mean usage of the ticks, to the nearest unit.
+pub fn Role.mean(self, ticks: Coverage) -> Usage {
+  require @start <= ticks.start and ticks.end <= @end
+
+  var totals = [i128(0); 4], count = 0
+  for round in ticks.start..ticks.end by ticks.period {
+    for tick in round + ticks.from..min(round + ticks.to, ticks.end) {
+      used = @usage_at(tick) else panic("the ticks are within the process's life")
+      for resource in Resource.all { totals[Int(resource)] += used.amount(resource) }
+      count += 1
+    }
+  }
+
+  Usage.filled_by(resource => Int((totals[Int(resource)] + count / 2) / count))
 }
 
 pub fn Role.peak(self, resource: Resource) -> Amount {
-  claim every stage in @stages { stage.per_tick.amount(resource) <= result }
+  claim every part in @parts {
+    match part {
+      :stage(stage) => stage.per_tick.amount(resource) <= result
+      :repeat(repeat) => every stage in repeat.stages { stage.per_tick.amount(resource) <= result }
+    }
+  }
 
-  @stages.map(stage => stage.per_tick.amount(resource)).max() else panic("a process has a stage")
+  @parts.map(part => part.peak(resource)).max() else panic("a process has a stage")
 }
 
 // A process holds nothing outside its life.
@@ -120,7 +288,7 @@ pub fn Script.most_alive(self) -> Int {
   most
 }
 
-pub fn Script.stage_count(self) -> Int { @roles.sum(role => role.stages.size) }
+pub fn Script.stage_count(self) -> Int { @roles.sum(role => role.stage_count()) }
 
 pub fn Script.tick(self) -> Duration { Duration.from_ms(@tick_ms) }
 

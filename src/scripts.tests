@@ -1,19 +1,43 @@
-import ./samples { Sketch, family, solo }
+import ./samples {
+  Score, Sketch, family, listed_stages, mean_of, rhythmic_family, solo, stages_written_out,
+}
 
-test "each tick has the usage of the stage that it's in" (sketch: Sketch) {
-  role = family(sketch, []).roles[0]
-  for index, stage in role.stages {
-    for tick in stage.start..role.stage_end(index) { expect role.usage_at(tick) == stage.per_tick }
+test "each tick has the usage of the stage that it's in" (score: Score) {
+  role = rhythmic_family(score, []).roles[0]
+  for stage in listed_stages(role) {
+    for tick in stage.ticks { expect role.usage_at(tick) == stage.per_tick }
   }
 
   expect role.usage_at(-1) is none
   expect role.usage_at(role.end) is none
 }
 
+test "repeats are written out round by round, and the last may be cut short" (score: Score) {
+  role = rhythmic_family(score, []).roles[0]
+  var stages = List<Stage>(), reached = role.start
+  role.write_out((start, end, per_tick) => {
+    expect start == reached
+    stages.push(Stage { start, per_tick })
+    reached = end
+  })
+
+  expect stages == stages_written_out(role) and reached == role.end
+}
+
+test "a stage covers its ticks in all of the rounds" (score: Score) {
+  role = rhythmic_family(score, []).roles[0]
+  clock = solo(List.filled_by(role.end, tick => Usage { cpu_us: 1000 * tick * tick })).roles[0]
+  for stage in listed_stages(role.with_amounts((ticks, _) => clock.mean(ticks))) {
+    expect stage.per_tick == mean_of(clock, stage.ticks)
+  }
+
+  expect role.with_amounts((_, per_tick) => per_tick) == role
+}
+
 test "a mean is rounded to the nearest unit" {
   role = solo([Usage { cpu_us: 1 }, Usage { cpu_us: 1, read_bytes: 1 }, Usage {}]).roles[0]
-  expect role.mean(0, 3) == Usage { cpu_us: 1 }
-  expect role.mean(2, 3) == Usage {}
+  expect role.mean(Coverage.once(0, 3)) == Usage { cpu_us: 1 }
+  expect role.mean(Coverage.once(2, 3)) == Usage {}
 }
 
 test "the most that are alive at once is found" (root: Sketch, others: List<Sketch>) {

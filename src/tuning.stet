@@ -2,7 +2,7 @@
 import ./curves { Mismatch }
 import ./footprint { least_actor_bytes }
 import ./peaks { keeps_peak }
-import ./scripts { Role, Script, Stage, Tick, is_same_family }
+import ./scripts { Role, Script, Tick, is_same_family }
 import ./usage { Amount, Usage, max_amount }
 
 // A script, what was measured when it was played, and how far that was from the recording.
@@ -64,24 +64,12 @@ fn corrected_role(
   claim result.memory_at(peak_tick)
     >= min(role.memory_at(peak_tick), recorded.memory_at(peak_tick) - least_actor_bytes)
 
-  var stages = List<Stage>()
-  for index, stage in role.stages {
-    invariant stages.size == index and every at in 0..index {
-      stages[at].start == role.stages[at].start
-        and if role.stages[at].start <= peak_tick < role.stage_end(at) {
-          stages[at].per_tick.memory_bytes >= min(
-            role.stages[at].per_tick.memory_bytes,
-            recorded.memory_at(peak_tick) - least_actor_bytes,
-          )
-        }
-    }
-
-    end = role.stage_end(index)
-    wanted = peaks.stage_usage(recorded, stage.start, end, peak_tick)
-    got = measured.mean(stage.start, end)
+  role.with_amounts((ticks, asked) => {
+    wanted = peaks.stage_usage(recorded, ticks, peak_tick)
+    got = measured.mean(ticks)
     var per_tick = Usage.filled_by(
       resource => corrected(
-        stage.per_tick.amount(resource),
+        asked.amount(resource),
         wanted.amount(resource),
         got.amount(resource),
         step_percent,
@@ -89,15 +77,13 @@ fn corrected_role(
     )
 
     // Whatever was measured, no more comes off the peak than the memory cap adds back for an actor.
-    if stage.start <= peak_tick < end {
-      least = min(stage.per_tick.memory_bytes, recorded.memory_at(peak_tick) - least_actor_bytes)
+    if ticks.has(peak_tick) {
+      least = min(asked.memory_bytes, recorded.memory_at(peak_tick) - least_actor_bytes)
       per_tick.memory_bytes = max(per_tick.memory_bytes, least)
     }
 
-    stages.push(Stage { start: stage.start, per_tick })
-  }
-
-  Role { parent: role.parent, start: role.start, end: role.end, stages }
+    per_tick
+  })
 }
 
 // An actor that's asked for nothing may still use too much, and there's no asking for less.

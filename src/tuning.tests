@@ -1,12 +1,12 @@
 import ./curves { Curves }
 import ./drafting
 import ./footprint
-import ./samples { Level, Sketch, family, memory_curve, solo, steady }
+import ./samples { Level, Sketch, family, memory_curve, solo, stages_written_out, steady }
 import ./usage { mib }
 
 // Plays on a machine that multiplies processor time by `factor`, and adds 3 MiB to each process.
 fn trial_on(factor: Int, script: Script, recording: Script) -> Trial {
-  measured = solo(script.roles[0].stages.map(stage => Usage {
+  measured = solo(stages_written_out(script.roles[0]).map(stage => Usage {
     cpu_us: stage.per_tick.cpu_us * factor,
     memory_bytes: stage.per_tick.memory_bytes + 3 * mib,
   }))
@@ -21,7 +21,7 @@ fn verdicts(factor: Int, recorded: Usage) -> (List<Bool>, Usage) {
     kept.push(tuner.consider(trial_on(factor, tuner.propose(recording), recording)))
   }
 
-  (kept, tuner.best.script.roles[0].stages[0].per_tick)
+  (kept, stages_written_out(tuner.best.script.roles[0])[0].per_tick)
 }
 
 test "the player's own memory is taken off, and a tie isn't kept" {
@@ -74,10 +74,8 @@ test "whatever is measured, a tuned draft's memory cap covers its recording's pe
 }
 
 fn with_more_memory(role: Role, bytes: Amount) -> Role {
-  stages = role.stages.map(stage => Stage {
-    ..stage,
-    per_tick: Usage { ..stage.per_tick, memory_bytes: stage.per_tick.memory_bytes + bytes },
+  role.with_amounts((_, per_tick) => Usage {
+    ..per_tick,
+    memory_bytes: per_tick.memory_bytes + bytes,
   })
-
-  Role { ..role, stages }
 }
