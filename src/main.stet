@@ -200,6 +200,7 @@ fn show(path: Path) {
   script = script_file.load(path)
   Console.print(report.summary(script))
   Console.print(report.family_table(script))
+  for line in report.repeat_lines(script) { Console.print(line) }
   Console.print(report.needs(footprint.peak(script)))
 }
 

@@ -46,6 +46,40 @@ test "a damaged script is refused, with the reason" with scenarios {
   })
 }
 
+const hour_of_rounds = `{"tick_ms":100,"processes":[{"start":0,"end":36000,"stages":[`
+  + `{"start":0,"every":4,"stages":[`
+  + `{"start":0,"per_tick":{"cpu_us":100000,"memory_bytes":314572800}},`
+  + `{"start":1,"per_tick":{"cpu_us":5000,"memory_bytes":20971520}}]}]},`
+  + `{"parent":0,"start":1,"end":30005,"stages":[`
+  + `{"start":1,"every":10,"stages":[`
+  + `{"start":0,"per_tick":{"cpu_us":50000,"memory_bytes":209715200,"write_bytes":2097152}},`
+  + `{"start":1,"per_tick":{"memory_bytes":10485760}}]},`
+  + `{"start":29991,"every":5,"stages":[`
+  + `{"start":0,"per_tick":{"memory_bytes":10485760}},`
+  + `{"start":3,"per_tick":{"cpu_us":80000,"memory_bytes":209715200,"read_bytes":1048576}},`
+  + `{"start":4,"per_tick":{"memory_bytes":10485760}}]}]}]}`
+
+// The two processes' bursts meet only in the last repeat.
+test "show lists the repeats, and the caps cover every round" with scenarios {
+  stdout = """
+    2 processes and 7 stages over 3600s
+    process  parent  born   ends     stages  peak processor  peak memory  peak reads  peak writes
+    0        -       0s     3600s    2       1.00 cores      300.0 MiB    0 B/s       0 B/s
+    1        0       100ms  3000.5s  5       0.80 cores      200.0 MiB    10.0 MiB/s  20.0 MiB/s
+    process 0 repeats 2 stages every 400ms from 0s to 3600s
+    process 1 repeats 2 stages every 1s from 100ms to 2999.1s
+    process 1 repeats 3 stages every 500ms from 2999.1s to 3000.5s
+    playback needs --memory-cap 550M --disk-cap 2M
+
+    """
+  with_tool(() => {
+    write_file("script", hour_of_rounds)
+    expect run_command("show script") == CommandResult { stdout }
+    refusal = run_command("play script --memory-cap 549M --disk-cap 8M")
+    expect refusal.exit_code == 1 and refusal.stdout == "" and refusal.stderr.contains("550M")
+  })
+}
+
 // A stage, two rounds of 5 ticks, and a stage.
 const two_rounds = `{"tick_ms":1000,"processes":[{"start":0,"end":15,"stages":[`
   + `{"start":0,"per_tick":{"cpu_us":7}},`

@@ -59,6 +59,21 @@ pub fn family_table(script: Script) -> Text {
   unicode.format_table(rows, []).trim_end()
 }
 
+// Has a line for each repeat, by process and then by start.
+pub fn repeat_lines(script: Script) -> List<Text> {
+  var lines = List<Text>()
+  for index, role in script.roles {
+    for at, part in role.parts {
+      :repeat(repeat) = part else continue
+      round = "{repeat.stages.size} stages every {script.tick() * repeat.period}"
+      times = "from {script.tick() * repeat.start} to {script.tick() * role.part_end(at)}"
+      lines.push("process {index} repeats {round} {times}")
+    }
+  }
+
+  lines
+}
+
 fn peak_text(role: Role, resource: Resource, tick_ms: TickMs) -> Text {
   amount_text(resource, F64(role.peak(resource)), tick_ms)
 }
