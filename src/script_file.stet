@@ -27,7 +27,10 @@ pub fn load_within(path: Path, edit room: Int) -> Script? {
     room -= cost
   }
 
-  decode(path, text)
+  // The next file needs what these lists have to spare, if both are to fit the allowance.
+  var script = decode(path, text)
+  for edit role in script.roles { role.parts.shrink_to_fit() }
+  script
 }
 
 // It reads into a slab, since the allocator might keep a smaller list while the script plays.
@@ -46,7 +49,7 @@ fn read_at_most(path: Path, max_bytes: Int) -> List<u8>? {
 }
 
 // The most memory that the text and its decoding take, even if it's no script at all. A stage opens
-// two brackets and takes 40 bytes, in a list that may be half empty. A complaint about a name makes
+// two brackets and takes 48 bytes, in a list that may be half empty. A complaint about a name makes
 // several copies of it. And a large list is rounded up to a huge page.
 fn loading_cost(text: [u8]) -> Int {
   text.size + 48 * text.count(byte => byte is '{' | '[') + 8 * longest_string(text) + 2 * mib
