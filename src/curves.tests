@@ -1,4 +1,4 @@
-import ./samples { Sketch, family, solo, steady }
+import ./samples { Score, Sketch, family, rhythmic_family, solo, steady, written_out }
 import ./usage { Usage }
 
 fn busy(cpu_ms: [Int]) -> Curves {
@@ -30,4 +30,9 @@ test "a curve matches itself, and the order of two doesn't matter" (one: Sketch,
 
 test "a machine that falls behind gets a lower curve" {
   expect busy([100, 100]).slowed_to([100ms, 400ms]).curve(:processor) == [100_000.0, 25_000.0]
+}
+
+test "repeats have the curves of their rounds written out" (root: Score, others: List<Score>) {
+  script = rhythmic_family(root, others)
+  expect Curves.of(script) == Curves.of(written_out(script))
 }

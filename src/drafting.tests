@@ -1,6 +1,7 @@
 import random
 import ./samples {
-  Level, Sketch, family, lifelong_mean, listed_stages, mean_of, memory_curve, solo,
+  Level, Score, Sketch, family, lifelong_mean, listed_stages, mean_of, memory_curve,
+  rhythmic_family, solo, written_out,
 }
 import ./usage { Usage, mib }
 
@@ -87,4 +88,13 @@ test "a peak that's within the noise is kept whole, and the mean with it" {
   var ticks = List.filled_by(60, tick => Usage { cpu_us: tick % 2 * 100, memory_bytes: 100 * mib })
   for tick in 20..25 { ticks[tick].memory_bytes += 4096 }
   expect starts(ticks, each(3, 100)) == [0, 20, 25]
+}
+
+test "a recording with repeats is drafted as if they were written out" (
+  root: Score,
+  other: Score,
+  limit: u8,
+) {
+  recording = rhythmic_family(root, [other])
+  expect draft(recording, 1 + limit % 16) == draft(written_out(recording), 1 + limit % 16)
 }

@@ -1,4 +1,4 @@
-import ./samples { steady }
+import ./samples { Score, listed_stages, rhythmic_family, steady, written_out }
 
 fn two_giants(second_start: Int) -> Footprint {
   giant = Usage { memory_bytes: 100 * mib, write_bytes: 500 * mib }
@@ -30,4 +30,14 @@ test "a peak is found wherever it is in a long script" {
   burst = steady(0, start, start + 1, Usage { write_bytes: mib })
   roles = [steady(none, 0, 2 * window_ticks + 1, Usage {}), burst]
   expect peak(Script { tick_ms: 100, roles }).disk == mib
+}
+
+test "repeats need what their rounds do written out, but their stages count once" (
+  root: Score,
+  others: List<Score>,
+) {
+  script = rhythmic_family(root, others)
+  plain = written_out(script)
+  saved = plain.stage_count() - script.roles.sum(role => listed_stages(role).size)
+  expect peak(script) == Footprint { ..peak(plain), memory: peak(plain).memory - saved * 512 }
 }

@@ -1,7 +1,11 @@
 import ./curves { Curves }
 import ./drafting
 import ./footprint
-import ./samples { Level, Sketch, family, memory_curve, solo, stages_written_out, steady }
+import ./samples {
+  Level, Score, Sketch, family, listed_stages, mean_of, memory_curve, rhythmic_family, solo,
+  stages_written_out, steady,
+}
+import ./scripts { Part, Repeat, Stage }
 import ./usage { mib }
 
 // Plays on a machine that multiplies processor time by `factor`, and adds 3 MiB to each process.
@@ -49,6 +53,41 @@ test "a stage that holds the peak is aimed at the peak, and not at its mean" {
 
 fn flat(memory_bytes: Amount) -> Script {
   Script { tick_ms: 100, roles: [steady(none, 0, 2, Usage { memory_bytes })] }
+}
+
+// Two stages that take turns, for three and a half rounds.
+fn alternating(first: Usage, second: Usage) -> Script {
+  stages: List<Stage> = [Stage { start: 0, per_tick: first }, Stage { start: 1, per_tick: second }]
+  parts: List<Part> = [:repeat(Repeat { start: 0, period: 2, stages })]
+  Script { tick_ms: 100, roles: [Role { parent: none, start: 0, end: 7, parts }] }
+}
+
+fn busy(cpu_us: [Amount]) -> Script { solo(cpu_us.map(amount => Usage { cpu_us: amount })) }
+
+test "a stage in a repeat is corrected once, from all of its rounds" {
+  script = alternating(Usage { cpu_us: 500 }, Usage { cpu_us: 50 })
+  tuner = Tuner.new(Trial { script, measured: busy([400, 90, 400, 60, 400, 60, 800]), error: 0 })
+  expect tuner.propose(busy([900, 10, 500, 20, 500, 60, 500]))
+    == alternating(Usage { cpu_us: 600 }, Usage { cpu_us: 10 })
+}
+
+test "in a repeat, only the stage that covers the peak tick is aimed at the peak" {
+  holds = [100, 10, 100, 10, 140, 40, 100].map(size => Usage { memory_bytes: size * mib })
+  script = alternating(Usage { memory_bytes: 140 * mib }, Usage { memory_bytes: 20 * mib })
+  measured = alternating(Usage { memory_bytes: 150 * mib }, Usage { memory_bytes: 30 * mib })
+  expect Tuner.new(Trial { script, measured, error: 0 }).propose(solo(holds))
+    == alternating(Usage { memory_bytes: 136 * mib }, Usage { memory_bytes: 10 * mib })
+}
+
+test "a proposal has the same repeats and stages, each aimed at all of its ticks" (score: Score) {
+  script = rhythmic_family(score, [])
+  recording = busy(List.filled_by(script.tick_count(), tick => 1000 * tick * tick))
+  proposed = Tuner.new(Trial { script, measured: script, error: 0 }).propose(recording).roles[0]
+  expect proposed.with_amounts((_, _) => Usage {})
+    == script.roles[0].with_amounts((_, _) => Usage {})
+  for stage in listed_stages(proposed) {
+    expect stage.per_tick == mean_of(recording.roles[0], stage.ticks)
+  }
 }
 
 // The rounds measure these many MiB too much in every process, which may be far more than an actor

@@ -18,6 +18,14 @@ def crowd(size, stages):
     return START + ",".join([role] * max(size // (len(role) + 1) - 1, 1)) + "]}"
 
 
+def rhythms(size, stages):
+    """Returns a script with as many repeats as its size allows, and this many stages in each."""
+    listed = ",".join(f'{{"start":{tick},"per_tick":{{}}}}' for tick in range(stages))
+    starts = range(0, size // (len(listed) + 42) * 2 * stages, 2 * stages)
+    parts = ",".join(f'{{"start":{start},"every":{stages},"stages":[{listed}]}}' for start in starts)
+    return START + f'{{"start":0,"end":{starts.stop},"stages":[{parts}]}}]}}'
+
+
 # Each takes about this many bytes. Most are as costly to decode, or to complain of, as they can be.
 SHAPES = {
     "processes": lambda size: crowd(size, 1),
@@ -31,6 +39,8 @@ SHAPES = {
     "nesting": lambda size: START + "[" * (size // 8) + " " * (size * 7 // 8),
     "numbers": lambda size: START + "0," * (size // 2),
     "spaces": lambda size: crowd(0, 3) + " " * size,
+    "repeats": lambda size: rhythms(size, 2),
+    "long_rounds": lambda size: rhythms(size, draw.choice([5, 9, 33, 65, 129])),
 }
 draw = random.Random(1)
 

@@ -43,6 +43,15 @@ def process(parent, end, *stages):
     return {"parent": parent, "start": stages[0]["start"], "end": end, "stages": stages}
 
 
+def repeat(start, every, *stages):
+    stages = [{"start": offset, "per_tick": per_tick} for offset, per_tick in stages]
+    return {"start": start, "every": every, "stages": stages}
+
+
+def process_of(parent, end, *parts):
+    return {"parent": parent, "start": parts[0]["start"], "end": end, "stages": list(parts)}
+
+
 def save(path, family, tick_ms=100):
     with open(path, "w") as file:
         json.dump({"tick_ms": tick_ms, "processes": family}, file)
