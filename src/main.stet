@@ -18,6 +18,7 @@ import ./relaunch
 import ./report
 import ./script_file
 import ./scripts { Script, TickMs }
+import ./spans { StageLimit }
 
 // No command can start or cue an actor but through the function that's proved to keep to the caps.
 claim never uses Cast.add except [conductor.perform]
@@ -41,8 +42,8 @@ data Record {
 }
 
 data Draft {
-  out: cli.File,                      // where to save the script
-  stages: drafting.StageLimit = 100,  // the most stages for one process
+  out: cli.File,             // where to save the script
+  stages: StageLimit = 100,  // the most stages for one process
 }
 
 data Tune {

@@ -165,16 +165,12 @@ pub fn Part.stage_count(self) -> Size {
   }
 }
 
-fn Part.usage_at(self, tick: Tick) -> Usage {
-  require @start() <= tick
+// Returns the position of the stage that's played in the tick.
+fn Repeat.index_at(self, tick: Tick) -> Size {
+  require @start <= tick
 
-  match self {
-    :stage(stage) => stage.per_tick
-    :repeat(repeat) => {
-      in_round = (tick - repeat.start) % repeat.period
-      repeat.stages[repeat.stages.partition_point(stage => stage.start <= in_round) - 1].per_tick
-    }
-  }
+  in_round = (tick - @start) % @period
+  @stages.partition_point(stage => stage.start <= in_round) - 1
 }
 
 fn Part.peak(self, resource: Resource) -> Amount {
@@ -200,8 +196,24 @@ pub fn Role.usage_at(self, tick: Int) -> Usage? {
     }
   }
 
+  match @parts[try @index_at(tick)] {
+    :stage(stage) => stage.per_tick
+    :repeat(repeat) => repeat.stages[repeat.index_at(tick)].per_tick
+  }
+}
+
+// Returns all the ticks of the stage that's played in this one, or none outside the process's life.
+pub fn Role.coverage_at(self, tick: Int) -> Coverage? {
+  at = try @index_at(tick)
+  match @parts[at] {
+    :stage(stage) => Coverage.once(stage.start, @part_end(at))
+    :repeat(repeat) => repeat.coverage(repeat.index_at(tick), @part_end(at))
+  }
+}
+
+fn Role.index_at(self, tick: Int) -> Size? {
   if not @is_alive(tick) { return none }
-  @parts[@parts.partition_point(part => part.start() <= tick) - 1].usage_at(tick)
+  @parts.partition_point(part => part.start() <= tick) - 1
 }
 
 // Passes on the start, the end and the usage of each stage, as if the rounds were written out.

@@ -29,6 +29,9 @@ test "a stage covers its ticks in all of the rounds" (score: Score) {
   clock = solo(List.filled_by(role.end, tick => Usage { cpu_us: 1000 * tick * tick })).roles[0]
   for stage in listed_stages(role.with_amounts((ticks, _) => clock.mean(ticks))) {
     expect stage.per_tick == mean_of(clock, stage.ticks)
+    covered = role.coverage_at(stage.ticks[stage.ticks.size - 1]) else panic("the process is alive")
+    expect List.filled_by(role.end + 1, tick => Tick(tick)).filter(tick => covered.has(tick))
+      == stage.ticks
   }
 
   expect role.with_amounts((_, per_tick) => per_tick) == role
