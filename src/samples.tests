@@ -1,5 +1,6 @@
 // Scripts for the other tests.
 import ./scripts { Coverage, Part, Repeat, Role, Script, Stage, Tick }
+import ./spans { Levels }
 import ./usage { Usage, mib }
 
 // A process with no repeats.
@@ -159,4 +160,9 @@ pub fn memory_curve(script: Script) -> List<Int> {
     script.tick_count(),
     tick => script.roles.sum(role => Int(role.usage_at(tick)?.memory_bytes else 0)),
   )
+}
+
+// Each digit is a tick's processor time, in ninths of the process's peak.
+pub fn levels_of(pattern: Str) -> List<Levels> {
+  pattern.bytes.map(digit => [F64(digit - '0') / 9.0, 0.0, 0.0, 0.0])
 }

@@ -49,6 +49,47 @@ pub fn spans_of(role: Role, tick_ms: TickMs) -> List<Span> {
   spans
 }
 
+// Returns the levels of each tick.
+pub fn spread(spans: [Span]) -> List<Levels> {
+  var ticks = List<Levels>()
+  for span in spans { ticks.grow_by(span.ticks, span.levels) }
+  ticks
+}
+
+// Cuts the ticks into rounds, and returns the mean of each place in a round.
+pub fn mean_round(ticks: [Levels], period: Tick) -> List<Levels> {
+  require 0 < period <= ticks.size
+
+  var means = copy ticks[..period]
+  for start in period..ticks.size by period {
+    share = 1.0 / F64(start / period + 1)
+    for at, levels in ticks[start..min(start + period, ticks.size)] {
+      means[at] = moved_toward(means[at], levels, share)
+    }
+  }
+
+  means
+}
+
+fn moved_toward(take levels: Levels, other: Levels, share: F64) -> Levels {
+  for index, level in other { levels[index] += (level - levels[index]) * share }
+  levels
+}
+
+// Returns the spans of the mean round, from `start` on. Each has its ticks in all of the rounds.
+pub fn fold(ticks: [Levels], period: Tick, start: Tick) -> List<Span> {
+  means = mean_round(ticks, period)
+  each_tick = List.filled_by(period, at => Span {
+    start: start + at,
+    ticks: (ticks.size - at).ceil_div(period),
+    levels: means[at],
+  })
+
+  merge_neighbors(each_tick, 0.0, 1)
+}
+
+pub fn merge_noise(take spans: List<Span>) -> List<Span> { merge_alike(spans, Int.max_value()) }
+
 // Returns how few the fences let the spans be merged into.
 pub fn fewest_left(spans: [Span]) -> Int { 1 + spans[1..].count(span => span.is_fenced) }
 
@@ -91,8 +132,10 @@ fn merge_cost(first: Span, second: Span) -> F64 {
 }
 
 fn merge(first: Span, second: Span) -> Span {
-  var both = Span { ..first, ticks: first.ticks + second.ticks }
-  share = F64(second.ticks) / F64(both.ticks)
-  for index, level in second.levels { both.levels[index] += (level - first.levels[index]) * share }
-  both
+  ticks = first.ticks + second.ticks
+  Span {
+    ..first,
+    ticks,
+    levels: moved_toward(first.levels, second.levels, F64(second.ticks) / F64(ticks)),
+  }
 }

@@ -1,0 +1,19 @@
+// A rhythm is a stretch of a process's life that might be drafted as a repeat. Here, ticks count
+// from the process's birth.
+import ./scripts { Tick }
+import ./spans { Levels, Span, distance, fold, mean_round, merge_noise }
+
+// In `start..end`, the process is roughly like `round`, which begins in `origin` and every `period`
+// ticks before and after it.
+pub data Rhythm { start: Tick, end: Tick, period: Tick, origin: Tick, round: List<Span> }
+
+// Returns the mean of the rounds in `start..end`, without its noise.
+pub fn Rhythm.of(ticks: [Levels], start: Tick, end: Tick, period: Tick) -> Rhythm {
+  require 0 < period and start + 2 * period <= end <= ticks.size
+
+  // A round's first span can't be merged with its last, so it begins with the sharpest change.
+  means = mean_round(ticks[start..end], period)
+  changes = List.filled_by(period, at => distance(means[at], means[(at + period - 1) % period]))
+  origin = start + (changes.find_max_by(change => change) else panic("a round has a tick"))
+  Rhythm { start, end, period, origin, round: merge_noise(fold(ticks[origin..end], period, 0)) }
+}
