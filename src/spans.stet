@@ -90,6 +90,12 @@ pub fn fold(ticks: [Levels], period: Tick, start: Tick) -> List<Span> {
 
 pub fn merge_noise(take spans: List<Span>) -> List<Span> { merge_alike(spans, Int.max_value()) }
 
+// Makes the merges that cost up to `allowed_cost`, in spans that have had those up to half of it.
+pub fn coarsen(take spans: List<Span>, allowed_cost: F64) -> List<Span> {
+  for share in [0.64, 0.8, 1.0] { spans = merge_neighbors(spans, share * allowed_cost, 1) }
+  spans
+}
+
 // Returns how few the fences let the spans be merged into.
 pub fn fewest_left(spans: [Span]) -> Int { 1 + spans[1..].count(span => span.is_fenced) }
 
