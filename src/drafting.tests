@@ -3,7 +3,7 @@ import ./samples {
   Level, Score, Sketch, family, lifelong_mean, listed_stages, mean_of, memory_curve,
   rhythmic_family, solo, written_out,
 }
-import ./usage { Resource, mib }
+import ./usage { Resource, Usage, mib }
 
 fn starts(ticks: [Usage], max_stages: StageLimit) -> List<Int> {
   draft(solo(ticks), max_stages).roles[0].parts.map(part => Int(part.start()))

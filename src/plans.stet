@@ -4,11 +4,19 @@
 // A plan costs the squared error that it leaves, plus a price for each stage. The cheapest plan is
 // found for ever higher prices, until one has few enough stages.
 import ./rhythms { Rhythm }
-import ./scripts { Tick }
+import ./scripts { Coverage, Tick }
 import ./spans { Levels, Span, StageLimit, coarsen, distance, fold, merge_noise, noise_cost }
 
 // The ticks `start..end` are a repeat if they have a period, and otherwise plain stages.
 pub data Section { start: Tick, end: Tick, period: Tick? = none }
+
+// Plain stages are like a single round.
+pub fn Section.round_ticks(self) -> Tick { @period else (@end - @start) }
+
+// Returns the ticks that are at this place in each round.
+pub fn Section.ticks_at(self, place: Tick) -> Coverage {
+  Coverage { start: @start, end: @end, period: @round_ticks(), from: place, to: place + 1 }
+}
 
 // The sections are in order, and cover the process's life.
 pub data Plan { sections: List<Section> }
