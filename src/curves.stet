@@ -1,25 +1,33 @@
 // A curve is a whole family's use of one resource, tick by tick. This compares two sets of them.
-import ./scripts { Script, TickMs }
+import ./scripts { Role, Script, Tick, TickMs }
 import ./usage { Resource, kib, mib }
 
 pub type Curves { pub readonly tick_ms: TickMs, by_resource: List<List<F64>> }
 
 pub fn Curves.of(script: Script) -> Curves {
-  Curves {
-    tick_ms: script.tick_ms,
-    by_resource: Resource.all.map(resource => totals(script, resource)),
-  }
+  var curves = Curves.idle(script.tick_ms, script.tick_count())
+  for role in script.roles { curves.add(role, 0) }
+  curves
 }
 
-fn totals(script: Script, resource: Resource) -> List<F64> {
-  var curve = List.filled(script.tick_count(), 0.0)
-  for role in script.roles {
+// The curves of one process, from its birth to its end.
+pub fn Curves.of_role(role: Role, tick_ms: TickMs) -> Curves {
+  var curves = Curves.idle(tick_ms, role.end - role.start)
+  curves.add(role, role.start)
+  curves
+}
+
+fn Curves.idle(tick_ms: TickMs, ticks: Tick) -> Curves {
+  Curves { tick_ms, by_resource: Resource.all.map(_ => List.filled(ticks, 0.0)) }
+}
+
+fn Curves.add(edit self, role: Role, first_tick: Tick) {
+  for resource in Resource.all {
+    edit curve = @by_resource[Int(resource)]
     role.write_out((start, end, per_tick) => {
-      for tick in start..end { curve[tick] += F64(per_tick.amount(resource)) }
+      for tick in start..end { curve[tick - first_tick] += F64(per_tick.amount(resource)) }
     })
   }
-
-  curve
 }
 
 pub fn Curves.curve(self, resource: Resource) -> [F64] { @by_resource[Int(resource)] }

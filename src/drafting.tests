@@ -1,12 +1,13 @@
 import random
 import ./samples {
   Level, Score, Sketch, family, lifelong_mean, listed_stages, mean_of, memory_curve,
-  rhythmic_family, solo, written_out,
+  rhythmic_family, solo, staged, written_out,
 }
+import ./scripts { Stage }
 import ./usage { Resource, Usage, mib }
 
 fn starts(ticks: [Usage], max_stages: StageLimit) -> List<Int> {
-  draft(solo(ticks), max_stages).roles[0].parts.map(part => Int(part.start()))
+  without_repeats(solo(ticks), max_stages).roles[0].parts.map(part => Int(part.start()))
 }
 
 test "noisy phases become one stage each" {
@@ -44,14 +45,17 @@ test "each process does as much in the draft, but for rounding" (
   others: List<Sketch>,
   extra: Level,
 ) {
-  recording = family(root, others)
-  for index, role in draft(recording, 1 + extra).roles {
+  check_means(family(root, others), 1 + extra)
+}
+
+fn check_means(recording: Script, max_stages: StageLimit) {
+  for index, role in draft(recording, max_stages).roles {
     (drafted, recorded) = (lifelong_mean(role), lifelong_mean(recording.roles[index]))
     for resource in Resource.all {
       gain = drafted.amount(resource) - recorded.amount(resource)
 
       // It has too few stages to set a peak apart.
-      may_rise = resource == :memory and 1 + extra < 3
+      may_rise = resource == :memory and max_stages < 3
       expect gain >= -1 and (gain <= 1 or may_rise)
     }
   }
@@ -59,8 +63,10 @@ test "each process does as much in the draft, but for rounding" (
 
 test "no detail is dropped while there's a stage to spare" (sketch: Sketch) {
   recording = family(sketch, [])
-  wanted = draft(recording, recording.stage_count()).stage_count()
-  for allowed in 1..=wanted { expect draft(recording, allowed).stage_count() == allowed }
+  wanted = without_repeats(recording, recording.stage_count()).stage_count()
+  for allowed in 1..=wanted {
+    expect without_repeats(recording, allowed).stage_count() == allowed
+  }
 }
 
 test "every amount is its stage's mean, but for what's held in the peak tick" (
@@ -68,10 +74,13 @@ test "every amount is its stage's mean, but for what's held in the peak tick" (
   others: List<Sketch>,
   extra: Level,
 ) {
-  recording = family(root, others)
+  check_amounts(family(root, others), 1 + extra)
+}
+
+fn check_amounts(recording: Script, max_stages: StageLimit) {
   totals = memory_curve(recording)
   top = totals.find_where(total => total == totals.max()) else panic("there's a tick")
-  for index, role in draft(recording, 1 + extra).roles {
+  for index, role in draft(recording, max_stages).roles {
     recorded = recording.roles[index]
     for stage in listed_stages(role) {
       var wanted = mean_of(recorded, stage.ticks)
@@ -97,4 +106,76 @@ test "a recording with repeats is drafted as if they were written out" (
 ) {
   recording = rhythmic_family(root, [other])
   expect draft(recording, 1 + limit % 16) == draft(written_out(recording), 1 + limit % 16)
+}
+
+test "rounds that are exactly alike lose nothing, with room for just one of each" (
+  root: Score,
+  others: List<Score>,
+) {
+  script = rhythmic_family(root, others)
+  limit = script.roles.map(role => role.stage_count()).max() else panic("there's a process")
+  expect Curves.of(draft(written_out(script), limit)) == Curves.of(script)
+}
+
+test "nor does a rhythm with a one-off event, wherever it falls in the round" {
+  var ticks = List.filled_by(70, tick => Usage {
+    cpu_us: [90_000, 90_000, 40_000, 0, 0, 0, 0][tick % 7],
+    memory_bytes: [90, 90, 90, 10, 10, 10, 10][tick % 7] * mib,
+  })
+
+  ticks[each(28..35)] =
+    each(Usage { memory_bytes: 95 * mib }, Usage { cpu_us: 65_000, memory_bytes: 10 * mib })
+
+  // The second repeat may have to start in the middle of a stage.
+  expect Curves.of(draft(solo(ticks), 3 + 1 + 4)) == Curves.of(solo(ticks))
+}
+
+// Gives each tick up to a fifth more of everything.
+fn roughened(script: Script, seed: u64) -> Script {
+  var rng = random.new(seed)
+  roles = script.roles.map(role => {
+    stages = List.filled_by(role.end - role.start, at => {
+      used = role.usage_at(role.start + at) else panic("the process is alive")
+      percent = 100 + 10 * rng.below(3)
+      Stage {
+        start: role.start + at,
+        per_tick: Usage.filled_by(resource => used.amount(resource) * percent / 100),
+      }
+    })
+
+    staged(role.parent, role.end, stages)
+  })
+
+  Script { ..script, roles }
+}
+
+test "the rules on means, the peak and the error hold for rough rounds too" (
+  root: Score,
+  other: Score,
+  seed: u64,
+  limit: u8,
+) {
+  recording = roughened(rhythmic_family(root, [other]), seed)
+  max_stages = 1 + limit % 24
+  check_means(recording, max_stages)
+  check_amounts(recording, max_stages)
+
+  (script, plain) = (draft(recording, max_stages), without_repeats(recording, max_stages))
+  expect script.roles.all(role => listed_stages(role).size <= max_stages)
+  if script.roles.any(role => role.has_repeats()) {
+    expect error_of(script, recording) < error_of(plain, recording)
+  } else {
+    expect script == plain
+  }
+}
+
+test "there are no repeats if the family's curves are as close without them" {
+  // The two take turns, so their total is flat.
+  roles = List.filled_by(2, turn => {
+    solo(List.filled_by(40, tick => Usage { cpu_us: (tick + turn) % 2 * 100_000 })).roles[0]
+  })
+
+  recording = Script { tick_ms: 100, roles }
+  expect draft(recording, 2) == without_repeats(recording, 2)
+  expect draft(Script { ..recording, roles: roles[..1].list() }, 2).roles[0].has_repeats()
 }

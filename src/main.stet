@@ -44,6 +44,7 @@ data Record {
 data Draft {
   out: cli.File,             // where to save the script
   stages: StageLimit = 100,  // the most stages for one process
+  no_repeats: Bool,          // write plain stages only
 }
 
 data Tune {
@@ -134,7 +135,12 @@ fn draft(path: Path, options: Draft) {
   out = options.out.path()
   recording = script_file.load(path)
   check_is_not_recording(out, path)
-  script = drafting.draft(recording, options.stages)
+  script = if options.no_repeats {
+    drafting.without_repeats(recording, options.stages)
+  } else {
+    drafting.draft(recording, options.stages)
+  }
+
   script_file.save(out, script)
   Console.print("drafted {report.summary(script)}")
   Console.print(report.comparison(Curves.of(recording), "recorded", Curves.of(script), "script"))

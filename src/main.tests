@@ -1,7 +1,8 @@
 // These run main on a simulated machine. The scripts in test/ try what needs real processes.
 import json
 import server/scenarios { CommandResult, read_file, run_command, write_file }
-import ./samples { holding }
+import ./samples { holding, solo }
+import ./usage { Usage, mib }
 
 const pair = `{"tick_ms":100,"processes":[{"start":0,"end":20,"stages":[`
   + `{"start":0,"per_tick":{"cpu_us":50000}},{"start":10,"per_tick":{"cpu_us":51000}}]},`
@@ -259,5 +260,51 @@ test "of two equal peaks, the first is kept" with scenarios {
     expect memory_lines(draft_holding([[100, 10, 10], [10, 10, 100]], 1))
       == "memory: 57.14% match; script    ███  mean 140.0 MiB, peak 140.0 MiB; mean error: 10.71%"
     expect run_command("show script") == CommandResult { stdout: shown }
+  })
+}
+
+const burst = Usage { cpu_us: 2_000_000, memory_bytes: 420 * mib, write_bytes: 4 * mib }
+const lull = Usage { cpu_us: 50_000, memory_bytes: 20 * mib }
+
+// Saves a recording of one process, with these usages in each second.
+fn write_run(seconds: [Usage]) {
+  write_file("run", json.encode(Script { ..solo(seconds), tick_ms: 1000 }))
+}
+
+test "draft finds a repeat between plain stages, unless it's told not to" with scenarios {
+  starting = Usage { cpu_us: 1_000_000, memory_bytes: 50 * mib, read_bytes: 10 * mib }
+  ending = Usage { cpu_us: 500_000, memory_bytes: 100 * mib, write_bytes: mib }
+  rounds = List.filled_by(30, tick => if tick % 5 == 0 { burst } else { lull })
+  shown = """
+    1 process and 4 stages over 35s
+    process  parent  born  ends  stages  peak processor  peak memory  peak reads  peak writes
+    0        -       0s    35s   4       2.00 cores      420.0 MiB    10.0 MiB/s  4.0 MiB/s
+    process 0 repeats 2 stages every 5s from 3s to 33s
+    playback needs --memory-cap 445M --disk-cap 8M
+
+    """
+  with_tool(() => {
+    write_run(List.filled(3, starting) + rounds + List.filled(2, ending))
+    expect scores(run_command("draft run -o script --stages 4").stdout)
+      == "drafted 1 process and 4 stages over 35s; 100.00%; 100.00%; 100.00%; 100.00%; 0.00%"
+    expect run_command("show script") == CommandResult { stdout: shown }
+    expect scores(run_command("draft script -o flat --stages 4 --no-repeats").stdout)
+      == "drafted 1 process and 4 stages over 35s; 35.81%; 33.91%; 100.00%; 21.60%; 52.17%"
+  })
+}
+
+// Returns a report's first line, its four matches and its mean error.
+fn scores(drafted: Str) -> Text {
+  percents = drafted.replace("\n", " ").words().filter(word => word.ends_with("%"))
+  "{drafted.lines()[0]}; {percents.join("; ")}"
+}
+
+test "a peak that one round has stands between two repeats" with scenarios {
+  var seconds = List.filled_by(46, tick => if tick % 4 == 0 { burst } else { lull })
+  seconds[20].memory_bytes = 600 * mib
+  with_tool(() => {
+    write_run(seconds)
+    expect scores(run_command("draft run -o script --stages 5").stdout)
+      == "drafted 1 process and 5 stages over 46s; 100.00%; 100.00%; 100.00%; 100.00%; 0.00%"
   })
 }

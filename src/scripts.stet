@@ -187,6 +187,8 @@ pub fn Role.part_end(self, index: Size) -> Tick { end_of(@parts, index, @end) }
 
 pub fn Role.stage_count(self) -> Int { @parts.sum(part => part.stage_count()) }
 
+pub fn Role.has_repeats(self) -> Bool { @parts.any(part => part is :repeat(_)) }
+
 // Returns none outside the process's life.
 pub fn Role.usage_at(self, tick: Int) -> Usage? {
   claim (result is not none) == (@start <= tick < @end)

@@ -19,6 +19,8 @@ table weight(resource: Resource) -> F64 {
 // Each resource's amount, as a weighted share of the process's peak.
 pub type Levels = [F64; 4]
 
+pub fn memory_level(levels: Levels) -> F64 { levels[Int(Resource.memory)] }
+
 // The square of how far apart they are.
 pub fn distance(first: Levels, second: Levels) -> F64 {
   var total = 0.0

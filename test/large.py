@@ -22,9 +22,11 @@ held = [420 if tick // 10 % 10 == 9 else 20 for tick in range(36_000)]
 held[20_050:20_052] = [600, 600]
 rhythm = [(tick, {"memory_bytes": size * MIB}) for tick, size in enumerate(held)]
 save("rhythm", [process(None, len(held), *rhythm)])
-assert "1 process and 100 stages" in standin("draft", "rhythm", "-o", "script").stdout
-shown = standin("show", "script").stdout
-assert "600.0 MiB" in shown and "--memory-cap 638M" in shown, shown
+for options, stages, error in [(["--no-repeats"], 100, ""), ([], 6, "0.00%")]:
+    report = standin("draft", "rhythm", "-o", "script", *options).stdout
+    assert f"1 process and {stages} stages" in report and f"mean error: {error}" in report, report
+    shown = standin("show", "script").stdout
+    assert "600.0 MiB" in shown and "--memory-cap 638M" in shown, shown
 
 # A day's service that runs a job each second.
 day = 864_000
