@@ -5,6 +5,7 @@ import ./curves { Curves, Mismatch }
 import ./exact_rhythms
 import ./peaks
 import ./plans
+import ./rough_rhythms
 import ./scripts { Role, Script, Tick, TickMs, is_same_family }
 import ./spans { StageLimit, spans_of, spread }
 
@@ -76,12 +77,14 @@ fn improved(
   if least_error == 0 { return plain }
 
   ticks = spread(spans_of(role, tick_ms))
-  var found = exact_rhythms.find(ticks)
-  if max_stages >= 3 and role.is_alive(peak_tick) {
-    found = found.flat_map(rhythm => rhythm.sparing_peak(ticks, peak_tick - role.start))
+  kept_peak: Tick? = if max_stages >= 3 and role.is_alive(peak_tick) {
+    peak_tick - role.start
+  } else {
+    none
   }
 
-  for plan in plans.propose(ticks, found, max_stages) {
+  (exact, rough) = (exact_rhythms.find(ticks), rough_rhythms.find(ticks))
+  for plan in plans.propose(ticks, exact, rough, max_stages, kept_peak) {
     candidate = condensing.by_plan(role, ticks, plan, max_stages, peak_tick) else continue
     error = curves.mean_mismatch(target, Curves.of_role(candidate, tick_ms))
     if error < least_error and candidate.has_repeats() {

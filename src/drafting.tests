@@ -179,3 +179,56 @@ test "there are no repeats if the family's curves are as close without them" {
   expect draft(recording, 2) == without_repeats(recording, 2)
   expect draft(Script { ..recording, roles: roles[..1].list() }, 2).roles[0].has_repeats()
 }
+
+// A loop on a timer. In one round out of five, an edge falls a tick early or late.
+fn timed_loop(edit rng: random.Rng, rounds: Int, period: Int, mebibytes: Int) -> List<Usage> {
+  var ticks = List<Usage>()
+  for _ in 0..rounds {
+    slips = List.filled_by(2, _ => [-1, 1].get(rng.below(10)) else 0)
+    (start, end) = (2 + slips[0], 8 + slips[1])
+    for tick in 0..period {
+      ticks.push(
+        if start <= tick < end {
+          Usage {
+            cpu_us: 95_000 + rng.below(5000),
+            memory_bytes: mebibytes * mib + rng.below(4 * mib),
+            write_bytes: if tick == end - 1 { 8 * mib } else { 0 },
+          }
+        } else {
+          Usage { memory_bytes: 10 * mib }
+        }
+      )
+    }
+  }
+
+  ticks
+}
+
+fn check_close_match(recording: Script, max_stages: StageLimit) {
+  drafted = Curves.of(draft(recording, max_stages))
+  for resource in [Resource.processor, Resource.memory] {
+    expect curves.mismatch(Curves.of(recording), drafted, resource) <= 150_000
+  }
+}
+
+test "two minutes of a real loop match 85% for processor and memory" (seed: u64) {
+  var rng = random.new(seed)
+  recording = solo(timed_loop(edit rng, 60, 20, 160))
+  check_close_match(recording, 100)
+  check_means(recording, 100)
+}
+
+test "a process may have several rough rhythms, with plain stages around them" {
+  var rng = random.new(each(1, 2, 3))
+  pause = List.filled(77, Usage { cpu_us: 30_000, memory_bytes: 50 * mib })
+  recording = solo(
+    pause
+      + timed_loop(edit rng, 200, 20, 160)
+      + pause
+      + timed_loop(edit rng, 150, 13, 100)
+      + timed_loop(edit rng, 100, 20, 60)
+      + pause
+  )
+  check_close_match(recording, 40)
+  check_amounts(recording, 40)
+}

@@ -308,3 +308,19 @@ test "a peak that one round has stands between two repeats" with scenarios {
       == "drafted 1 process and 5 stages over 46s; 100.00%; 100.00%; 100.00%; 100.00%; 0.00%"
   })
 }
+
+test "a repeat of two stages holds its rounds' mean, but for the peak" with scenarios {
+  rounds = [(19, 400), (21, 410), (20, 390), (22, 440), (18, 400), (21, 380), (20, 410), (19, 370)]
+  seconds = rounds.flat_map(((tenths, size)) => {
+    List.filled(2, Usage { cpu_us: tenths * 100_000, memory_bytes: size * mib })
+      + List.filled(3, Usage { cpu_us: 100_000, memory_bytes: 20 * mib })
+  })
+
+  with_tool(() => {
+    write_run(seconds)
+    drafted = run_command("draft run -o script --stages 2").stdout
+    expect scores(drafted)
+      == "drafted 1 process and 2 stages over 40s; 95.45%; 91.49%; 100.00%; 100.00%; 3.26%"
+    expect drafted.contains("mean 188.0 MiB, peak 440.0 MiB")
+  })
+}

@@ -5,7 +5,9 @@
 // found for ever higher prices, until one has few enough stages.
 import ./rhythms { Rhythm }
 import ./scripts { Coverage, Tick }
-import ./spans { Levels, Span, StageLimit, coarsen, distance, fold, merge_noise, noise_cost }
+import ./spans {
+  Levels, Span, StageLimit, coarsen, distance, fold, memory_level, merge_noise, noise_cost,
+}
 
 // The ticks `start..end` are a repeat if they have a period, and otherwise plain stages.
 pub data Section { start: Tick, end: Tick, period: Tick? = none }
@@ -27,35 +29,81 @@ fn Plan.is_worth_trying(self, max_stages: StageLimit) -> Bool {
   repeats > 0 and @sections.size + repeats <= max_stages
 }
 
+// Returns the most promising plans. No repeat in them flattens the `kept_peak` tick.
+pub fn propose(
+  ticks: [Levels],
+  exact: [Rhythm],
+  rough: [Rhythm],
+  max_stages: StageLimit,
+  kept_peak: Tick?,
+) -> List<Plan> {
+  if exact.is_empty() and rough.is_empty() { return [] }
+
+  plain = plain_spans(ticks, kept_peak)
+  var plans = by_rising_price(ticks, plain, usable(exact + rough, ticks, kept_peak), max_stages)
+
+  // Those pass over a small event, since the round after it has to be said again. So if there's
+  // room to lose nothing but noise, that's tried too.
+  (lossless, stages) = cheapest(ticks, plain, usable(exact, ticks, kept_peak), noise_cost / 1000.0)
+  if stages <= max_stages and lossless.is_worth_trying(max_stages) {
+    _ = plans.push_unique(lossless)
+  }
+
+  plans
+}
+
+// Returns the whole life as plain stages, with the peak set apart as a draft would.
+fn plain_spans(ticks: [Levels], kept_peak: Tick?) -> List<Span> {
+  var spans = fold(ticks, ticks.size, 0)
+  if kept_peak is some(peak_tick) {
+    is_lower = spans.map(span => memory_level(span.levels) < memory_level(ticks[peak_tick]))
+    at = spans.partition_point(span => span.start <= peak_tick) - 1
+    if is_lower[..at].find_last(true) is some(before) { spans[before + 1].is_fenced = true }
+    if is_lower[at..].find(true) is some(after) { spans[at + after].is_fenced = true }
+  }
+
+  merge_noise(spans)
+}
+
+// Returns the stretches that a repeat may lie in, in order of start.
+fn usable(rhythms: [Rhythm], ticks: [Levels], kept_peak: Tick?) -> List<Rhythm> {
+  var found = List<Rhythm>()
+  for rhythm in rhythms {
+    if not rhythm.has_changes() { continue }
+    match kept_peak {
+      some(peak_tick) => found.append(rhythm.sparing_peak(ticks, peak_tick))
+      none => found.push(rhythm)
+    }
+  }
+
+  found.sort_by_int(rhythm => rhythm.start)
+  found
+}
+
 // A plan that's a little too large may still be the best once it's been merged down.
 const plans_to_try = 3
 
-// Returns the most promising plans, the one for the highest price first.
-pub fn propose(ticks: [Levels], take rhythms: List<Rhythm>, max_stages: StageLimit) -> List<Plan> {
-  rhythms.sort_by_int(rhythm => rhythm.start)
-  var plans = List<Plan>(), plain = merge_noise(fold(ticks, ticks.size, 0))
-  var stage_price = noise_cost / 1024.0
-  loop {
-    if stage_price > noise_cost {
-      plain = coarsen(plain, stage_price)
-      for edit rhythm in rhythms { rhythm.round = coarsen(rhythm.round, stage_price) }
-    }
-
-    rhythms.retain(rhythm => rhythm.round.size >= 2)
-    if rhythms.is_empty() { break }
-
+// Returns the last few plans, the smallest first. A stage always has to gain more than noise, so
+// that spare ones aren't spent on following that.
+fn by_rising_price(
+  ticks: [Levels],
+  take plain: List<Span>,
+  take rhythms: List<Rhythm>,
+  max_stages: StageLimit,
+) -> List<Plan> {
+  var plans = List<Plan>(), stage_price = noise_cost
+  while not rhythms.is_empty() {
     (plan, stages) = cheapest(ticks, plain, rhythms, stage_price)
     if plan.is_worth_trying(max_stages) { _ = plans.push_unique(plan) }
     if stages <= max_stages { break }
+
     stage_price *= 2.0
+    plain = coarsen(plain, stage_price)
+    for edit rhythm in rhythms { rhythm.round = coarsen(rhythm.round, stage_price) }
+    rhythms.retain(rhythm => rhythm.has_changes())
   }
 
   plans.last_items(plans_to_try).reversed()
-}
-
-// However cheap stages are, a repeat isn't interrupted just to follow noise.
-fn part_price(stages: Int, stage_price: F64) -> F64 {
-  max(F64(stages) * stage_price, noise_cost / 4.0)
 }
 
 // A way to cover the ticks so far. It knows only its last section, which begins in `start`.
@@ -63,10 +111,11 @@ data Route { cost: F64, stages: Int, start: Tick, period: Tick? }
 
 // Returns the route with a new section after it.
 fn Route.then(self, start: Tick, period: Tick?, stages: Int, stage_price: F64) -> Route {
-  Route { cost: @cost + part_price(stages, stage_price), stages: @stages + stages, start, period }
+  Route { cost: @cost + F64(stages) * stage_price, stages: @stages + stages, start, period }
 }
 
-// Also returns how many stages the plan has. `plain` is the whole life as plain stages.
+// Also returns how many stages the plan has. `plain` is the whole life as plain stages, and the
+// rhythms are in order of start.
 fn cheapest(ticks: [Levels], plain: [Span], rhythms: [Rhythm], stage_price: F64) -> (Plan, Int) {
   // The cheapest route up to each tick, and the cheapest so far that ends in plain stages.
   var routes: List<Route> = [Route { cost: 0.0, stages: 0, start: 0, period: none }]

@@ -2,16 +2,21 @@ import ./exact_rhythms
 import ./samples { levels_of }
 
 // Writes each section as its ticks, and a repeat's period after a slash.
-fn first_plan(pattern: Str, max_stages: StageLimit) -> Text? {
-  ticks = levels_of(pattern)
-  plans = propose(ticks, exact_rhythms.find(ticks), max_stages)
-  sections = (try plans.first()).sections
-  sections
+fn Plan.words(self) -> Text {
+  @sections
     .map(section => match section.period {
       some(period) => "{section.start}..{section.end}/{period}"
       none => "{section.start}..{section.end}"
     })
     .join(" ")
+}
+
+fn proposed(ticks: [Levels], max_stages: StageLimit, kept_peak: Tick? = none) -> List<Text> {
+  propose(ticks, exact_rhythms.find(ticks), [], max_stages, kept_peak).map(plan => plan.words())
+}
+
+fn first_plan(pattern: Str, max_stages: StageLimit) -> Text? {
+  proposed(levels_of(pattern), max_stages).first()
 }
 
 expect first_plan("0369", 100) is none
@@ -26,6 +31,6 @@ expect first_plan("009900009900009", 3) == "0..15/6"
 expect first_plan("909059090590905", 5) == "0..15/5"
 
 test "a small event is kept while there are stages for it" {
-  pattern = "9060".repeat(5) + "9260" + "9060".repeat(5)
-  expect first_plan(pattern, 9) == "0..21/4 21..22 22..44/4"
+  ticks = levels_of("9060".repeat(5) + "9260" + "9060".repeat(5))
+  expect proposed(ticks, 9).has("0..21/4 21..22 22..44/4")
 }

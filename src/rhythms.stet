@@ -18,6 +18,9 @@ pub fn Rhythm.of(ticks: [Levels], start: Tick, end: Tick, period: Tick) -> Rhyth
   Rhythm { start, end, period, origin, round: merge_noise(fold(ticks[origin..end], period, 0)) }
 }
 
+// Whether its round still has the two stages that a repeat needs.
+pub fn Rhythm.has_changes(self) -> Bool { @round.size >= 2 }
+
 // Returns the stretches of it in which a repeat wouldn't flatten the peak tick: before that tick,
 // after it, and across it as far as every round holds as much memory there.
 pub fn Rhythm.sparing_peak(self, ticks: [Levels], peak_tick: Tick) -> List<Rhythm> {

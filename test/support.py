@@ -3,6 +3,8 @@ import contextlib
 import glob
 import json
 import os
+import random
+import resource
 import signal
 import subprocess
 import sys
@@ -55,6 +57,24 @@ def process_of(parent, end, *parts):
 def save(path, family, tick_ms=100):
     with open(path, "w") as file:
         json.dump({"tick_ms": tick_ms, "processes": family}, file)
+
+
+def save_loop(path, ticks, period):
+    """Every tick differs, and in one round out of five an edge falls a tick early or late."""
+    noise = random.Random(1)
+    used = [{"cpu_us": noise.randrange(2000), "memory_bytes": 10 * MIB} for _ in range(ticks)]
+    for round in range(int(ticks / period)):
+        start, end = (int(round * period) + edge + noise.choice([-1, 1] + [0] * 8) for edge in (2, 8))
+        for tick in range(start, end):
+            used[tick] = {"cpu_us": noise.randrange(95_000, 100_000),
+                          "memory_bytes": noise.randrange(158 * MIB, 162 * MIB)}
+        used[end - 1]["write_bytes"] = 8 * MIB
+    save(path, [process(None, ticks, *enumerate(used))])
+
+
+def seconds_worked():
+    used = resource.getrusage(resource.RUSAGE_CHILDREN)
+    return used.ru_utime + used.ru_stime
 
 
 def processes(path):
