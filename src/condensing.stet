@@ -1,7 +1,7 @@
 // Reduces one process to a few stages, within the sections that it's given.
 import ./peaks
 import ./plans { Plan, Section }
-import ./scripts { Coverage, Part, Repeat, Role, Stage, Tick, TickMs }
+import ./scripts { Coverage, Part, Repeat, Role, Stage, Tick, TickMs, has_same_stages }
 import ./spans { Levels, Span, StageLimit, fewest_left, fold, merge_alike, spans_of }
 import ./usage { Usage }
 
@@ -10,7 +10,7 @@ pub spec fn is_draft_of(draft: Role, role: Role, max_stages: StageLimit, peak_ti
   draft.parent == role.parent
     and draft.start == role.start
     and draft.end == role.end
-    and draft.stage_count() <= max_stages
+    and draft.exact_stage_count() <= max_stages
     and draft.memory_at(peak_tick) >= role.memory_at(peak_tick)
 }
 
@@ -74,23 +74,36 @@ fn condense(
     outline = outline_of(role, sections, merge_alike(spans, max_stages))
   }
 
-  outline.with_amounts((ticks, _) => peaks.stage_usage(role, ticks, peak_tick))
+  filled_in(outline, role, peak_tick)
+}
+
+fn filled_in(outline: Role, role: Role, peak_tick: Tick) -> Role {
+  require outline.start == role.start and outline.end == role.end
+  claim has_same_stages(result, outline)
+    and result.exact_stage_count() == outline.exact_stage_count()
+  claim result.memory_at(peak_tick) >= role.memory_at(peak_tick)
+
+  outline.with_amounts((ticks, _) => peaks.stage_usage(role.mean(ticks), role, ticks, peak_tick))
 }
 
 // Returns the process with a stage for each span, and no amounts yet. A repeat that has been merged
 // into one span is just a stage.
 fn outline_of(role: Role, sections: [Section], spans: [Span]) -> Role {
   claim result.parent == role.parent and result.start == role.start and result.end == role.end
-  claim result.stage_count() <= spans.size
+  claim result.exact_stage_count() <= spans.size
 
   var parts = List<Part>(), used = 0
   for section in sections {
+    invariant 0 <= used <= spans.size and parts.sum(part => part.stage_count()) == used
+
     own = spans[used..][..spans[used..].partition_point(span => span.start < section.end)]
     if section.period is some(period) and own.size >= 2 {
       stages = own.map(span => Stage { start: span.start - section.start, per_tick: Usage {} })
       parts.push(:repeat(Repeat { start: section.start, period, stages }))
     } else {
-      for span in own {
+      for at, span in own {
+        invariant parts.sum(part => part.stage_count()) == used + at
+
         parts.push(:stage(Stage { start: span.start, per_tick: Usage {} }))
       }
     }

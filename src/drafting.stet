@@ -11,7 +11,7 @@ import ./spans { StageLimit, spans_of, spread }
 
 pub fn draft(recording: Script, max_stages: StageLimit) -> Script {
   claim is_same_family(result, recording)
-  claim every role in result.roles { role.stage_count() <= max_stages }
+  claim every role in result.roles { role.exact_stage_count() <= max_stages }
 
   // A draft's peak memory is never below its recording's.
   claim any top in 0..recording.tick_count() {
@@ -24,12 +24,15 @@ pub fn draft(recording: Script, max_stages: StageLimit) -> Script {
   claim result == without_repeats(recording, max_stages)
     or error_of(result, recording) < error_of(without_repeats(recording, max_stages), recording)
 
-  plain = without_repeats(recording, max_stages)
   peak_tick = peaks.peak_tick(recording)
-  roles = List.filled_by(
-    recording.roles.size,
-    at => improved(plain.roles[at], recording.roles[at], recording.tick_ms, max_stages, peak_tick),
-  )
+  plain = without_repeats(recording, max_stages)
+  var roles = List<Role>()
+  for at, role in recording.roles {
+    invariant are_drafts(roles, recording.roles[..at], max_stages, peak_tick)
+
+    roles.push(improved(plain.roles[at], role, recording.tick_ms, max_stages, peak_tick))
+  }
+
   proof peaks.sums_in_order(recording.roles, roles, peak_tick)
   if roles == plain.roles { return plain }
 
@@ -38,13 +41,18 @@ pub fn draft(recording: Script, max_stages: StageLimit) -> Script {
   if error_of(rhythmic, recording) < error_of(plain, recording) { rhythmic } else { plain }
 }
 
+spec fn are_drafts(drafts: [Role], roles: [Role], max_stages: StageLimit, peak_tick: Tick) -> Bool {
+  drafts.size == roles.size
+    and every at in 0..roles.size { is_draft_of(drafts[at], roles[at], max_stages, peak_tick) }
+}
+
 fn error_of(script: Script, recording: Script) -> Mismatch {
   curves.mean_mismatch(Curves.of(recording), Curves.of(script))
 }
 
 pub fn without_repeats(recording: Script, max_stages: StageLimit) -> Script {
   claim is_same_family(result, recording)
-  claim every role in result.roles { role.stage_count() <= max_stages }
+  claim every role in result.roles { role.exact_stage_count() <= max_stages }
 
   // Its peak memory is never below its recording's either.
   claim any top in 0..recording.tick_count() {
@@ -52,11 +60,16 @@ pub fn without_repeats(recording: Script, max_stages: StageLimit) -> Script {
   }
 
   claim peaks.keeps_peak(result, recording)
+  claim are_drafts(result.roles, recording.roles, max_stages, peaks.peak_tick(recording))
 
   peak_tick = peaks.peak_tick(recording)
-  roles = recording.roles.map(
-    role => condensing.without_repeats(role, recording.tick_ms, max_stages, peak_tick)
-  )
+  var roles = List<Role>()
+  for at, role in recording.roles {
+    invariant are_drafts(roles, recording.roles[..at], max_stages, peak_tick)
+
+    roles.push(condensing.without_repeats(role, recording.tick_ms, max_stages, peak_tick))
+  }
+
   proof peaks.sums_in_order(recording.roles, roles, peak_tick)
   Script { tick_ms: recording.tick_ms, roles }
 }
@@ -69,7 +82,9 @@ fn improved(
   max_stages: StageLimit,
   peak_tick: Tick,
 ) -> Role {
-  claim result == plain or is_draft_of(result, role, max_stages, peak_tick)
+  claim if is_draft_of(plain, role, max_stages, peak_tick) {
+    is_draft_of(result, role, max_stages, peak_tick)
+  }
 
   if plain == role { return plain }
   target = Curves.of_role(role, tick_ms)

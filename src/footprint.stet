@@ -167,7 +167,12 @@ pub fn peak(script: Script) -> Footprint {
   }
 
   var conductor = i128(conductor_base(script))
-  for role in script.roles { conductor += records_of(role) }
+  for at, role in script.roles {
+    invariant conductor
+      == conductor_base(script) + script.roles[..at].sum(elder => records_of(elder))
+
+    conductor += records_of(role)
+  }
 
   Footprint { memory: conductor + most.memory, disk: most.disk }
 }

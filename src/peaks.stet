@@ -32,11 +32,10 @@ fn add_memory(edit totals: [i128], role: Role) {
   for tick in role.start..role.end { totals[tick] += role.memory_at(tick) }
 }
 
-// Returns what a stage that covers these ticks should use in each of them.
-pub fn stage_usage(recorded: Role, ticks: Coverage, peak_tick: Tick) -> Usage {
+// Returns what a stage should use in each of the ticks that it covers, given their recorded mean.
+pub fn stage_usage(mean: Usage, recorded: Role, ticks: Coverage, peak_tick: Tick) -> Usage {
   claim if ticks.has(peak_tick) { result.memory_bytes >= recorded.memory_at(peak_tick) }
 
-  mean = recorded.mean(ticks)
   if not ticks.has(peak_tick) { return mean }
   Usage { ..mean, memory_bytes: max(mean.memory_bytes, recorded.memory_at(peak_tick)) }
 }

@@ -6,7 +6,7 @@ import ./footprint { Caps }
 import ./peaks { keeps_peak }
 import ./report
 import ./script_file
-import ./scripts { Script, is_same_family }
+import ./scripts { Script, differs_only_in_amounts, is_same_family }
 import ./tuning { Trial, Tuner }
 
 // How far a playback was from the recording.
@@ -46,6 +46,7 @@ pub fn tune(script: Script, recording: Script, caps: Caps, rounds: Size, out: Pa
   }
 
   claim before script_file.save(_, saved) { is_same_family(saved, script) }
+  claim before script_file.save(_, saved) { differs_only_in_amounts(saved, script) }
 
   // No number of rounds wears away the peak that a draft kept.
   claim before script_file.save(_, saved) {
@@ -73,6 +74,7 @@ pub fn tune(script: Script, recording: Script, caps: Caps, rounds: Size, out: Pa
     }
 
     invariant last script_file.save(_, tuner.best.script) returned _
+    invariant differs_only_in_amounts(tuner.best.script, script)
     invariant if keeps_peak(script, recording) { keeps_peak(tuner.best.script, recording) }
 
     proposal = tuner.propose(recording)

@@ -168,6 +168,8 @@ pub fn Part.stage_count(self) -> Size {
 // Returns the position of the stage that's played in the tick.
 fn Repeat.index_at(self, tick: Tick) -> Size {
   require @start <= tick
+  claim result < @stages.size
+  claim @stages[result].start <= (tick - @start) % @period < @stage_end(result)
 
   in_round = (tick - @start) % @period
   @stages.partition_point(stage => stage.start <= in_round) - 1
@@ -187,16 +189,14 @@ pub fn Role.part_end(self, index: Size) -> Tick { end_of(@parts, index, @end) }
 
 pub fn Role.stage_count(self) -> Int { @parts.sum(part => part.stage_count()) }
 
+// The same for claims, in which it can't overflow.
+pub spec fn Role.exact_stage_count(self) -> Int { @parts.sum(part => part.stage_count()) }
+
 pub fn Role.has_repeats(self) -> Bool { @parts.any(part => part is :repeat(_)) }
 
 // Returns none outside the process's life.
 pub fn Role.usage_at(self, tick: Int) -> Usage? {
   claim (result is not none) == (@start <= tick < @end)
-  claim every at in 0..@parts.size {
-    if @parts[at] is :stage(stage) and stage.start <= tick < @part_end(at) {
-      result == stage.per_tick
-    }
-  }
 
   match @parts[try @index_at(tick)] {
     :stage(stage) => stage.per_tick
@@ -204,8 +204,68 @@ pub fn Role.usage_at(self, tick: Int) -> Usage? {
   }
 }
 
+// Each of a stage's ticks has that stage's usage.
+pub proof fn plays_stage(role: Role, at: Size, stage: Stage, tick: Int) {
+  require at < role.parts.size, role.parts[at] == :stage(stage)
+  require stage.start <= tick < role.part_end(at)
+  claim role.usage_at(tick) == stage.per_tick
+
+  finds_part(role, at, tick)
+}
+
+// So does each tick that a repeat's stage would have in some round, if that were written out.
+pub proof fn plays_round(
+  role: Role,
+  at: Size,
+  repeat: Repeat,
+  round: Size,
+  index: Size,
+  tick: Int,
+) {
+  require at < role.parts.size, role.parts[at] == :repeat(repeat), index < repeat.stages.size
+  require repeat.start + round * repeat.period + repeat.stages[index].start <= tick
+  require tick < repeat.start + round * repeat.period + repeat.stage_end(index)
+  require tick < role.part_end(at)
+  claim role.usage_at(tick) == repeat.stages[index].per_tick
+
+  finds_part(role, at, tick)
+  in_round = tick - repeat.start - round * repeat.period
+  division_is_unique(tick - repeat.start, repeat.period, round, in_round)
+  finds_stage(repeat, index, tick)
+}
+
+proof fn finds_part(role: Role, at: Size, tick: Int) {
+  require at < role.parts.size, role.parts[at].start() <= tick < role.part_end(at)
+  claim role.index_at(tick) == at
+
+  prove role.start <= tick < role.end
+
+  if role.index_at(tick) is some(found) {
+    if found < at { parts_rise(role, found + 1, at) }
+    if at < found { parts_rise(role, at + 1, found) }
+  }
+}
+
+proof fn parts_rise(role: Role, first: Size, second: Size) {
+  require first <= second < role.parts.size
+  claim role.parts[first].start() <= role.parts[second].start()
+
+  if first < second { parts_rise(role, first, second - 1) }
+}
+
+proof fn finds_stage(repeat: Repeat, index: Size, tick: Tick) {
+  require index < repeat.stages.size, repeat.start <= tick
+  require repeat.stages[index].start
+    <= (tick - repeat.start) % repeat.period
+    < repeat.stage_end(index)
+  claim repeat.index_at(tick) == index
+}
+
 // Returns all the ticks of the stage that's played in this one, or none outside the process's life.
 pub fn Role.coverage_at(self, tick: Int) -> Coverage? {
+  claim (result is not none) == (@start <= tick < @end)
+  claim if result is some(ticks) { ticks.has(tick) }
+
   at = try @index_at(tick)
   match @parts[at] {
     :stage(stage) => Coverage.once(stage.start, @part_end(at))
@@ -214,6 +274,11 @@ pub fn Role.coverage_at(self, tick: Int) -> Coverage? {
 }
 
 fn Role.index_at(self, tick: Int) -> Size? {
+  claim (result is not none) == (@start <= tick < @end)
+  claim if result is some(at) {
+    at < @parts.size and @parts[at].start() <= tick < @part_end(at)
+  }
+
   if not @is_alive(tick) { return none }
   @parts.partition_point(part => part.start() <= tick) - 1
 }
@@ -234,8 +299,64 @@ pub fn Role.write_out(self, add: fn(Tick, Tick, Usage)) {
   }
 }
 
-// Keeps the same repeats and stages. `amounts` gets what a stage covers and what it uses now.
+// Whether nothing differs but their amounts.
+pub spec fn has_same_stages(a: Role, b: Role) -> Bool {
+  a.parent == b.parent
+    and a.start == b.start
+    and a.end == b.end
+    and a.parts.size == b.parts.size
+    and every at in 0..a.parts.size { has_same_times(a.parts[at], b.parts[at]) }
+}
+
+pub spec fn differs_only_in_amounts(a: Script, b: Script) -> Bool {
+  a.roles.size == b.roles.size
+    and every at in 0..a.roles.size { has_same_stages(a.roles[at], b.roles[at]) }
+}
+
+spec fn has_same_times(a: Part, b: Part) -> Bool {
+  match (a, b) {
+    (:stage(one), :stage(other)) => one.start == other.start
+    (:repeat(one), :repeat(other)) => one.start == other.start
+      and one.period == other.period
+      and one.stages.size == other.stages.size
+      and every at in 0..one.stages.size { one.stages[at].start == other.stages[at].start }
+    else => false
+  }
+}
+
+proof fn counts_agree(a: [Part], b: [Part]) {
+  require a.size == b.size, every at in 0..a.size { has_same_times(a[at], b[at]) }
+  claim a.sum(part => part.stage_count()) == b.sum(part => part.stage_count())
+
+  if a.size > 0 { counts_agree(a[..a.size - 1], b[..b.size - 1]) }
+}
+
+proof fn positions_agree(a: Role, b: Role, tick: Int) {
+  require has_same_stages(a, b)
+  claim a.index_at(tick) == b.index_at(tick)
+  claim if a.index_at(tick) is some(at)
+      and a.parts[at] is :repeat(one)
+      and b.parts[at] is :repeat(other) {
+    one.index_at(tick) == other.index_at(tick)
+  }
+
+  if a.index_at(tick) is some(at) {
+    finds_part(b, at, tick)
+    if a.parts[at] is :repeat(one) and b.parts[at] is :repeat(other) {
+      finds_stage(other, one.index_at(tick), tick)
+    }
+  }
+}
+
+// `amounts` gets what a stage covers and what it uses now.
 pub fn Role.with_amounts(self, amounts: fn(Coverage, Usage) -> Usage) -> Role {
+  claim has_same_stages(result, self) and result.exact_stage_count() == @exact_stage_count()
+  claim every tick: Int {
+    if @coverage_at(tick) is some(ticks) and @usage_at(tick) is some(used) {
+      result.usage_at(tick) == amounts(ticks, used)
+    }
+  }
+
   parts = List<Part>.filled_by(@parts.size, at => match @parts[at] {
     :stage(stage) => :stage(Stage {
       ..stage,
@@ -250,7 +371,18 @@ pub fn Role.with_amounts(self, amounts: fn(Coverage, Usage) -> Usage) -> Role {
     })
   })
 
-  Role { parent: @parent, start: @start, end: @end, parts }
+  role = Role { parent: @parent, start: @start, end: @end, parts }
+  prove has_same_stages(role, self)
+  proof counts_agree(role.parts, @parts)
+  prove every tick: Int {
+    if @coverage_at(tick) is some(ticks) and @usage_at(tick) is some(used) {
+      role.usage_at(tick) == amounts(ticks, used)
+    }
+  } by {
+    positions_agree(role, self, tick)
+  }
+
+  role
 }
 
 // Returns the mean usage of the ticks, to the nearest unit.

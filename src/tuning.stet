@@ -2,7 +2,7 @@
 import ./curves { Mismatch }
 import ./footprint { least_actor_bytes }
 import ./peaks { keeps_peak }
-import ./scripts { Role, Script, Tick, is_same_family }
+import ./scripts { Role, Script, Tick, differs_only_in_amounts, has_same_stages, is_same_family }
 import ./usage { Amount, Usage, max_amount }
 
 // A script, what was measured when it was played, and how far that was from the recording.
@@ -18,7 +18,7 @@ pub fn Tuner.new(take first: Trial) -> Tuner { Tuner { best: first } }
 
 pub fn Tuner.propose(self, recording: Script) -> Script {
   require recording.has_family_of(@best.script), @best.measured.has_family_of(@best.script)
-  claim is_same_family(result, recording)
+  claim is_same_family(result, recording) and differs_only_in_amounts(result, @best.script)
   claim if keeps_peak(@best.script, recording) { keeps_peak(result, recording) }
 
   script = @best.script
@@ -60,12 +60,12 @@ fn corrected_role(
   step_percent: Percent,
   peak_tick: Tick,
 ) -> Role {
-  claim result.parent == role.parent and result.start == role.start and result.end == role.end
+  claim has_same_stages(result, role)
   claim result.memory_at(peak_tick)
     >= min(role.memory_at(peak_tick), recorded.memory_at(peak_tick) - least_actor_bytes)
 
   role.with_amounts((ticks, asked) => {
-    wanted = peaks.stage_usage(recorded, ticks, peak_tick)
+    wanted = peaks.stage_usage(recorded.mean(ticks), recorded, ticks, peak_tick)
     got = measured.mean(ticks)
     var per_tick = Usage.filled_by(
       resource => corrected(
