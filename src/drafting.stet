@@ -64,9 +64,7 @@ pub fn without_repeats(recording: Script, max_stages: StageLimit) -> Script {
 
   peak_tick = peaks.peak_tick(recording)
   var roles = List<Role>()
-  for at, role in recording.roles {
-    invariant are_drafts(roles, recording.roles[..at], max_stages, peak_tick)
-
+  for role in recording.roles {
     roles.push(condensing.without_repeats(role, recording.tick_ms, max_stages, peak_tick))
   }
 

@@ -229,8 +229,6 @@ pub proof fn plays_round(
   claim role.usage_at(tick) == repeat.stages[index].per_tick
 
   finds_part(role, at, tick)
-  in_round = tick - repeat.start - round * repeat.period
-  division_is_unique(tick - repeat.start, repeat.period, round, in_round)
   finds_stage(repeat, index, tick)
 }
 
