@@ -7,7 +7,7 @@ import socket
 import subprocess
 import time
 
-from support import MIB, PROGRAM, labeled, process, save, standin
+from support import MIB, PROGRAM, labeled, process, process_of, repeat, save, standin
 
 os.nice(10)  # This keeps every core busy, and other tests are timed.
 listener = socket.socket(socket.AF_UNIX)
@@ -65,12 +65,22 @@ def long_stages(ticks):
     return [process(None, ticks, (0, {"memory_bytes": 1_000_000}))] * 40
 
 
+def many_repeats(ticks):
+    stages = [(tick, {"memory_bytes": 1_000_000 + tick}) for tick in range(2)]
+    return [process_of(None, ticks, *(repeat(at, 2, *stages) for at in range(0, ticks - 3, 4)))] * 40
+
+
+def many_rounds(ticks):
+    return [process_of(None, ticks, repeat(0, 2, (0, {"memory_bytes": 1_000_000}), (1, {})))] * 40
+
+
 for cores in (1, 7, 14, 30, 64, 256):
     check_actor(cores)
 
 # In whichever way a script grows, its cap grows at least as fast as the conductor does.
 for script, recording in [
-    (brief_processes, brief_processes), (many_stages, many_stages), (long_stages, many_stages)
+    (brief_processes, brief_processes), (many_stages, many_stages), (long_stages, many_stages),
+    (many_repeats, many_stages), (many_rounds, many_stages),
 ]:
     (small, small_cap), (large, large_cap) = [tune(script(n), recording(n)) for n in (10, 400)]
     allowed = large_cap - small_cap + MIB  # The caps are rounded.
