@@ -49,6 +49,8 @@ None.
   round and the stages around it. With a one-off event in the middle, that's a round on each side.
 - A process gets repeats only if they lower its own mean error, and the draft keeps them only if
   together they lower the family's. Otherwise, and on a tie, it's the draft of `--no-repeats`.
+- A draft may spend spare stages on rounds that differ by more than noise, so one rough rhythm can
+  come out as several repeats. A rhythm that's within the noise is a single stage.
 - A stage in a repeat covers its ticks in all of the rounds. The rules below apply to it as to any
   stage, so the peak may have to stand outside a repeat.
 - The *peak tick* is the first in which the whole recorded family's memory is highest. A stage that
