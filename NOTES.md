@@ -1,10 +1,13 @@
 # Notes
 
 ## Open questions
-None.
+- Should a script ever have names? The ticket that added them has `record` save them, and says
+  nothing of `draft` and `tune`. Rule 1 and SPEC.md forbid them there, so only a recording has them,
+  and `show` numbers a script's processes as it does its recording's.
 
 ## Rules that must always hold
-1. A script gives away none of my program's names, arguments or file contents.
+1. A script gives away none of my program's names, arguments or file contents. A recording has its
+   processes' names, so `draft` and `tune` save none, whatever file they're given.
 2. Every recorded process keeps its parent and its order of birth, in the script and when it's played.
    The exception is a process whose parent exits before it's first seen. `record` infers that
    parent, and warns.
@@ -19,6 +22,8 @@ None.
 9. A script with repeats asks each process, in each tick, for just what the same script written out
    does.
 10. Repeats never make a draft worse: its mean error is never above the one with `--no-repeats`.
+11. Names change no number: a file gives the same stages, matches and caps with them as without.
+12. A file from before there were names opens and shows as it did.
 
 ## Other rules
 - A process that lives and dies between two samples isn't recorded. Its processor time and traffic
@@ -42,6 +47,13 @@ None.
 - If the recorded program fails, its recording is still saved, and `record` exits with 1. Ending
   because the recording was stopped isn't a failure.
 - A recording has the same format as a script, so it can be shown or played.
+- `record` saves the short name that Linux keeps for each process, from the last sample that saw it,
+  even if it had exited by then. Each byte that isn't printable ASCII becomes `?`. If that name is
+  empty the process has none, whatever it was called before.
+- Every command accepts a `name` of 1 to 15 printable ASCII characters, in any of a file's processes.
+  Any other value, even null, makes the file invalid.
+- `show` has a last column for names only if some process has one. It prints each as it is, with its
+  spaces, and `-` for none.
 - Every command reads repeats, in a recording too, as if their rounds were written out. But their
   stages count once: for `--stages`, in every printed count, and for the memory cap.
 - `record` writes no repeats, and a script that has none is written as it was before there were any.
