@@ -111,7 +111,7 @@ fn outline_of(role: Role, sections: [Section], spans: [Span]) -> Role {
     used += own.size
   }
 
-  Role { parent: role.parent, start: role.start, end: role.end, parts }
+  Role { name: none, parent: role.parent, start: role.start, end: role.end, parts }
 }
 
 // Whether the mean memory of the ticks is less than the process held in the peak tick.

@@ -84,7 +84,7 @@ fn improved(
     is_draft_of(result, role, max_stages, peak_tick)
   }
 
-  if plain == role { return plain }
+  if plain.parts == role.parts { return plain }
   target = Curves.of_role(role, tick_ms)
   var best = plain, least_error = curves.mean_mismatch(target, Curves.of_role(plain, tick_ms))
   if least_error == 0 { return plain }

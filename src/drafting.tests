@@ -1,9 +1,9 @@
 import random
 import ./samples {
-  Level, Score, Sketch, family, lifelong_mean, listed_stages, mean_of, memory_curve,
+  Level, Score, Sketch, family, lifelong_mean, listed_stages, mean_of, memory_curve, named,
   rhythmic_family, solo, staged, written_out,
 }
-import ./scripts { Stage }
+import ./scripts { Name, Stage }
 import ./usage { Resource, Usage, mib }
 
 fn starts(ticks: [Usage], max_stages: StageLimit) -> List<Int> {
@@ -231,4 +231,14 @@ test "a process may have several rough rhythms, with plain stages around them" {
   )
   check_close_match(recording, 40)
   check_amounts(recording, 40)
+}
+
+test "names make no difference to a draft" (
+  root: Score,
+  others: List<Score>,
+  names: List<Name?>,
+  extra: Level,
+) {
+  recording = written_out(rhythmic_family(root, others.first_items(2)))
+  expect draft(named(recording, names), 1 + 2 * extra) == draft(recording, 1 + 2 * extra)
 }

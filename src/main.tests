@@ -25,16 +25,17 @@ test "show lists the family" with scenarios {
   with_tool(() => { expect run_command("show pair") == CommandResult { stdout } })
 }
 
-table Damage     | good: Str       | bad: Str            | complaint: Str {
-  own_parent     | `"parent":0`    | `"parent":1`        | "outside its parent's life"
-  unknown_parent | `"parent":0`    | `"parent":7`        | "outside its parent's life"
-  dead_parent    | `"start":5`     | `"start":20`        | "outside its parent's life"
-  late_parent    | `"start":0`     | `"start":6`         | "order of birth"
-  tied_stages    | `"start":10`    | `"start":0`         | "out of order"
-  late_stage     | `"start":10`    | `"start":20`        | "outside its process's life"
-  negative       | "50000"         | "-1"                | "cpu_us"
-  no_time        | `"tick_ms":100` | `"tick_ms":0`       | "tick_ms"
-  named          | `"parent":0`    | `"name":"thruster"` | "name"
+table Damage     | good: Str       | bad: Str                | complaint: Str {
+  own_parent     | `"parent":0`    | `"parent":1`            | "outside its parent's life"
+  unknown_parent | `"parent":0`    | `"parent":7`            | "outside its parent's life"
+  dead_parent    | `"start":5`     | `"start":20`            | "outside its parent's life"
+  late_parent    | `"start":0`     | `"start":6`             | "order of birth"
+  tied_stages    | `"start":10`    | `"start":0`             | "out of order"
+  late_stage     | `"start":10`    | `"start":20`            | "outside its process's life"
+  negative       | "50000"         | "-1"                    | "cpu_us"
+  no_time        | `"tick_ms":100` | `"tick_ms":0`           | "tick_ms"
+  stray_member   | `"parent":0`    | `"args":"thruster"`     | "isn't allowed here"
+  named_stage    | `"start":10`    | `"start":10,"name":"a"` | "isn't allowed here"
 }
 
 test "a damaged script is refused, with the reason" with scenarios {
@@ -322,5 +323,77 @@ test "a repeat of two stages holds its rounds' mean, but for the peak" with scen
     expect scores(drafted)
       == "drafted 1 process and 2 stages over 40s; 95.45%; 91.49%; 100.00%; 100.00%; 3.26%"
     expect drafted.contains("mean 188.0 MiB, peak 440.0 MiB")
+  })
+}
+
+// A start-up script and its two programs. Each argument goes before a process's other members.
+fn start_up(first: Str, second: Str, third: Str) -> Text {
+  `{"tick_ms":1000,"processes":[{`
+    + first
+    + `"start":0,"end":12,"stages":[`
+    + `{"start":0,"per_tick":{"memory_bytes":2097152}}]},`
+    + `{`
+    + second
+    + `"parent":0,"start":1,"end":10,"stages":[`
+    + `{"start":1,"per_tick":{"cpu_us":500000,"memory_bytes":104857600,"read_bytes":4194304}},`
+    + `{"start":4,"per_tick":{"cpu_us":2000000,"memory_bytes":629145600,"write_bytes":2097152}}]},`
+    + `{`
+    + third
+    + `"parent":0,"start":2,"end":12,"stages":[{"start":2,"per_tick":`
+    + `{"cpu_us":1000000,"memory_bytes":8388608,"read_bytes":2097152,"write_bytes":1048576}}]}]}`
+}
+
+fn named_start_up() -> Text {
+  start_up(`"name":"sh",`, `"name":"camera",`, `"name":"gzip",`)
+}
+
+test "a name is 1 to 15 printable ASCII characters, and nothing else" with scenarios {
+  value = each(
+    `""`,
+    `"sixteen-letters!"`,
+    `"red\u001b[31m"`,
+    `"a\u001f"`,
+    `"a\u007f"`,
+    `"café"`,
+    "null",
+    "7",
+    `["sh"]`,
+  )
+  with_tool(() => {
+    write_file("run", start_up("", "\"name\":{value},", ""))
+    outcome = run_command("show run")
+    expect outcome.exit_code == 1 and outcome.stdout == ""
+    expect outcome.stderr.contains("isn't a script") and outcome.stderr.contains("name")
+  })
+}
+
+test "a parent may still be null" with scenarios {
+  with_tool(() => {
+    write_file("run", start_up(`"parent":null,`, "", ""))
+    expect run_command("show run").exit_code == 0
+  })
+}
+
+test "a file with names needs the same caps" with scenarios {
+  command = each("play run", "tune run --against run -o tuned")
+  stderr =
+    "error: the script is over the memory cap: playback needs --memory-cap 643M --disk-cap 6M\n"
+  with_tool(() => {
+    for text in [named_start_up(), start_up("", "", "")] {
+      write_file("run", text)
+      expect run_command("{command} --memory-cap 642M --disk-cap 8M")
+        == CommandResult { exit_code: 1, stderr }
+    }
+  })
+}
+
+test "draft reports and saves just what it would without the names" with scenarios {
+  options = each("", " --no-repeats", " --stages 1")
+  with_tool(() => {
+    write_file("named", named_start_up())
+    write_file("nameless", start_up("", "", ""))
+    drafted = run_command("draft named -o one{options}")
+    expect drafted.exit_code == 0 and drafted == run_command("draft nameless -o other{options}")
+    expect read_file("one") == read_file("other")
   })
 }

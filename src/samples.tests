@@ -1,5 +1,5 @@
 // Scripts for the other tests.
-import ./scripts { Coverage, Part, Repeat, Role, Script, Stage, Tick }
+import ./scripts { Coverage, Name, Part, Repeat, Role, Script, Stage, Tick }
 import ./spans { Levels }
 import ./usage { Usage, mib }
 
@@ -98,6 +98,16 @@ fn rhythmic_role(score: Score, start: Tick) -> Role {
   }
 
   Role { parent: none, start, end, parts }
+}
+
+// Gives the names to the first processes, one each.
+pub fn named(script: Script, names: [Name?]) -> Script {
+  var roles = script.roles
+  for at, given in names.first_items(roles.size) {
+    if given is some(name) { roles[at].name = name }
+  }
+
+  Script { ..script, roles }
 }
 
 // A stage as it's listed in its script, and all of the ticks that it covers.

@@ -71,7 +71,8 @@ fn longest_string(text: [u8]) -> Size {
   longest
 }
 
-pub fn save(path: Path, script: Script) { io.save(path, text_of(script)) }
+// A script is handed over, so it's saved with no names, whatever it was made from.
+pub fn save(path: Path, script: Script) { io.save(path, text_of(script.without_names())) }
 
 type TrialOver {}
 

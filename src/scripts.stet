@@ -1,8 +1,8 @@
 // A script describes a family of processes, each as a list of stages and repeats. A recording is a
 // script too, with a stage for every change that was sampled.
 //
-// These types hold only numbers, so no name, argument or file content can be saved in one. Keep it
-// that way.
+// But for a process's name, which only a recording is saved with, these types hold only numbers. So
+// no argument or file content can be saved in one. Keep it that way.
 import json { Json }
 import ./usage { Amount, Resource, Usage }
 
@@ -67,11 +67,19 @@ pub Part is StandIn {
   }
 }
 
+pub const max_name_bytes = 15  // This is as many as Linux keeps.
+
+pub type Name = Text
+  where 1 <= it.size <= max_name_bytes and it.bytes.all(byte => byte is ' '..='~'),
+    "must be 1 to 15 printable ASCII characters"
+
 // One process, which lives in the ticks `start..end`. `parent` is a position in the script's roles.
 // It's none for the recorded command, and for any other process that the player starts itself.
-pub data Role { parent: Size?, start: Tick, end: Tick, parts: List<Part> }
-  where parts.size > 0 and parts[0].start() == start,
-    "the first stage has to start with its process",
+//
+// `name` is optional twice over so that a null can be refused there, though `parent` may be one.
+pub data Role { name: Name?? = none, parent: Size?, start: Tick, end: Tick, parts: List<Part> }
+  where name is not some(none), "a name can't be null",
+    parts.size > 0 and parts[0].start() == start, "the first stage has to start with its process",
     every at in 1..parts.size { parts[at - 1].start() < parts[at].start() },
     "the stages are out of order",
     every part in parts { start <= part.start() < end }, "a stage is outside its process's life",
@@ -120,6 +128,10 @@ pub fn Script.has_family_of(self, other: Script) -> Bool {
   }
 
   true
+}
+
+pub fn Script.without_names(self) -> Script {
+  Script { tick_ms: @tick_ms, roles: @roles.map(role => Role { ..role, name: none }) }
 }
 
 // The ticks that a stage covers, which are `from..to` of each round in `start..end`.
@@ -299,7 +311,8 @@ pub fn Role.write_out(self, add: fn(Tick, Tick, Usage)) {
 
 // Whether nothing differs but their amounts.
 pub spec fn has_same_stages(a: Role, b: Role) -> Bool {
-  a.parent == b.parent
+  a.name == b.name
+    and a.parent == b.parent
     and a.start == b.start
     and a.end == b.end
     and a.parts.size == b.parts.size
@@ -369,7 +382,7 @@ pub fn Role.with_amounts(self, amounts: fn(Coverage, Usage) -> Usage) -> Role {
     })
   })
 
-  role = Role { parent: @parent, start: @start, end: @end, parts }
+  role = Role { name: @name, parent: @parent, start: @start, end: @end, parts }
   prove has_same_stages(role, self)
   proof counts_agree(role.parts, @parts)
   prove every tick: Int {

@@ -11,10 +11,10 @@ START = '{"tick_ms":10,"processes":['
 BRIEF = START + '{"start":0,"end":2,"stages":[{"start":0,"per_tick":{}}]}]}'
 
 
-def crowd(size, stages):
+def crowd(size, stages, members=""):
     """Returns a script with as many stages as its size allows, and this many in each process."""
     listed = ",".join(f'{{"start":{tick},"per_tick":{{}}}}' for tick in range(stages))
-    role = f'{{"start":0,"end":{stages},"stages":[{listed}]}}'
+    role = f'{{{members}"start":0,"end":{stages},"stages":[{listed}]}}'
     return START + ",".join([role] * max(size // (len(role) + 1) - 1, 1)) + "]}"
 
 
@@ -41,6 +41,8 @@ SHAPES = {
     "spaces": lambda size: crowd(0, 3) + " " * size,
     "repeats": lambda size: rhythms(size, 2),
     "long_rounds": lambda size: rhythms(size, draw.choice([5, 9, 33, 65, 129])),
+    "named_processes": lambda size: crowd(size, 1, '"name":"a",'),
+    "long_process_name": lambda size: crowd(0, 1, '"name":"%s",' % ("a" * size)),
 }
 draw = random.Random(1)
 
@@ -93,6 +95,11 @@ for name, shape in SHAPES.items():
     assert not is_unread(refusal(16 * MIB, "play", name))
     assert not is_unread(refusal(16 * MIB, "tune", "small_crowd", "--against", name, "-o", "out"))
     os.remove(name)
+
+# Nor does it matter if both are all processes, which cost the most for their size.
+for members in ("", '"name":"a",'):
+    write("first", crowd(MIB - 200, 1, members))
+    assert not is_unread(refusal(16 * MIB, "tune", "first", "--against", "first", "-o", "out"))
 
 write("first", crowd(8 * MIB, 65))
 write("second", crowd(8 * MIB, 33))

@@ -2,7 +2,7 @@
 """Takes a real workload from its recording to a tuned script."""
 import re
 
-from support import WORKLOAD, processes, standin
+from support import MIB, WORKLOAD, process, processes, save, standin
 
 CAPS = ["--memory-cap", "200M", "--disk-cap", "32M"]
 
@@ -37,3 +37,10 @@ assert float(re.search(r"writes: ([\d.]+)% match", replay)[1]) > 70, replay
 assert float(re.search(r"memory: ([\d.]+)% match", replay)[1]) > 90, replay
 assert family("tuned") == family("recording")
 assert "secret" not in open("tuned").read()
+
+# A file with names can be tuned as it is, and what's saved has none, from the first round on.
+unnamed = [process(None, 3, (0, {"memory_bytes": 20 * MIB})), process(0, 3, (1, {}))]
+save("named", [{"name": "secret", **member} for member in unnamed])
+for rounds in ("0", "2"):
+    standin("tune", "named", "--against", "named", "-o", "tuned", "--rounds", rounds, *CAPS)
+    assert family("tuned") == family("named") and "name" not in open("tuned").read()
