@@ -347,6 +347,75 @@ fn named_start_up() -> Text {
   start_up(`"name":"sh",`, `"name":"camera",`, `"name":"gzip",`)
 }
 
+test "show says which process is which, if the file does" with scenarios {
+  with_names = """
+    3 processes and 4 stages over 12s
+    process  parent  born  ends  stages  peak processor  peak memory  peak reads  peak writes  name
+    0        -       0s    12s   1       0.00 cores      2.0 MiB      0 B/s       0 B/s        sh
+    1        0       1s    10s   2       2.00 cores      600.0 MiB    4.0 MiB/s   2.0 MiB/s    camera
+    2        0       2s    12s   1       1.00 cores      8.0 MiB      2.0 MiB/s   1.0 MiB/s    gzip
+    playback needs --memory-cap 643M --disk-cap 6M
+
+    """
+  without = """
+    3 processes and 4 stages over 12s
+    process  parent  born  ends  stages  peak processor  peak memory  peak reads  peak writes
+    0        -       0s    12s   1       0.00 cores      2.0 MiB      0 B/s       0 B/s
+    1        0       1s    10s   2       2.00 cores      600.0 MiB    4.0 MiB/s   2.0 MiB/s
+    2        0       2s    12s   1       1.00 cores      8.0 MiB      2.0 MiB/s   1.0 MiB/s
+    playback needs --memory-cap 643M --disk-cap 6M
+
+    """
+  with_tool(() => {
+    write_file("run", named_start_up())
+    expect run_command("show run") == CommandResult { stdout: with_names }
+    write_file("run", start_up("", "", ""))
+    expect run_command("show run") == CommandResult { stdout: without }
+  })
+}
+
+test "show prints each name as it is, and a dash for none" with scenarios {
+  run = `{"tick_ms":1000,"processes":[{"name":"fifteen-letters","start":0,"end":8,"stages":[`
+    + `{"start":0,"per_tick":{"cpu_us":250000,"memory_bytes":31457280}}]},`
+    + `{"parent":0,"start":1,"end":4,"stages":[{"start":1,"per_tick":{"memory_bytes":5242880}}]},`
+    + `{"name":"a (b) \"c\",{d","parent":0,"start":2,"end":6,"stages":[`
+    + `{"start":2,"per_tick":{"memory_bytes":12582912,"write_bytes":1048576}}]}]}`
+  stdout = """
+    3 processes and 3 stages over 8s
+    process  parent  born  ends  stages  peak processor  peak memory  peak reads  peak writes  name
+    0        -       0s    8s    1       0.25 cores      30.0 MiB     0 B/s       0 B/s        fifteen-letters
+    1        0       1s    4s    1       0.00 cores      5.0 MiB      0 B/s       0 B/s        -
+    2        0       2s    6s    1       0.00 cores      12.0 MiB     0 B/s       1.0 MiB/s    a (b) "c",\{d
+    playback needs --memory-cap 77M --disk-cap 1M
+
+    """
+  with_tool(() => {
+    write_file("run", run)
+    expect run_command("show run") == CommandResult { stdout }
+    write_file("run", start_up("", "", `"name":" ~ ",`))
+    expect run_command("show run").stdout.contains("1.0 MiB/s     ~ \nplayback")
+  })
+}
+
+test "a process that has a name may have repeats" with scenarios {
+  run = `{"tick_ms":1000,"processes":[{"name":"attitude","start":0,"end":20,"stages":[`
+    + `{"start":0,"per_tick":{"memory_bytes":10485760}},{"start":2,"every":4,"stages":[`
+    + `{"start":0,"per_tick":{"cpu_us":1000000,"memory_bytes":157286400,"write_bytes":8388608}},`
+    + `{"start":1,"per_tick":{"memory_bytes":10485760}}]}]}]}`
+  stdout = """
+    1 process and 3 stages over 20s
+    process  parent  born  ends  stages  peak processor  peak memory  peak reads  peak writes  name
+    0        -       0s    20s   3       1.00 cores      150.0 MiB    0 B/s       8.0 MiB/s    attitude
+    process 0 repeats 2 stages every 4s from 2s to 20s
+    playback needs --memory-cap 179M --disk-cap 8M
+
+    """
+  with_tool(() => {
+    write_file("run", run)
+    expect run_command("show run") == CommandResult { stdout }
+  })
+}
+
 test "a name is 1 to 15 printable ASCII characters, and nothing else" with scenarios {
   value = each(
     `""`,

@@ -40,7 +40,7 @@ pub fn refusal(needed: Footprint, caps: Caps) -> Text {
   "the script is over the {if needed.memory > caps.memory { "memory" } else { "disk" }} cap: {needs(needed)}"
 }
 
-// Lists the processes in order of birth, each with its peaks.
+// Lists the processes in order of birth, each with its peaks, and its name if any has one.
 pub fn family_table(script: Script) -> Text {
   heading: List<Text> = ["process", "parent", "born", "ends", "stages"]
   var rows: List<List<Text>> = [heading + Resource.all.map(resource => "peak {resource}")]
@@ -56,7 +56,14 @@ pub fn family_table(script: Script) -> Text {
     rows.push(life + Resource.all.map(resource => peak_text(role, resource, script.tick_ms)))
   }
 
-  unicode.format_table(rows, []).trim_end()
+  if script.roles.any(role => role.name is not none) {
+    rows[0].push("name")
+    for index, role in script.roles {
+      rows[index + 1].push(if role.name is some(some(name)) { name } else { "-" })
+    }
+  }
+
+  unicode.format_table(rows, []).trim_suffix("\n")  // A name may end in spaces.
 }
 
 // Has a line for each repeat, by process and then by start.
