@@ -1,6 +1,7 @@
 // A small model of how Linux keeps a family of processes. It also remembers what really happened,
 // which is what a recording should say.
 import ./ledgers { Birth, Reading }
+import ./scripts { Name }
 import ./usage { Amount, Usage }
 
 pub const recorder = 1
@@ -28,6 +29,7 @@ pub data Process {
   is_listed: Bool = true,      // It hasn't been collected.
   unsampled_work: Amount = 0,  // its own, and what the children that it collected left
   first_sighting: Sighting? = none,
+  last_seen_name: Name? = none,
   exit_tick: Int? = none,   // where the sample began that first could show that it had exited
   ticks: List<Usage> = [],  // what it did in each tick since its first sighting
 }
@@ -109,6 +111,7 @@ fn Kernel.fork(edit self, parent: Int?) {
   quirk = @quirks.get(@processes.size) else :plain
   reading = Reading {
     birth: Birth { pid: @last_pid, time: @time },
+    name: "p{@processes.size}",
     parent_pid: parent.map(at => @processes[at].reading.birth.pid) else recorder,
     ignores_children: quirk is :ignores_children,
     memory_bytes: 1 + @processes.size,  // This tells the processes apart in a script.
@@ -123,6 +126,9 @@ fn Kernel.work(edit self, at: Int, amount: Amount) {
   worker.reading.read_bytes += 2 * amount
   worker.reading.write_bytes += 3 * amount
   worker.unsampled_work += amount
+
+  // It may be a new program.
+  worker.reading.name = if amount % 5 == 0 { none } else { "job{amount}" }
 }
 
 fn Kernel.exit(edit self, at: Int) {
@@ -192,5 +198,6 @@ fn Process.be_sampled(edit self, now: Int, ticks: Int) {
   }
 
   @unsampled_work = 0
+  @last_seen_name = @reading.name
   if is_recorders and @reading.has_exited { @is_listed = false }
 }

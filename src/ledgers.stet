@@ -1,14 +1,16 @@
 // Builds a script from samples of a process family.
 import ./counters { Counter }
-import ./scripts { Part, Role, Script, Stage, Tick, TickMs }
+import ./scripts { Name, Part, Role, Script, Stage, Tick, TickMs }
 import ./usage { Amount, Usage }
 
 // Names one process, even after its pid has been reused. `time` is in hundredths of a second.
 pub data Birth { pid: Int, time: Int }
 
-// What the kernel says about a process. All but its memory are totals since its birth.
+// What the kernel says about a process. Its amounts, but for its memory, are totals since its
+// birth.
 pub data Reading {
   birth: Birth,
+  name: Name? = none,
   parent_pid: Int,
   has_exited: Bool = false,
   ignores_children: Bool = false,  // It ignores SIGCHLD, so Linux drops its children's totals.
@@ -35,6 +37,7 @@ type Account {
 // A role in the making. Its `parent` is an earlier position in the ledger's lives.
 type Life {
   birth: Birth,
+  name: Name? = none,  // as of the last sample that saw it
   parent: Size?,
   start: Tick,
   end: Tick,
@@ -61,6 +64,7 @@ pub fn Ledger.add_sample(edit self, readings: [Reading], until: Tick) {
     edit account = @accounts.get(reading.birth.pid) else panic("the account is open")
     account.parent_pid = reading.parent_pid
     account.ignores_children = reading.ignores_children
+    @lives[account.life].name = reading.name
     if account.has_exited {
       @lives[account.life].add_to_last_tick(account.advance(reading, 1))
       continue
@@ -209,6 +213,7 @@ pub fn Ledger.script(self, tick_ms: TickMs, pid_limit: Int) -> Script? {
     var stages = life.stages
     if start < life.start { stages.insert(0, Stage { start, per_tick: Usage {} }) }
     roles.push(Role {
+      name: life.name.map(name => some(name)),
       parent: life.parent.map(parent => ranks[parent]),
       start,
       end: life.end,

@@ -79,6 +79,20 @@ test "a process ends when it exits, however long it waits to be collected" {
   expect script.roles.map(writes) == [[0, 0, 0, 0], [8]]
 }
 
+fn called(name: Name?, reading: Reading) -> Reading { Reading { ..reading, name } }
+
+test "a process has the name that it was last seen with, even as a zombie, or none" {
+  (root, child) = (process(10, recorder), process(11, 10))
+  zombie = Reading { ..child, has_exited: true }
+  script = script_of([
+    [called("sh", root), called("sh", child), called("sh", process(12, 10))],
+    [called("sh", root), called("env", zombie), called(none, process(12, 10))],
+    [called("camera", root), called("gzip", zombie)],
+    [called("camera", root), called("cat", process(11, 10, time: 12))],
+  ])
+  expect script.roles.map(role => role.name else none) == ["camera", "gzip", none, "cat"]
+}
+
 test "a late sample is spread over the ticks that it covers" {
   var ledger = Ledger.new()
   expect ledger.script(100, 32768) is none
@@ -106,6 +120,7 @@ fn check_recording(events: [Event]) {
     real = truth.processes[seen[rank]]
     sighting = real.first_sighting else panic("it was seen")
     expect role.start == sighting.tick
+    expect (role.name else none) == real.last_seen_name
     expect ticks_of(role) == real.ticks
     expect role.parent.map(parent => seen[parent])
       == if sighting.was_orphan { none } else { real.born_to }
@@ -115,6 +130,7 @@ fn check_recording(events: [Event]) {
   recording = orphans.with_parents(script, ledger.exit_ticks(pid_limit))
   for rank, role in recording.roles {
     real = truth.processes[seen[rank]]
+    expect role.name == script.roles[rank].name
     parent = seen.find(real.born_to else continue) else continue
     is_ambiguous = seen[..parent].any(elder => truth.processes[elder].exit_tick == role.start)
     if not is_ambiguous { expect role.parent == parent }

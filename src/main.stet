@@ -106,7 +106,7 @@ fn record(options: Record) {
     options.tick_ms,
     options.limit else forever,
   )
-  script_file.save(out, recording.script)
+  script_file.save_recording(out, recording.script)
   io.print_error("recorded {report.summary(recording.script)}")
   if recording.has_missed_traffic {
     io.print_error(

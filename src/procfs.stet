@@ -1,11 +1,12 @@
 // Reads what Linux says about a process in /proc. The process may exit between any two reads.
 //
-// Nothing here reads a command line or an environment, and the name in `stat` is skipped.
+// Nothing here reads a command line or an environment.
 import error
 import io
 import system
 import unix
 import ./ledgers { Birth, Reading }
+import ./scripts { Name, max_name_bytes }
 import ./usage { Amount, kib }
 
 const us_per_clock_tick = 10_000  // USER_HZ is 100.
@@ -20,10 +21,12 @@ pub fn brief_reading(pid: Int, page_bytes: Int) -> Reading? {
 
 fn parse_stat(pid: Int, stat: [u8], page_bytes: Int) -> Reading? {
   // The name is in parentheses, and may hold any bytes. proc(5) gives the next field the number 3.
-  (_, after_name) = stat.cut_last(')')
+  (up_to_name, after_name) = stat.cut_last(')')
+  (_, name) = up_to_name.cut('(')
   fields = (try after_name).words().list()
   Reading {
     birth: Birth { pid, time: try number_at(fields, 22) },
+    name: printable_name(try name),
     parent_pid: try number_at(fields, 4),
     // A process whose first thread has exited looks like a zombie while the others run on.
     has_exited: (fields[0].has('Z') or fields[0].has('X')) and (try number_at(fields, 20)) <= 1,
@@ -32,6 +35,16 @@ fn parse_stat(pid: Int, stat: [u8], page_bytes: Int) -> Reading? {
     children_cpu_us: try total_at(fields, [16, 17], us_per_clock_tick),
     memory_bytes: try total_at(fields, [24], page_bytes),
   }
+}
+
+// Returns none if it's empty. Only the kernel's own threads have longer names than are kept here.
+fn printable_name(raw: [u8]) -> Name? {
+  var text = ""
+  for byte in raw.first_items(max_name_bytes) {
+    text.push(if byte is ' '..='~' { byte } else { '?' })
+  }
+
+  Name.of(text)
 }
 
 fn number_at(fields: [[u8]], number: Int) -> Int? { (try fields.get(number - 3)).to_int() }

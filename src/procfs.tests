@@ -7,7 +7,7 @@ fn stat_line(name: [u8], state: Str, threads: Int, ignored_signals: Int = 0) -> 
   ])
 }
 
-test "a process's name makes no difference to its reading" (name: List<u8>) {
+test "a process's name makes no difference to the rest of its reading" (name: List<u8>) {
   expected = Reading {
     birth: Birth { pid: 42, time: 4260 },
     parent_pid: 7,
@@ -16,8 +16,27 @@ test "a process's name makes no difference to its reading" (name: List<u8>) {
     memory_bytes: 389 * 4096,
   }
 
-  expect parse_stat(42, stat_line(name, "R", 1), 4096) == expected
-  expect parse_stat(42, stat_line(concat([name, ") Z 1 (\n"]), "R", 1), 4096) == expected
+  for raw in [name, concat([name, ") Z 1 (\n"])] {
+    expect parse_stat(42, stat_line(raw, "R", 1), 4096)
+      == Reading { ..expected, name: printable_name(raw) }
+  }
+}
+
+fn name_read(raw: [u8]) -> Name? {
+  reading = parse_stat(42, stat_line(raw, "R", 1), 4096) else panic("the line is whole")
+  reading.name
+}
+
+expect name_read("gzip") == "gzip"
+expect name_read("(a) Z 1 ( ") == "(a) Z 1 ( "
+expect name_read("café\n") == "caf???"
+expect name_read("fifteen-letters") == "fifteen-letters"
+expect name_read("sixteen-letters!") == "sixteen-letters"
+expect name_read("") is none
+
+test "a byte of a name is kept only if it's printable ASCII" {
+  byte = u8(each(0..256))
+  expect name_read([byte]) == if 32 <= byte <= 126 { "{Char(byte)}" } else { "?" }
 }
 
 test "a process has exited only when all of its threads have" {
@@ -35,11 +54,11 @@ expect parse_stat(42, "42 (a) R 7", 4096) is none
 
 expect parse_stat(
   42,
-  ")S 1 1 0 1 0 0 0 0 0 0 972036854775808 0 0 0 0 6 0 0 0 0 0 0 0 0 0 0 0 0 0 0",
+  "42 (a)S 1 1 0 1 0 0 0 0 0 0 972036854775808 0 0 0 0 6 0 0 0 0 0 0 0 0 0 0 0 0 0 0",
   4096,
 ) is none
 
-expect parse_stat(42, ")S 0 1 1 0 1 0 0 0 0 0 0 0 0 -1 1 0 2 0 0 0 0 0 0 0 0 0 0 0 0 0", 4096)
+expect parse_stat(42, "42 (a)S 0 1 1 0 1 0 0 0 0 0 0 0 0 -1 1 0 2 0 0 0 0 0 0 0 0 0 0 0 0 0", 4096)
   is none
 
 expect labeled_number("Rss: 9 kB\nPss_Anon: 5 kB\nPss:   7 kB\n", "Pss:") == 7

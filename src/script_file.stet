@@ -74,6 +74,9 @@ fn longest_string(text: [u8]) -> Size {
 // A script is handed over, so it's saved with no names, whatever it was made from.
 pub fn save(path: Path, script: Script) { io.save(path, text_of(script.without_names())) }
 
+// A recording stays with its owner, and keeps its names.
+pub fn save_recording(path: Path, recording: Script) { io.save(path, text_of(recording)) }
+
 type TrialOver {}
 
 // Fails as `save` would, and changes nothing. It spares the user a long run whose result is lost.
@@ -81,7 +84,13 @@ pub fn check_can_save(path: Path) {
   io.save_with(path, _ => fail TrialOver {}) catch TrialOver(_) {}
 }
 
-// Starts a line for each process and each stage.
+// Starts a line for each process and each stage. It finds them by their first members, since a name
+// may have brackets in it, but no bare quotes.
 fn text_of(script: Script) -> Text {
-  json.encode(script).replace("[\{", "[\n\{").replace(",\{", ",\n\{") + "\n"
+  var text = json.encode(script)
+  for opening in [`{"name"`, `{"parent"`, `{"start"`] {
+    text = text.replace(opening, "\n{opening}")
+  }
+
+  text + "\n"
 }

@@ -1,6 +1,6 @@
 import ./footprint { Caps }
-import ./samples { Score, Sketch, family, rhythmic_family, staged, steady }
-import ./scripts { Role, Stage }
+import ./samples { Score, Sketch, family, named, rhythmic_family, staged, steady }
+import ./scripts { Name, Role, Stage }
 import ./usage { Usage, max_amount }
 
 test "a saved script reads back the same" (root: Sketch, others: List<Sketch>) {
@@ -11,6 +11,19 @@ test "a saved script reads back the same" (root: Sketch, others: List<Sketch>) {
 test "so does one with repeats" (root: Score, others: List<Score>) {
   script = rhythmic_family(root, others)
   expect json.decode_strict<Script>(text_of(script)) == script
+}
+
+test "so does one with names" (root: Sketch, others: List<Sketch>, names: List<Name?>) {
+  script = named(family(root, others), names)
+  expect json.decode_strict<Script>(text_of(script)) == script
+}
+
+test "a name that looks like JSON stays whole, on its process's line" {
+  name: Name = each(`a,{b`, `[{`, `,{`, `{"name"`, `{"start`, `,{"parent":`, `\`, `{\`)
+  role = steady(none, 0, 1, Usage {})
+  script = named(Script { tick_ms: 100, roles: [role, steady(0, 0, 1, Usage {}), role] }, [name])
+  expect json.decode_strict<Script>(text_of(script)) == script
+  expect text_of(script).lines().size == 7
 }
 
 test "a file has a line for each process, repeat and stage" {
@@ -39,11 +52,11 @@ test "a saved script has only numbers and the format's own words" (
   expect rest.bytes.all(byte => byte.is_digit() or "\{}[],\n".has(byte))
 }
 
-// Every number is as long as it can be, in a stage for every tick.
+// Every number is as long as it can be, in a stage for every tick, and the name is as costly.
 fn wordiest(role: Role) -> Role {
   per_tick = Usage.filled_by(_ => max_amount)
   stages = List.filled_by(role.end - role.start, at => Stage { start: role.start + at, per_tick })
-  staged(role.parent, role.end, stages)
+  Role { ..staged(role.parent, role.end, stages), name: "[".repeat(15) }
 }
 
 // The script's own amounts are left out of its cap, and its cap is as low as it could then be.

@@ -26,11 +26,39 @@ assert 20 * MIB <= total(family, "write_bytes") + 100 < 21 * MIB
 assert 10 * MIB <= total([mover], "read_bytes") + 100 < 11 * MIB
 assert mover["end"] > root["end"]
 
-with open("known") as file:
-    assert set(re.findall(r'[^\d\s{}\[\]":,]+', file.read())) == {
-        "tick_ms", "processes", "parent", "start", "end", "stages", "per_tick",
-        "cpu_us", "memory_bytes", "read_bytes", "write_bytes",
-    }
+WORDS = {
+    "tick_ms", "processes", "parent", "start", "end", "stages", "per_tick",
+    "cpu_us", "memory_bytes", "read_bytes", "write_bytes",
+}
+
+
+def words(text):
+    return set(re.findall(r'[^\d\s{}\[\]":,]+', text))
+
+
+def names(path):
+    return [process.get("name") for process in processes(path)]
+
+
+# The recording gives away nothing but the processes' names, and its script not even those.
+assert names("known") == ["secret) Z 1 ?"] * 4, family
+assert words(open("known").read().replace('"name":"secret) Z 1 ?"', "")) == WORDS
+standin("draft", "known", "-o", "script")
+assert words(open("script").read()) - {"every"} == WORDS
+
+# A process has the last name that it was seen with.
+standin("record", "-o", "pipeline", "sh", "-c", "sleep 1 | cat")
+assert names("pipeline") == ["sh", "sleep", "cat"]
+table = standin("show", "pipeline").stdout.splitlines()[1:-1]
+assert [row.split()[-1] for row in table] == ["name", "sh", "sleep", "cat"], table
+standin("record", "-o", "renamed", "sh", "-c", "sleep 0.5; exec sleep 0.5")
+assert names("renamed") == ["sleep", "sleep"]
+
+PR_SET_NAME = 15
+for raw, saved in [(b"", None), (b'a,{"\\\n[{\xc3\xa9', 'a,{"\\?[{??'), (b"sixteen-letters!", "sixteen-letters")]:
+    rename = f"import ctypes, time; time.sleep(0.3); ctypes.CDLL(None).prctl({PR_SET_NAME}, {raw})"
+    standin("record", "-o", "renamed", sys.executable, "-c", rename)
+    assert names("renamed") == [saved], raw
 
 # A start-up script exits before its children are seen, and they're still its children. The last
 # parent is too brief to be recorded, so its child goes to the grandparent.
