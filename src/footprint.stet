@@ -206,6 +206,33 @@ proof fn sums_cover(roles: [Role], recorded: [Role], tick: Int, tick_ms: TickMs)
   }
 }
 
+// A script needs the same caps with its names as without them.
+pub proof fn names_change_no_cap(script: Script, caps: Caps) {
+  claim stays_within(script.without_names(), caps) == stays_within(script, caps)
+
+  nameless = script.without_names()
+  prove nameless.tick_count() == script.tick_count()
+  sums_ignore_names(nameless.roles, script.roles, 0, script.tick_ms)
+  prove every tick in 0..script.tick_count() {
+    memory_at(nameless, tick) == memory_at(script, tick)
+      and disk_at(nameless, tick) == disk_at(script, tick)
+  } by {
+    sums_ignore_names(nameless.roles, script.roles, tick, script.tick_ms)
+  }
+}
+
+proof fn sums_ignore_names(a: [Role], b: [Role], tick: Int, tick_ms: TickMs) {
+  require a.size == b.size, every at in 0..a.size { a[at] == Role { ..b[at], name: none } }
+  claim a.sum(role => memory_of(role, tick, tick_ms))
+    == b.sum(role => memory_of(role, tick, tick_ms))
+  claim a.sum(role => disk_of(role, tick)) == b.sum(role => disk_of(role, tick))
+  claim a.sum(role => records_of(role)) == b.sum(role => records_of(role))
+
+  if a.size > 0 {
+    sums_ignore_names(a[..a.size - 1], b[..b.size - 1], tick, tick_ms)
+  }
+}
+
 // Ticks are added up this many at a time, so that a long script takes little time or memory.
 const window_ticks = 16_384
 

@@ -24,6 +24,10 @@ import ./spans { StageLimit }
 claim never uses Cast.add except [conductor.perform]
 claim never uses Cast.cue_together except [conductor.perform]
 
+// Only `record` saves names. Any other file is saved by the function that's proved to drop them.
+claim never uses script_file.save_recording except [record]
+claim never uses io.save except [script_file.save, script_file.save_recording]
+
 // Records a program's use of processor, memory and files, and imitates it.
 type Action =
   | record(Record)                     // run a program, and sample its process family

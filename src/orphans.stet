@@ -33,10 +33,11 @@ pub fn with_parents(recording: Script, exit_ticks: [Tick?]) -> Script {
   Script { tick_ms: recording.tick_ms, roles }
 }
 
-// It has the same birth, any parent that was seen, and the same stages, but for idle ones at the
-// end.
+// It has the same name and birth, any parent that was seen, and the same stages, but for idle ones
+// at the end.
 spec fn keeps(role: Role, seen: Role) -> Bool {
-  role.start == seen.start
+  role.name == seen.name
+    and role.start == seen.start
     and role.end >= seen.end
     and (seen.parent is none or role.parent == seen.parent)
     and role.parts.size >= seen.parts.size

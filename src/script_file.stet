@@ -72,7 +72,11 @@ fn longest_string(text: [u8]) -> Size {
 }
 
 // A script is handed over, so it's saved with no names, whatever it was made from.
-pub fn save(path: Path, script: Script) { io.save(path, text_of(script.without_names())) }
+pub fn save(path: Path, script: Script) {
+  claim before io.save(_, text) { text == text_of(script.without_names()).bytes }
+
+  io.save(path, text_of(script.without_names()))
+}
 
 // A recording stays with its owner, and keeps its names.
 pub fn save_recording(path: Path, recording: Script) { io.save(path, text_of(recording)) }

@@ -131,6 +131,12 @@ pub fn Script.has_family_of(self, other: Script) -> Bool {
 }
 
 pub fn Script.without_names(self) -> Script {
+  claim every role in result.roles { role.name is none }
+
+  // Nothing else is changed.
+  claim is_same_family(result, self)
+  claim every at, role in @roles { result.roles[at].parts == role.parts }
+
   Script { tick_ms: @tick_ms, roles: @roles.map(role => Role { ..role, name: none }) }
 }
 
