@@ -52,11 +52,13 @@ test "a saved script has only numbers and the format's own words" (
   expect rest.bytes.all(byte => byte.is_digit() or "\{}[],\n".has(byte))
 }
 
-// Every number is as long as it can be, in a stage for every tick, and the name is as costly.
+const costliest_name: Name = "[[[[[[[[[[[[[[["
+
+// Every number is as long as it can be, in a stage for every tick.
 fn wordiest(role: Role) -> Role {
   per_tick = Usage.filled_by(_ => max_amount)
   stages = List.filled_by(role.end - role.start, at => Stage { start: role.start + at, per_tick })
-  Role { ..staged(role.parent, role.end, stages), name: "[".repeat(15) }
+  Role { ..staged(role.parent, role.end, stages), name: costliest_name }
 }
 
 // The script's own amounts are left out of its cap, and its cap is as low as it could then be.
@@ -64,8 +66,10 @@ fn check_fits(script: Script) {
   idle = script.roles.map(role => role.with_amounts((_, _) => Usage {}))
   cap = Int(footprint.peak(Script { ..script, roles: idle }).memory)
   recording = Script { ..script, roles: script.roles.map(wordiest) }
-  expect loading_cost(text_of(script)) + loading_cost(text_of(recording))
-    <= Caps { memory: cap, disk: 0 }.room_for_files()
+  for played in [script, named(script, List.filled(script.roles.size, some(costliest_name)))] {
+    expect loading_cost(text_of(played)) + loading_cost(text_of(recording))
+      <= Caps { memory: cap, disk: 0 }.room_for_files()
+  }
 }
 
 test "the cap that a script needs has room to read it, and any recording of its family" (
