@@ -41,6 +41,9 @@ for size in [MIB, 7 * MIB, 3 * MIB, 101 * MIB, 64 * MIB, 39 * MIB, 0, 20 * MIB, 
     held = labeled(actor.pid, "smaps_rollup", "Anonymous:") * 1024 - baseline
     assert size <= held < size + MIB, (size, held)
 
+# What Linux charges for those pages varies a lot, and is no part of the work that's timed below.
+before = cpu_hundredths()
+
 # Being cued isn't file traffic, but the runtime may write 8 bytes to an eventfd each time it wakes.
 read, written = labeled(actor.pid, "io", "rchar:"), labeled(actor.pid, "io", "wchar:")
 for _ in range(100):
@@ -52,7 +55,7 @@ assert labeled(actor.pid, "io", "wchar:") - written <= 100 * 8
 obey(perform={"cpu_us": 1_200_000, "read_bytes": 30 * MIB, "write_bytes": 300 * MIB})
 assert labeled(actor.pid, "io", "rchar:") // MIB == 30
 assert labeled(actor.pid, "io", "wchar:") // MIB == 300
-assert 118 <= cpu_hundredths() <= 130
+assert 118 <= cpu_hundredths() - before <= 128, cpu_hundredths() - before
 assert scratch_bytes(actor.pid) == 8 * MIB and os.listdir(".") == ["cues"]
 obey(hold={})
 assert scratch_bytes(actor.pid) == 0
