@@ -75,8 +75,9 @@ obey(perform={"cpu_us": asked * 10_000, "read_bytes": 4000 * MIB})
 assert cpu_hundredths() - before <= asked * 1.1 + 2, (asked, cpu_hundredths() - before)
 
 # It leaves with its conductor, even in the middle of endless work.
+written = labeled(actor.pid, "io", "wchar:")
 send(perform={"cpu_us": 1 << 53, "write_bytes": 1 << 53})
-wait_until(lambda: labeled(actor.pid, "io", "wchar:") > 400 * MIB)
+wait_until(lambda: labeled(actor.pid, "io", "wchar:") - written > MIB)
 line.close()
 assert actor.wait(30) == 0
 
