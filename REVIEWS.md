@@ -81,3 +81,105 @@ These look deliberate, but each could lead to a computer of the wrong size.
 Smaller things: the recorded program doesn't get environment variables that begin with `STET_`.
 Playback is refused, with a reason, if $TMPDIR is a symbolic link that lies in /tmp. SIGUSR1 leaves
 playback's folder behind, as SIGKILL does.
+
+## 2027-01-09, at 593dd1a
+
+This review looked where the one above didn't. It found three more bugs, all in `record`, and all
+are open. The code hasn't changed, so bugs 1 and 2 are still open too.
+
+### What was tried
+- Stopping `record`: Ctrl-C once and twice, on a real terminal, and after the program had ended.
+- Long recordings: up to an hour at 10 ms, and 51,674 processes, whose pids wrapped around.
+- Hard families: daemons that fork twice, `strace -f`, 20,000 execs from a second thread, 12,000
+  threads, 8 GiB of memory, and `standin play` itself. A Go build's totals were within 0.1% of Linux's.
+- What `record` and `play` start with: SIGCHLD ignored, closed streams, and root with no capabilities.
+- `draft`: seven kinds of day, such as a leak, random bursts and several timers. None took over 35 s.
+- `play` and `tune`: 60 s ticks, thousands of brief processes with 64 open files, limits on file size,
+  processor time and data, a 35 s pause, a killed or stopped process, and a removed scratch folder.
+  None left a process or a file behind.
+- Everything ran as root, on four cores.
+
+### Bug 3: a second Ctrl-C throws the recording away, and leaves daemons running
+This service takes a while to shut down:
+
+    import signal, time
+    def stop(*_): time.sleep(5); raise SystemExit
+    signal.signal(signal.SIGINT, stop); signal.signal(signal.SIGTERM, stop)
+    time.sleep(8)
+
+On a terminal, run `standin record -o run.json sh -c 'setsid python3 svc.py &'`. Press Ctrl-C after
+two seconds. Nothing is printed, so press it again a second later.
+
+**Right:** run.json is saved, and the service is ended. README.md says that Ctrl-C "stops the family
+sooner, and keeps the recording", and that it's saved even if stopping the family fails. Nothing says
+that a second press discards what may be a day's run.
+
+**Seen**, with gaps of 0.3, 1 and 1.8 s: `standin` dies of SIGINT with no message, there's no
+run.json, and the service runs on. With `python3 svc.py` as the command, the recording is lost too.
+With one press, or two that are 0.1 s apart, all is well.
+
+**One press can do it too.** A SIGINT that came 0.8 s after the program had ended by itself lost the
+whole of a 560 s recording. That was bug 4's program, for which `record` was still silently at work.
+
+### Bug 4: `record` takes minutes to finish after a long run that starts background jobs
+Record this with `standin record -o run.json --tick-ms 10 python3 jobs.py 3600`:
+
+    import os, sys, time
+    end = time.time() + int(sys.argv[1])
+    while time.time() < end:
+        os.system("sleep 0.02 &")
+        for _ in range(10): time.sleep(0.004)
+
+**Right:** the file is saved within seconds of the program's end. It has 68 MB, which `show` reads in
+0.2 s.
+
+**Seen:** `record` goes on for two minutes, with nothing printed or saved, and bug 3 can lose the
+recording in that time. The wait grows at least as the square of the run's length:
+
+| Run | Processes | Wait after it ends |
+|-|-|-|
+| 2 minutes | 3,018 | 0.3 s |
+| 8 minutes | 11,808 | 1.8 s |
+| 30 minutes | 45,112 | 16 s |
+| 1 hour | 92,708 | 118 s |
+
+Ten hours at the default tick have as many ticks as that hour, and README.md speaks of whole days. No
+run that long was tried.
+
+### Bug 5: a child is given to its grandparent, though its parent was recorded
+Record this at the default tick. Each of processes 1 to 50 starts one `sleep`, and exits 10 ms later.
+
+    import os, time
+    for n in range(50):
+        if os.fork() == 0:
+            time.sleep(2 + n * 0.331)
+            if os.fork() == 0: os.execlp("sleep", "sleep", "20")
+            time.sleep(0.01); os._exit(0)
+    for _ in range(100):
+        if os.fork() == 0: time.sleep(40); os._exit(0)
+    time.sleep(40)
+
+**Right:** the first `sleep` has parent 1, the second has parent 2, and so on. README.md says that an
+inferred parent is "the true one if that was recorded, and no older process exited in the same tick".
+These parents are all recorded, and they exit three ticks apart. SPEC.md says that every recorded
+process keeps its parent.
+
+**Seen:** 2, 3 and 3 of the 50 had parent 0, in three runs. In one, process 177 was born in tick 106
+with parent 0, while its true parent, 27, has `"end":108`, and no other process ended near then.
+`record` gives only its usual warning, which also counts the 40 or more that it got right.
+
+### For the owner to decide
+- **Should one large burst make the smaller ones noise?** A program read 400 MiB as it started, and
+  then 20 MiB at 30 irregular times. With `--stages 1000` its draft had 5 stages, and matched 32% for
+  reads. README.md says that only noise is dropped, but not that noise is judged by the process's
+  peak. No option keeps those bursts.
+- **Should a page that's shared with another program count in full?** A program that mapped a 300 MiB
+  file was recorded with 310 MiB. While an unrecorded copy of it ran too, that fell to 159 MiB, and
+  its cap to 181M, with no warning. On the supplier's computer it would have nobody to share with.
+- **Should `splice` count as traffic?** Copying a 300 MiB file with it was recorded as no writes, and
+  under 2 MiB of reads. NOTES.md names only mapped files as left out.
+- **Should `record` warn when it can't keep up with its tick?** One busy thread beside 12,000 idle
+  ones was recorded with a peak of 1.58 cores. Its mean was right.
+
+Smaller things: if the recorded program removes the output's folder, the recording is lost, with an
+error. A script with no `#!` line is refused as not a program, though a shell would run it.
