@@ -1,15 +1,14 @@
-// These sample a /proc that's made of plain files.
+// These sample a /proc that's made of plain files, or one that changes as it's read.
 import exec { FakeExec }
 import system { FakeDisk }
 import unix { FakeMachine, FakeProcess }
+import ./live_proc { LiveProc, memory_of, own_pid }
 import ./orphans
 
 with Fs, Disk, FileInfo, FileControl = FakeDisk.new(),
   Exec = FakeExec.new(),
   Machine = FakeMachine.new(),
   Process = FakeProcess.new()
-
-const own_pid = 4242
 
 fn set_children(pid: Int, children: Str) {
   Fs.files["/proc/{pid}/task/{pid}/children"] = copy children.bytes
@@ -91,4 +90,33 @@ test "a child's traffic is counted once, however long its parent's is hidden" {
   set_written(10, 107)
   _ = meter.sample(6, _ => {})
   expect meter.script(100).roles.map(role => role.peak(:writes)) == [7, 100]
+}
+
+test "a process has all of its own memory and none of another's, whatever its relatives do" (
+  seed: u64,
+) with Fs = LiveProc.new() {
+  for reads_per_step in [2, 5, 20] {
+    Fs.reset(seed, reads_per_step)
+    var meter = Meter.start()
+    Fs.start_command()
+    for until in 1..=20 {
+      for _ in 0..8 { Fs.step() }
+      before = Fs.members()
+      readings = meter.sample(until, pid => Fs.collect(pid))
+      after = Fs.members()
+      for reading in readings {
+        pid = reading.birth.pid
+        expect reading.memory_bytes == memory_of(pid) or reading.memory_bytes == 0
+        if before.get(pid)?.holds_memory() == true and after.get(pid)?.holds_memory() == true {
+          expect reading.memory_bytes == memory_of(pid)
+        }
+      }
+    }
+  }
+}
+
+test "huge pages that a process holds alone are counted, though its share leaves them out" {
+  var meter = meter_of_pair()
+  Fs.files["/proc/11/task/11/smaps_rollup"] = copy "Pss: 5 kB\nPrivate_Hugetlb: 2048 kB\n".bytes
+  expect meter.sample(2, _ => {})[1].memory_bytes == 2053 * 1024
 }
