@@ -24,6 +24,8 @@
 10. Repeats never make a draft worse: its mean error is never above the one with `--no-repeats`.
 11. Names change no number: a file gives the same stages, matches and caps with them as without.
 12. A file from before there were names opens and shows as it did.
+13. Memory that a process holds alone when it's sampled is counted in full, in a recording and in a
+    playback.
 
 ## Other rules
 - A process that lives and dies between two samples isn't recorded. Its processor time and traffic
@@ -39,7 +41,9 @@
   `record`, `play` and `tune` do their work in a second `standin` process, and pass signals on to it.
 - Memory is the proportional set size, so a shared page counts once. Where Linux hides that, as for
   a set-user-ID program, it's the resident size. `record` warns if traffic was hidden, and counts it
-  when the process is collected. A child of vfork has no memory until it runs its own program.
+  when the process is collected. Reserved huge pages count only if one process holds them alone.
+- A child of vfork has no memory until it runs its own program. To tell it from a new child that's
+  just the same size, a sample waits until each has slept or run a little, for at most a second.
 - Processes are read one after another. So memory can dip in a tick in which a forked child comes or
   goes, or rise in one in which a process that shared pages exits.
 - A recording that's stopped early sends its family SIGTERM, and SIGKILL two seconds later. Its last

@@ -13,6 +13,7 @@ pub data Reading {
   name: Name? = none,
   parent_pid: Int,
   has_exited: Bool = false,
+  has_run_program: Bool = true,    // It has called exec since its birth.
   ignores_children: Bool = false,  // It ignores SIGCHLD, so Linux drops its children's totals.
   own_cpu_us: Amount = 0,
   children_cpu_us: Amount = 0,  // of the children that it has collected

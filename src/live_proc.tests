@@ -34,14 +34,16 @@ pub shared type LiveProc {
   reads_per_step: Int,
   family: List<Member> = [],
   reads: Int = 0,
+  flicker: Int? = none,  // If set, other threads change every size in one of so many reads.
 }
 
 pub fn LiveProc.new() -> LiveProc { LiveProc { rng: random.new(0), reads_per_step: 1 } }
 
 // Begins again with no family, and with a step in about one of every so many reads.
-pub fn LiveProc.reset(edit self, seed: u64, reads_per_step: Int) {
+pub fn LiveProc.reset(edit self, seed: u64, reads_per_step: Int, flicker: Int? = none) {
   @rng = random.new(seed)
   @reads_per_step = reads_per_step
+  @flicker = flicker
   @family.clear()
 }
 
@@ -54,7 +56,8 @@ pub fn LiveProc.members(self) -> Map<Int, Member> {
 pub fn LiveProc.collect(edit self, pid: Int) { @family[pid - first_pid].doing = :collected }
 
 fn LiveProc.pids_where(self, is_wanted: fn(Member) -> Bool) -> List<Int> {
-  List.filled_by(@family.size, at => first_pid + at)
+  List
+    .filled_by(@family.size, at => first_pid + at)
     .filter(pid => @family[pid - first_pid].doing is not :collected)
     .filter(pid => is_wanted(@family[pid - first_pid]))
 }
@@ -151,7 +154,9 @@ fn LiveProc.text_of(self, path: Str) -> Text? {
   owner = if member.is_borrowing { member.parent_pid } else { pid }
   match file {
     "stat" => member.stat(pid)
-    "statm" => if member.has_exited() { "0 0\n" } else { "9 {member.pages}\n" }
+    "statm" if member.has_exited() => "0 0\n"
+    "statm" if @flicker is some(period) and @reads % period == 0 => "10 {member.pages}\n"
+    "statm" => "9 {member.pages}\n"
     "smaps_rollup" if not member.has_exited() => "Pss: {memory_of(owner) / kib} kB\n"
     "schedstat" => "{member.cpu_ns} 0 0\n"
     "wchan" => if member.doing is :in_vfork { "kernel_clone" } else { "0" }

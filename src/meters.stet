@@ -5,10 +5,12 @@ import unix
 import ./ledgers { Birth, Ledger, Reading }
 import ./procfs { Sighting }
 import ./scripts { Script, Tick, TickMs }
+import ./vforks
 
 pub type Meter {
   ledger: Ledger = Ledger.new(),
-  family: List<Birth> = [],  // as of the last sample, with parents before their children
+  family: List<Birth> = [],    // as of the last sample, with parents before their children
+  owners: Set<Birth> = Set(),  // those of them that are known to have memory of their own
   page_bytes: Int,
   pub readonly has_missed_traffic: Bool = false,
 }
@@ -57,12 +59,28 @@ pub fn Meter.sample(edit self, until: Tick, collect: fn(Int) fails error.Error) 
 fn Meter.read_family(edit self) -> List<Reading> {
   sightings = @find_family()
   if sightings.any(sighting => sighting.is_traffic_hidden) { @has_missed_traffic = true }
-  borrowers = Set.of(sightings.flat_map(sighting => sighting.borrowers))
+  borrowers = @find_borrowers(sightings)
   sightings.map(sighting => {
     is_borrower = borrowers.has(sighting.reading.birth.pid)
     memory_bytes = if is_borrower { 0 } else { sighting.memory_share(@page_bytes) }
     Reading { ..sighting.reading, memory_bytes }
   })
+}
+
+// Returns the pids of those that are running in their parents' memory.
+fn Meter.find_borrowers(edit self, sightings: [Sighting]) -> Set<Int> {
+  readings = sightings.map(sighting => sighting.reading)
+  in_doubt = Set.of(
+    readings
+      .filter(reading => not reading.has_run_program and not @owners.has(reading.birth))
+      .map(reading => reading.birth.pid)
+  )
+
+  children = sightings.flat_map(sighting => sighting.children)
+  borrowers = vforks.borrowers(children.filter(child => in_doubt.has(child.pid)))
+  @owners =
+    Set.of(readings.map(reading => reading.birth).filter(birth => not borrowers.has(birth.pid)))
+  borrowers
 }
 
 // A pid to read. `birth` is none if it was just listed as a child, and isn't from the last sample.
@@ -94,7 +112,7 @@ fn Meter.read_trees(self, roots: [Lead], edit visited: Set<Int>) -> List<Sightin
     if lead.birth is some(birth) and birth != sighting.reading.birth { continue }
 
     visited.add(lead.pid)
-    for pid in sighting.children { waiting.push_back(Lead { pid }) }
+    for child in sighting.children { waiting.push_back(Lead { pid: child.pid }) }
     sightings.push(sighting)
   }
 

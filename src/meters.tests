@@ -1,5 +1,6 @@
 // These sample a /proc that's made of plain files, or one that changes as it's read.
 import exec { FakeExec }
+import sim
 import system { FakeDisk }
 import unix { FakeMachine, FakeProcess }
 import ./live_proc { LiveProc, memory_of, own_pid }
@@ -95,8 +96,11 @@ test "a child's traffic is counted once, however long its parent's is hidden" {
 test "a process has all of its own memory and none of another's, whatever its relatives do" (
   seed: u64,
 ) with Fs = LiveProc.new() {
-  for reads_per_step in [2, 5, 20] {
-    Fs.reset(seed, reads_per_step)
+  // Slow reads would stretch a vfork's moments past the second that the meter waits for them.
+  sim.set_max_delay(0ms)
+  paces: List<(Int, Int?)> = [(2, none), (5, none), (20, none), (5, 2), (5, 3)]
+  for (reads_per_step, flicker) in paces {
+    Fs.reset(seed, reads_per_step, flicker)
     var meter = Meter.start()
     Fs.start_command()
     for until in 1..=20 {

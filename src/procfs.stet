@@ -11,6 +11,7 @@ import ./usage { Amount, kib }
 
 const us_per_clock_tick = 10_000  // USER_HZ is 100.
 const sigchld_bit = 1 << 16
+const only_forked_bit = 1 << 6  // PF_FORKNOEXEC
 const close_on_exec_bit = 1 << 19
 
 // What /proc/PID/stat says. Its memory is the resident size, and it has no file traffic.
@@ -30,6 +31,7 @@ fn parse_stat(pid: Int, stat: [u8], page_bytes: Int) -> Reading? {
     parent_pid: try number_at(fields, 4),
     // A process whose first thread has exited looks like a zombie while the others run on.
     has_exited: (fields[0].has('Z') or fields[0].has('X')) and (try number_at(fields, 20)) <= 1,
+    has_run_program: ((try number_at(fields, 9)) & only_forked_bit) == 0,
     ignores_children: ((try number_at(fields, 33)) & sigchld_bit) != 0,
     own_cpu_us: try total_at(fields, [14, 15], us_per_clock_tick),
     children_cpu_us: try total_at(fields, [16, 17], us_per_clock_tick),
@@ -62,11 +64,38 @@ fn labeled_number(text: [u8], label: Str, radix: Int = 10) -> Amount? {
   Amount.of(try (try line.words().get(1)).parse_digits(radix))
 }
 
+pub data Thread { pid: Int, id: Int }
+
+pub fn Thread.first_of(pid: Int) -> Thread { Thread { pid, id: pid } }
+
+fn Thread.file(self, name: Str) -> Path { "/proc/{@pid}/task/{@id}/{name}" }
+
+// Lists their pids, with the latest to be started or adopted last.
+pub fn Thread.children(self) -> List<Int> { numbers_in(@file("children")) }
+
+// Lists several sizes of its process's memory, or none if that's gone.
+pub fn Thread.sizes(self) -> List<Int> { numbers_in(@file("statm")) }
+
+pub fn Thread.cpu_ns(self) -> Int { numbers_in(@file("schedstat")).first() else 0 }
+
+// Whether it's in an ordinary sleep, has been stopped by a signal, or has exited.
+pub fn Thread.is_idle(self) -> Bool {
+  stat = read_unless_hidden(@file("stat")) else return true
+  stat.cut_last(')').1?.trim_start().first() is some('S' | 'T' | 'Z' | 'X')
+}
+
+pub fn Thread.is_in_vfork(self) -> Bool {
+  // This names the kernel's function that the thread is asleep in, which differs between versions.
+  place = read_unless_hidden(@file("wchan")) else return false
+  ["kernel_clone", "_do_fork", "wait_for_vfork_done"].any(name => place.starts_with(name))
+}
+
+pub data Child { pid: Int, parent: Thread }
+
 pub data Sighting {
   reading: Reading,
-  threads: List<Int>,
-  children: List<Int>,
-  borrowers: List<Int>,  // the children of vfork that are still running in this process's memory
+  threads: List<Thread>,
+  children: List<Child>,
   is_traffic_hidden: Bool,
 }
 
@@ -76,8 +105,8 @@ pub fn look_at(pid: Int, page_bytes: Int) -> Sighting? {
   if reading.parent_pid == 0 { return none }  // It was collected during that read.
 
   thread_names = unless_hidden(() => io.list_names("/proc/{pid}/task")) else []
-  threads = thread_names.filter_map(name => name.to_int())
-  reading.own_cpu_us = max(reading.own_cpu_us, precise_cpu_us(pid, threads))
+  threads = thread_names.filter_map(name => name.to_int()).map(id => Thread { pid, id })
+  reading.own_cpu_us = max(reading.own_cpu_us, precise_cpu_us(threads))
 
   var is_traffic_hidden = false
   if read_unless_hidden("/proc/{pid}/io") is some(text) {
@@ -89,36 +118,15 @@ pub fn look_at(pid: Int, page_bytes: Int) -> Sighting? {
     is_traffic_hidden = brief_reading(pid, page_bytes) is some(now) and now.memory_bytes > 0
   }
 
-  var children = List<Int>(), borrowers = List<Int>()
-  for thread in threads {
-    started = numbers_in("/proc/{pid}/task/{thread}/children")
-    if started.last() is some(youngest) and is_in_vfork(pid, thread, youngest) {
-      borrowers.push(youngest)
-    }
-
-    children.append(started)
-  }
-
-  Sighting { reading, threads, children, borrowers, is_traffic_hidden }
-}
-
-// Neither sign is enough alone. The thread may not be asleep, or another may be changing the sizes.
-fn is_in_vfork(pid: Int, thread: Int, child: Int) -> Bool {
-  // This names the kernel's function that the thread is asleep in, which differs between versions.
-  place = read_unless_hidden("/proc/{pid}/task/{thread}/wchan") else []
-  if ["kernel_clone", "_do_fork", "wait_for_vfork_done"].any(name => place.starts_with(name)) {
-    return true
-  }
-
-  // A child of plain fork has other sizes, since it starts with no pages of files.
-  sizes = read_unless_hidden("/proc/{child}/statm") else return false
-  read_unless_hidden("/proc/{pid}/statm") == sizes
+  children =
+    threads.flat_map(parent => parent.children().map(child => Child { pid: child, parent }))
+  Sighting { reading, threads, children, is_traffic_hidden }
 }
 
 // Returns the process's share of memory now, or its resident size if Linux hides that.
 pub fn Sighting.memory_share(self, page_bytes: Int) -> Amount {
   pid = @reading.birth.pid
-  proportional_memory(pid, @threads) else brief_reading(pid, page_bytes)?.memory_bytes else 0
+  proportional_memory(@threads) else brief_reading(pid, page_bytes)?.memory_bytes else 0
 }
 
 pub data Traffic { read_bytes: Amount, write_bytes: Amount }
@@ -146,15 +154,15 @@ pub fn traffic_gained(collect: fn() fails error.Error) -> Traffic {
 
 // The scheduler counts in nanoseconds, where `stat` rounds down to 10 ms. But it forgets the
 // threads that have exited, so each of the two is a lower bound.
-fn precise_cpu_us(pid: Int, threads: [Int]) -> Amount {
-  threads.sum(thread => numbers_in("/proc/{pid}/task/{thread}/schedstat").first() else 0) / 1000
-}
+fn precise_cpu_us(threads: [Thread]) -> Amount { threads.sum(thread => thread.cpu_ns()) / 1000 }
 
 // This divides each shared page among its users, so a family's total counts it only once.
-fn proportional_memory(pid: Int, threads: [Int]) -> Amount? {
+fn proportional_memory(threads: [Thread]) -> Amount? {
   for thread in threads {
-    text = read_unless_hidden("/proc/{pid}/task/{thread}/smaps_rollup") else continue
-    if labeled_number(text, "Pss:") is some(size) { return Amount.of(try size.checked_mul(kib)) }
+    text = read_unless_hidden(thread.file("smaps_rollup")) else continue
+    share = labeled_number(text, "Pss:") else continue
+    reserved = labeled_number(text, "Private_Hugetlb:") else 0  // The share leaves these pages out.
+    return Amount.of(try (share + reserved).checked_mul(kib))
   }
 
   none
@@ -181,8 +189,8 @@ pub fn inherited_descriptors() -> List<Int> {
 }
 
 pub fn own_memory() -> Amount {
-  pid = Process.pid()
-  proportional_memory(pid, [pid]) else fail error.other("/proc gave no smaps_rollup")
+  proportional_memory([Thread.first_of(Process.pid())])
+    else fail error.other("/proc gave no smaps_rollup")
 }
 
 pub fn pid_limit() -> Int {

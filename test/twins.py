@@ -10,12 +10,12 @@ import os, time
 if os.fork(): os._exit(0)
 os.fork()
 held = b"x" * (200 << 20)
-time.sleep(3)
 """
+ASLEEP, BUSY = "time.sleep(3)", "end = time.time() + 3\nwhile time.time() < end: pass"
 
 # The two don't come out the same size in every run.
-for _ in range(3):
-    standin("record", "-o", "pair", sys.executable, "-c", PAIR)
+for pastime in [ASLEEP, ASLEEP, ASLEEP, BUSY]:
+    standin("record", "-o", "pair", sys.executable, "-c", PAIR + pastime)
     for member in processes("pair")[1:]:
         held = curve(member, "memory_bytes")
         assert sum(size >= 200 * MIB for size in held) >= 20, held
