@@ -26,6 +26,8 @@
 12. A file from before there were names opens and shows as it did.
 13. Memory that a process holds alone when it's sampled is counted in full, in a recording and in a
     playback.
+14. However often I press Ctrl-C, what was recorded is saved, and none of my program's processes is
+    left running.
 
 ## Other rules
 - A process that lives and dies between two samples isn't recorded. Its processor time and traffic
@@ -48,6 +50,8 @@
   goes, or rise in one in which a process that shared pages exits.
 - A recording that's stopped early sends its family SIGTERM, and SIGKILL two seconds later. Its last
   tick counts as a whole one, however little of it had passed.
+- SIGTERM, SIGHUP, SIGQUIT and SIGXCPU stop a recording as Ctrl-C does, unless `standin` was started
+  to ignore them. After the first, or once the program has ended, they do nothing at all.
 - If the recorded program fails, its recording is still saved, and `record` exits with 1. Ending
   because the recording was stopped isn't a failure.
 - A recording has the same format as a script, so it can be shown or played.

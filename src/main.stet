@@ -19,6 +19,7 @@ import ./report
 import ./script_file
 import ./scripts { Script, TickMs }
 import ./spans { StageLimit }
+import ./stops { stop_signals }
 
 // No command can start or cue an actor but through the function that's proved to keep to the caps.
 claim never uses Cast.add except [conductor.perform]
@@ -203,7 +204,7 @@ fn too_large(path: Path) -> error.Error {
 
 // Lets playback clean up after a signal, and then ends by that signal, as a shell expects.
 fn interruptible<E>(work: fn() fails E) {
-  (_, received) = sockets.until_signal(recorder.stop_signals, 10s, work)
+  (_, received) = sockets.until_signal(stop_signals, 10s, work)
   if received is some(signal) { Signals.exit_with_signal(signal) }
 }
 
@@ -221,9 +222,7 @@ fn main() -> u8 {
   if measures and relaunch.can_get_strangers() { return relaunch.run_in_child() }
 
   match action {
-    // A signal to the whole group comes again from `run_in_child`, perhaps as the recording is
-    // being saved. The runtime drops a repeat of the other signals by itself.
-    :record(options) => sockets.ignore_signals([:quit, :xcpu], () => record(options))
+    :record(options) => record(options)
     :draft(recording, options) => draft(recording.path(), options)
     :tune(script, options) => interruptible(() => tune(script.path(), options))
     :play(script, options) => interruptible(() => play(script.path(), options))

@@ -188,6 +188,12 @@ pub fn inherited_descriptors() -> List<Int> {
   numbers.sorted()
 }
 
+pub fn is_ignored_here(signal: unix.SignalKind) -> Bool {
+  fields = io.read("/proc/{Process.pid()}/stat").cut_last(')').1?.words().list() else []
+  ignored = number_at(fields, 33) else fail error.other("/proc gave no ignored signals")
+  ((ignored >> (signal.number - 1)) & 1) == 1
+}
+
 pub fn own_memory() -> Amount {
   proportional_memory([Thread.first_of(Process.pid())])
     else fail error.other("/proc gave no smaps_rollup")

@@ -1,17 +1,15 @@
 // Runs the private program, and samples its family until the last member has exited.
 import error
 import exec
-import sockets
 import system
 import tasks
 import unix
 import ./meters { Meter }
 import ./orphans
 import ./procfs
+import ./stops { Stops }
 import ./zombies { Ending }
 import ./scripts { Script, TickMs }
-
-pub const stop_signals: List<unix.SignalKind> = [:int, :term, :hup, :quit, :xcpu]
 
 // How long the family gets to exit after SIGTERM, when a recording is stopped early.
 const grace = 2s
@@ -25,7 +23,8 @@ pub data Recording {
   inferred_parents: Int,
 }
 
-// A signal or the time limit stops the family, and keeps what has been recorded.
+// A signal or the time limit stops the family, and keeps what has been recorded. Once this has been
+// called, such signals do nothing else, so the caller can take its time to save that.
 pub fn record(program: Setting, arguments: [Text], tick_ms: TickMs, limit: Duration) -> Recording {
   claim if succeeds {
     every role in result.script.roles[1..] { role.parent is not none }
@@ -34,18 +33,17 @@ pub fn record(program: Setting, arguments: [Text], tick_ms: TickMs, limit: Durat
   // Once there's a sample, no failure keeps it from being made into a script.
   claim after Meter.sample(_, _, _) returned _ { Meter.script called }
 
-  var meter = Meter.start(), ending: Ending? = none, failures = List<Text>()
-  _ = sockets.until_signal(stop_signals, 30s, () => {
-    command = start(program, arguments)
-    ending = follow(command, edit meter, tick_ms, limit) catch e {
-      failures.push("the recording was cut short: {e}")
-      none
-    }
+  var meter = Meter.start(), failures = List<Text>()
+  stops = Stops.catch_for_good()
+  command = start(program, arguments)
+  ending = follow(command, edit meter, tick_ms, limit, stops) catch e {
+    failures.push("the recording was cut short: {e}")
+    none
+  }
 
-    tasks.uncanceled(20s, () => stop_family(command, meter)) catch e {
-      failures.push("can't stop the recorded program's processes: {e}")
-    }
-  })
+  stop_family(command, meter) catch e {
+    failures.push("can't stop the recorded program's processes: {e}")
+  }
 
   seen = meter.script(tick_ms) catch e {
     failures.push("{e}")
@@ -77,40 +75,40 @@ fn start(program: Setting, arguments: [Text]) -> exec.Child {
   }
 }
 
-fn follow(command: exec.Child, edit meter: Meter, tick_ms: TickMs, limit: Duration) -> Ending? {
+fn follow(
+  command: exec.Child,
+  edit meter: Meter,
+  tick_ms: TickMs,
+  limit: Duration,
+  stops: Stops,
+) -> Ending? {
   began = Clock.monotonic()
   tick = Duration.from_ms(tick_ms)
   var ending: Ending? = none
   loop {
-    _ = tasks.sleep(began + min(tick * (meter.now() + 1), limit) - Clock.monotonic())
+    var stop = stops.next(wait: began + min(tick * (meter.now() + 1), limit) - Clock.monotonic())
     elapsed = Clock.monotonic() - began
     until = max(elapsed.ms() / tick_ms, meter.now() + 1)
-    earlier_ending = ending
-    _ = tasks.uncanceled(forever, () => meter.sample(until, pid => {
+    _ = meter.sample(until, pid => {
       if pid == Exec.pid(command) {
-        ending = zombies.collect(command)
+        stop = stop else stops.next(wait: 0s)  // Ctrl-C may have just ended the command too.
+        collected = zombies.collect(command)
+        if stop is none { ending = collected }
       } else {
         zombies.collect_orphan(pid)
       }
-    }))
+    })
 
-    if tasks.is_canceled() { return earlier_ending }  // Ctrl-C may have just ended the command too.
-    if elapsed >= limit or (ending is not none and procfs.own_children().is_empty()) {
-      return ending
-    }
+    if (stop else stops.next(wait: 0s)) is not none or elapsed >= limit { return ending }
+    if ending is not none and procfs.own_children().is_empty() { return ending }
   }
 }
 
-// Sends every member SIGTERM, and later kills each that's left as it becomes this program's child.
+// Sends every member SIGTERM, and later SIGKILL. One that's missed, or born since, gets its signal
+// as it becomes this program's child.
 fn stop_family(command: exec.Child, meter: Meter) {
-  // A family that can't be read still has to be stopped, which the loop below can do by itself.
-  members = meter.members() catch _ { [] }
-  for birth in members {
-    _ = ProcessControl.signal_exact(birth.pid, birth.time, :term)
-  }
-
+  var warned = Set.of(signal_members(meter, :term)), is_grace_over = false
   began = Clock.monotonic()
-  var warned = Set.of(members.map(birth => birth.pid))
   loop {
     if Exec.has_ended(command) { _ = exec.wait_for_end(command) }
     zombies.collect_orphans()
@@ -119,10 +117,14 @@ fn stop_family(command: exec.Child, meter: Meter) {
 
     waited = Clock.monotonic() - began
     if waited > grace + 5s { fail error.other("some are left after SIGKILL") }
+    if waited >= grace and not is_grace_over {
+      is_grace_over = true
+      _ = signal_members(meter, :kill)
+    }
 
     // A child keeps its pid until it's collected. If a signal fails, the wait above runs out.
     for pid in children {
-      if waited >= grace {
+      if is_grace_over {
         _ = ProcessControl.signal(pid, :kill)
       } else if warned.add(pid) {
         _ = ProcessControl.signal(pid, :term)
@@ -131,4 +133,15 @@ fn stop_family(command: exec.Child, meter: Meter) {
 
     _ = tasks.sleep(10ms)
   }
+}
+
+// Returns their pids.
+fn signal_members(meter: Meter, signal: unix.SignalKind) -> List<Int> {
+  // A family that can't be read still has to be stopped, which `stop_family` can do by itself.
+  members = meter.members() catch _ { [] }
+  for birth in members {
+    _ = ProcessControl.signal_exact(birth.pid, birth.time, signal)
+  }
+
+  members.map(birth => birth.pid)
 }

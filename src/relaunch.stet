@@ -11,7 +11,7 @@ import system
 import tasks
 import unix
 import ./procfs
-import ./recorder { stop_signals }
+import ./stops { Stops }
 
 pub fn can_get_strangers() -> Bool {
   if Process.pid() == 1 { return true }  // It gets all of its container's orphans.
@@ -23,17 +23,16 @@ pub fn can_get_strangers() -> Bool {
 
 // Runs this program's command line in a child, passes signals on to it, and ends as it does.
 pub fn run_in_child() -> u8 {
-  ending = sockets.receive_signals(stop_signals, signals => {
-    child = start()
-    tasks.cancel_when(
-      () => exec.wait_for_end(child),
-      () => {
-        while signals.next() is some(signal) {
-          _ = Exec.signal(child, signal, false)  // This fails only if the child has ended.
-        }
-      },
-    )
-  })
+  stops = Stops.catch_for_good()
+  child = start()
+  ending = tasks.cancel_when(
+    () => exec.wait_for_end(child),
+    () => {
+      while stops.next() is some(signal) {
+        _ = Exec.signal(child, signal, false)  // This fails only if the child has ended.
+      }
+    },
+  )
 
   match ending {
     :exited(code) => u8(code)
