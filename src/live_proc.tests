@@ -6,14 +6,17 @@ import ./usage { kib }
 
 pub const own_pid = 4242
 
-// Around a vfork, the parent is still awake for a moment, and is woken a moment too early.
-type Doing = sleeping | computing | entering_vfork | in_vfork | leaving_vfork | exited | collected
+// Around a vfork, the parent is still awake for a moment, and is woken a moment too early. And one
+// thread of a process that's exiting may give up its children while another is still at work.
+type Doing = sleeping | computing | entering_vfork | in_vfork | leaving_vfork | exiting | exited | collected
 
 // A process's pid is its position in the family, plus `first_pid`.
 const first_pid = 10
 
 pub data Member {
+  born_to: Int,
   parent_pid: Int,
+  exit_time: Int? = none,
   doing: Doing = :sleeping,
   pages: Int,  // There are only two sizes, so relatives often have the same.
   is_borrowing: Bool = false,
@@ -21,10 +24,12 @@ pub data Member {
   cpu_ns: Int = 0,
 }
 
+fn child_of(pid: Int, pages: Int) -> Member { Member { born_to: pid, parent_pid: pid, pages } }
+
 // Whether all of the memory that /proc shows for it is its own.
 pub fn Member.holds_memory(self) -> Bool { not @is_borrowing and not @has_exited() }
 
-pub fn Member.has_exited(self) -> Bool { @doing is :exited | :collected }
+pub fn Member.has_exited(self) -> Bool { @exit_time is not none }
 
 // Each process holds a different amount, whatever its size.
 pub fn memory_of(pid: Int) -> Int { pid * kib }
@@ -34,6 +39,7 @@ pub shared type LiveProc {
   reads_per_step: Int,
   family: List<Member> = [],
   reads: Int = 0,
+  steps: Int = 0,
   flicker: Int? = none,  // If set, other threads change every size in one of so many reads.
 }
 
@@ -47,11 +53,13 @@ pub fn LiveProc.reset(edit self, seed: u64, reads_per_step: Int, flicker: Int? =
   @family.clear()
 }
 
-pub fn LiveProc.start_command(edit self) { @family.push(Member { parent_pid: own_pid, pages: 1 }) }
+pub fn LiveProc.start_command(edit self) { @family.push(child_of(own_pid, 1)) }
 
 pub fn LiveProc.members(self) -> Map<Int, Member> {
   Map.of_pairs(List.filled_by(@family.size, at => (first_pid + at, @family[at])))
 }
+
+pub fn LiveProc.time(self) -> Int { @steps }
 
 pub fn LiveProc.collect(edit self, pid: Int) { @family[pid - first_pid].doing = :collected }
 
@@ -67,6 +75,7 @@ fn LiveProc.children_of(self, pid: Int) -> List<Int> {
 }
 
 pub fn LiveProc.step(edit self) {
+  @steps += 1
   listed = @pids_where(_ => true)
   if listed.is_empty() { return }
   pid = listed[@rng.below(listed.size)]
@@ -86,6 +95,11 @@ pub fn LiveProc.step(edit self) {
       @family[at].is_borrowing = false
       if @rng.below(2) == 0 { @run_program(pid) } else { @exit(pid) }
     }
+    :exiting => {
+      orphans = @children_of(pid)
+      for orphan in orphans { @family[orphan - first_pid].parent_pid = own_pid }
+      if @rng.below(3) > 0 { @family[at].doing = :exited }
+    }
     :exited => if member.parent_pid != own_pid { @collect(pid) }
     :in_vfork | :collected => {}
   }
@@ -97,10 +111,10 @@ fn LiveProc.act(edit self, pid: Int, has_room: Bool) {
   is_lending = @children_of(pid).any(child => @family[child - first_pid].is_borrowing)
   is_last = @pids_where(member => not member.has_exited()).size == 1
   match @rng.below(8) {
-    0..=1 if has_room => @family.push(Member { parent_pid: pid, pages: 1 + @rng.below(2) })
+    0..=1 if has_room => @family.push(child_of(pid, 1 + @rng.below(2)))
     2..=3 if has_room => {
       @family[at].doing = :entering_vfork
-      @family.push(Member { parent_pid: pid, doing: :computing, pages, is_borrowing: true })
+      @family.push(Member { ..child_of(pid, pages), doing: :computing, is_borrowing: true })
     }
     4 if not is_lending => @run_program(pid)
     5..=6 if not is_lending and not is_last => @exit(pid)
@@ -115,9 +129,8 @@ fn LiveProc.run_program(edit self, pid: Int) {
 }
 
 fn LiveProc.exit(edit self, pid: Int) {
-  @family[pid - first_pid].doing = :exited
-  orphans = @children_of(pid)
-  for orphan in orphans { @family[orphan - first_pid].parent_pid = own_pid }
+  @family[pid - first_pid].doing = :exiting
+  @family[pid - first_pid].exit_time = @steps
 }
 
 fn LiveProc.pass_time(edit self) {
@@ -132,13 +145,13 @@ fn LiveProc.pass_time(edit self) {
 fn Member.stat(self, pid: Int) -> Text {
   state = match @doing {
     :sleeping => "S"
-    :computing | :entering_vfork | :leaving_vfork => "R"
+    :computing | :entering_vfork | :leaving_vfork | :exiting => "R"
     :in_vfork => "D"
     :exited | :collected => "Z"
   }
 
-  flags = if @has_run_program { 0 } else { 0x40 }
-  "{pid} (p{pid}) {state} {@parent_pid} 1 1 0 -1 {flags} 0 0 0 0 0 0 0 0 20 0 1 0 {pid}{" 0".repeat(12)}\n"
+  flags = (if @has_run_program { 0 } else { 0x40 }) + (if @has_exited() { 0x4 } else { 0 })
+  "{pid} ({pid}) {state} {@parent_pid} 1 1 0 -1 {flags} 0 0 0 0 0 0 0 0 20 0 1 0 {pid}{" 0".repeat(12)}\n"
 }
 
 // A process has one thread, whose files are the same as its own.

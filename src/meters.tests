@@ -3,7 +3,7 @@ import exec { FakeExec }
 import sim
 import system { FakeDisk }
 import unix { FakeMachine, FakeProcess }
-import ./live_proc { LiveProc, memory_of, own_pid }
+import ./live_proc { LiveProc, Member, memory_of, own_pid }
 import ./orphans
 
 with Fs, Disk, FileInfo, FileControl = FakeDisk.new(),
@@ -70,8 +70,7 @@ test "an orphan is seen in the same sample as its parent's exit" {
   Process.pid.answer_next(999)
 
   _ = meter.sample(2, _ => {})
-  expect orphans.with_parents(meter.script(100), meter.exit_ticks()).roles.map(role => role.parent)
-    == [none, 0, 1]
+  expect recording_of(meter).roles.map(role => role.parent) == [none, 0, 1]
 }
 
 fn set_written(pid: Int, bytes: Int) {
@@ -116,6 +115,47 @@ test "a process has all of its own memory and none of another's, whatever its re
         }
       }
     }
+  }
+}
+
+test "a recorded parent is kept unless an older process exited in its tick, whenever it exits" (
+  seed: u64,
+) with Fs = LiveProc.new() {
+  for (reads_per_step, steps_per_tick) in [(2, 0), (5, 3), (5, 12), (20, 6)] {
+    Fs.reset(seed, reads_per_step)
+    var meter = Meter.start(), ticks = List<(Int, Int)>(), earlier = 0
+    Fs.start_command()
+    for until in 1..=30 {
+      began = Fs.time()
+      _ = meter.sample(until, pid => Fs.collect(pid))
+
+      // What happens during a sample may count in the tick that it ends, or in the next.
+      ticks.push((earlier, Fs.time()))
+      earlier = began
+      for _ in 0..steps_per_tick { Fs.step() }
+    }
+
+    check_parents(recording_of(meter), Fs.members(), ticks)
+  }
+}
+
+fn recording_of(meter: Meter) -> Script {
+  orphans.with_parents(meter.script(100), meter.exit_ticks())
+}
+
+// Each tick is the times that it lies between.
+fn check_parents(recording: Script, truth: Map<Int, Member>, ticks: [(Int, Int)]) {
+  pids =
+    recording.roles.map(role => (role.name else none)?.to_int() else panic("it's named by pid"))
+  real = pids.map(pid => truth.get(pid) else panic("it was born"))
+  for at, role in recording.roles {
+    parent = pids.find(real[at].born_to) else continue
+    is_ambiguous = ticks.any(((from, to)) => {
+      exits = real[..=parent].map(member => member.exit_time is some(time) and from < time <= to)
+      exits[parent] and exits[..parent].has(true)
+    })
+
+    if not is_ambiguous { expect role.parent == parent }
   }
 }
 
