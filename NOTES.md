@@ -1,9 +1,8 @@
 # Notes
 
 ## Open questions
-- Should a script ever have names? The ticket that added them has `record` save them, and says
-  nothing of `draft` and `tune`. Rule 1 and SPEC.md forbid them there, so only a recording has them,
-  and `show` numbers a script's processes as it does its recording's.
+- Is a subreaper in the family an exception to rule 15? Linux doesn't show which of its children it
+  adopted, so one that it adopts before any sample has seen it is recorded as its own, with no warning.
 
 ## Rules that must always hold
 1. A script gives away none of my program's names, arguments or file contents. A recording has its
@@ -28,6 +27,8 @@
     playback.
 14. However often I press Ctrl-C, what was recorded is saved, and none of my program's processes is
     left running.
+15. A process whose parent was recorded keeps that parent, unless an older process exited in the same
+    tick.
 
 ## Other rules
 - A process that lives and dies between two samples isn't recorded. Its processor time and traffic
@@ -37,6 +38,8 @@
 - A process that's already an orphan when it's first seen gets, of the older recorded processes, the
   eldest that exited in that tick, or else the eldest that's alive, or else the one that lived
   latest. That parent's life is extended, idle, to cover the birth.
+- For that, a process exits once all of its threads have begun to. A tick includes the sample that
+  ends it, and a process that has exited when it's first seen does so in that tick.
 - A process that a subreaper in the family adopts before it's seen is recorded as that one's child.
 - A child that `standin` has from the start, such as `tee` in `2> >(tee log)`, isn't measured, waited
   for or stopped, and nor are its orphans. With such a child, or as a container's first process,

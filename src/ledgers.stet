@@ -13,6 +13,7 @@ pub data Reading {
   name: Name? = none,
   parent_pid: Int,
   has_exited: Bool = false,
+  is_exiting: Bool = false,        // It has at least begun to exit, so it starts no more children.
   has_run_program: Bool = true,    // It has called exec since its birth.
   ignores_children: Bool = false,  // It ignores SIGCHLD, so Linux drops its children's totals.
   own_cpu_us: Amount = 0,
@@ -43,7 +44,7 @@ type Life {
   start: Tick,
   end: Tick,
   stages: List<Stage> = [],
-  exit_tick: Tick? = none,  // the start of the first sample that showed it to have exited
+  exit_tick: Tick? = none,  // the start of the first sample that showed its exit
 }
 
 pub type Ledger {
@@ -72,11 +73,23 @@ pub fn Ledger.add_sample(edit self, readings: [Reading], until: Tick) {
     }
 
     account.has_exited = reading.has_exited
-    if reading.has_exited { @lives[account.life].exit_tick = @now }
-    @lives[account.life].extend(account.advance(reading, until - @now), until)
+    edit life = @lives[account.life]
+    life.exit_tick = if reading.is_exiting or reading.has_exited {
+      life.exit_tick else @now
+    } else {
+      none
+    }
+
+    life.extend(account.advance(reading, until - @now), until)
   }
 
   @now = until
+}
+
+// Whether the last sample had the process, and showed its exit.
+pub fn Ledger.has_seen_exit(self, birth: Birth) -> Bool {
+  life = @lives[(@accounts.get(birth.pid) else return false).life]
+  life.birth == birth and life.exit_tick is not none
 }
 
 // Children go first, so that what they leave is passed on if their parent has gone too.
@@ -85,7 +98,7 @@ fn Ledger.close_accounts_except(edit self, listed: Map<Birth, Reading>) {
   for pid in reverse pids {
     account = @accounts.get(pid) else panic("the pid is a key")
     if listed.has(@lives[account.life].birth) { continue }
-    if not account.has_exited { @lives[account.life].exit_tick = @now }
+    @lives[account.life].exit_tick = @lives[account.life].exit_tick else @now
     edit parent = @accounts.get(account.parent_pid) else continue
     if not parent.is_still_ignoring(listed.get(@lives[parent.life].birth)) {
       parent.collect(account)
@@ -175,7 +188,7 @@ fn Life.add_to_last_tick(edit self, late: Usage) {
 }
 
 // Within one hundredth of a second, pids give the order. They start again after `pid_limit`.
-fn Birth.is_before(self, other: Birth, pid_limit: Int) -> Bool {
+pub fn Birth.is_before(self, other: Birth, pid_limit: Int) -> Bool {
   if @time != other.time { return @time < other.time }
   (other.pid - @pid).floor_mod(pid_limit) < pid_limit / 2
 }
@@ -194,9 +207,13 @@ fn Ledger.order_of_birth(self, pid_limit: Int) -> List<Size> {
   order
 }
 
+// The starts of the samples that first showed a process, and that first showed its exit.
+pub data Seen { birth_tick: Tick, exit_tick: Tick? }
+
 // Lists them in the order of the script's roles.
-pub fn Ledger.exit_ticks(self, pid_limit: Int) -> List<Tick?> {
-  @order_of_birth(pid_limit).map(index => @lives[index].exit_tick)
+pub fn Ledger.seen_ticks(self, pid_limit: Int) -> List<Seen> {
+  @order_of_birth(pid_limit)
+    .map(index => Seen { birth_tick: @lives[index].start, exit_tick: @lives[index].exit_tick })
 }
 
 // Returns none if no process was ever seen.

@@ -127,7 +127,7 @@ fn check_recording(events: [Event]) {
   }
 
   // An orphan gets its own parent back, unless an even older process exited in the same tick.
-  recording = orphans.with_parents(script, ledger.exit_ticks(pid_limit))
+  recording = orphans.with_parents(script, ledger.seen_ticks(pid_limit))
   for rank, role in recording.roles {
     real = truth.processes[seen[rank]]
     expect role.name == script.roles[rank].name

@@ -8,7 +8,15 @@ pub const own_pid = 4242
 
 // Around a vfork, the parent is still awake for a moment, and is woken a moment too early. And one
 // thread of a process that's exiting may give up its children while another is still at work.
-type Doing = sleeping | computing | entering_vfork | in_vfork | leaving_vfork | exiting | exited | collected
+type Doing =
+  | sleeping
+  | computing
+  | entering_vfork
+  | in_vfork
+  | leaving_vfork
+  | exiting
+  | exited
+  | collected
 
 // A process's pid is its position in the family, plus `first_pid`.
 const first_pid = 10

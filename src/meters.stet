@@ -2,7 +2,7 @@
 import error
 import exec
 import unix
-import ./ledgers { Birth, Ledger, Reading }
+import ./ledgers { Birth, Ledger, Reading, Seen }
 import ./procfs { Sighting }
 import ./scripts { Script, Tick, TickMs }
 import ./vforks
@@ -12,6 +12,7 @@ pub type Meter {
   family: List<Birth> = [],    // as of the last sample, with parents before their children
   owners: Set<Birth> = Set(),  // those of them that are known to have memory of their own
   page_bytes: Int,
+  pid_limit: Int,
   pub readonly has_missed_traffic: Bool = false,
 }
 
@@ -26,7 +27,7 @@ pub fn Meter.start() -> Meter {
     fail error.other("can't measure beside other children")
   }
 
-  Meter { page_bytes: memory.page }
+  Meter { page_bytes: memory.page, pid_limit: procfs.pid_limit() }
 }
 
 // Lists the whole family as it is now, with parents before their children.
@@ -83,22 +84,59 @@ fn Meter.find_borrowers(edit self, sightings: [Sighting]) -> Set<Int> {
   borrowers
 }
 
-// A pid to read. `birth` is none if it was just listed as a child, and isn't from the last sample.
-data Lead { pid: Int, birth: Birth? = none }
+// A pid to read, which is either from the last sample or has just been listed as a child.
+data Lead { pid: Int, birth: Birth? = none, parent_pid: Int? = none }
 
+fn leads_from(sighting: Sighting) -> List<Lead> {
+  sighting.children.map(child => Lead { pid: child.pid, parent_pid: child.parent.pid })
+}
+
+fn own_leads() -> List<Lead> { procfs.own_children().map(pid => Lead { pid }) }
+
+// An orphan is given to the eldest process whose exit shows in the same sample. So the sample has
+// to have all of that one's orphans, and no orphan whose parent is older still and seems to be
+// alive.
 fn Meter.find_family(self) -> List<Sighting> {
-  var visited = Set<Int>()
+  var visited = Set<Int>(), settled: Birth? = none
   known = @family.map(birth => Lead { pid: birth.pid, birth })
-  var sightings = @read_trees(known + procfs.own_children().map(pid => Lead { pid }), edit visited)
+  var sightings = @read_trees(known + own_leads(), edit visited)
+  while @eldest_exit(sightings) is some(eldest) and eldest != settled {
+    settled = eldest
+    orphans = @read_trees(own_leads(), edit visited)
+    if orphans.is_empty() { break }
 
-  // A member may have exited just now. Its orphans have to be in the sample that shows the exit, or
-  // they would be given another parent.
-  if sightings.any(sighting => sighting.reading.has_exited)
-      or known.any(lead => not visited.has(lead.pid)) {
-    sightings.append(@read_trees(procfs.own_children().map(pid => Lead { pid }), edit visited))
+    // Their parents may have exited since they were read. The first readings stand, since a later
+    // one could include the work of a child that has been read too.
+    var leads = List<Lead>()
+    for edit sighting in sightings {
+      birth = sighting.reading.birth
+      if sighting.reading.is_exiting or not birth.is_before(eldest, @pid_limit) { continue }
+      if procfs.look_at(birth.pid, @page_bytes) is some(now) and now.reading.birth == birth {
+        sighting.reading.is_exiting = now.reading.is_exiting
+        sighting.children = now.children
+        leads.append(leads_from(now))
+      } else {
+        sighting.reading.is_exiting = true
+      }
+    }
+
+    sightings.append(orphans + @read_trees(leads, edit visited))
   }
 
   sightings
+}
+
+// Returns the eldest process whose exit these sightings are the first to show.
+fn Meter.eldest_exit(self, sightings: [Sighting]) -> Birth? {
+  readings = sightings.map(sighting => sighting.reading)
+  staying = Set.of(readings.filter(reading => not reading.is_exiting).map(reading => reading.birth))
+  var eldest: Birth? = none
+  for birth in @family + readings.map(reading => reading.birth) {
+    if staying.has(birth) or @ledger.has_seen_exit(birth) { continue }
+    if eldest is not some(other) or birth.is_before(other, @pid_limit) { eldest = birth }
+  }
+
+  eldest
 }
 
 fn Meter.read_trees(self, roots: [Lead], edit visited: Set<Int>) -> List<Sighting> {
@@ -106,13 +144,16 @@ fn Meter.read_trees(self, roots: [Lead], edit visited: Set<Int>) -> List<Sightin
   for lead in roots { waiting.push_back(lead) }
   while waiting.pop_front() is some(lead) {
     if visited.has(lead.pid) { continue }
-    sighting = procfs.look_at(lead.pid, @page_bytes) else continue
+    var sighting = procfs.look_at(lead.pid, @page_bytes) else continue
 
     // The pid has passed to another process. If that's a member too, its parent will list it.
     if lead.birth is some(birth) and birth != sighting.reading.birth { continue }
 
+    // The parent that listed it may have exited since.
+    if lead.parent_pid is some(pid) { sighting.reading.parent_pid = pid }
+
     visited.add(lead.pid)
-    for child in sighting.children { waiting.push_back(Lead { pid: child.pid }) }
+    for next in leads_from(sighting) { waiting.push_back(next) }
     sightings.push(sighting)
   }
 
@@ -120,8 +161,7 @@ fn Meter.read_trees(self, roots: [Lead], edit visited: Set<Int>) -> List<Sightin
 }
 
 pub fn Meter.script(self, tick_ms: TickMs) -> Script {
-  @ledger.script(tick_ms, procfs.pid_limit())
-    else fail error.other("no process could be seen in /proc")
+  @ledger.script(tick_ms, @pid_limit) else fail error.other("no process could be seen in /proc")
 }
 
-pub fn Meter.exit_ticks(self) -> List<Tick?> { @ledger.exit_ticks(procfs.pid_limit()) }
+pub fn Meter.seen_ticks(self) -> List<Seen> { @ledger.seen_ticks(@pid_limit) }

@@ -135,25 +135,32 @@ test "a recorded parent is kept unless an older process exited in its tick, when
       for _ in 0..steps_per_tick { Fs.step() }
     }
 
-    check_parents(recording_of(meter), Fs.members(), ticks)
+    check_parents(meter, Fs.members(), ticks)
   }
 }
 
 fn recording_of(meter: Meter) -> Script {
-  orphans.with_parents(meter.script(100), meter.exit_ticks())
+  orphans.with_parents(meter.script(100), meter.seen_ticks())
 }
 
 // Each tick is the times that it lies between.
-fn check_parents(recording: Script, truth: Map<Int, Member>, ticks: [(Int, Int)]) {
-  pids =
-    recording.roles.map(role => (role.name else none)?.to_int() else panic("it's named by pid"))
+fn check_parents(meter: Meter, truth: Map<Int, Member>, ticks: [(Int, Int)]) {
+  (roles, seen) = (recording_of(meter).roles, meter.seen_ticks())
+  pids = roles.map(role => (role.name else none)?.to_int() else panic("it's named by its pid"))
   real = pids.map(pid => truth.get(pid) else panic("it was born"))
-  for at, role in recording.roles {
+  for at, role in roles {
     parent = pids.find(real[at].born_to) else continue
-    is_ambiguous = ticks.any(((from, to)) => {
-      exits = real[..=parent].map(member => member.exit_time is some(time) and from < time <= to)
-      exits[parent] and exits[..parent].has(true)
-    })
+    var is_ambiguous = false
+    for tick, (from, to) in ticks {
+      // A process that one sample just missed can't exit before the next has seen it.
+      exits = List.filled_by(parent + 1, elder => {
+        real[elder].exit_time is some(time)
+          and time <= to
+          and (from < time or seen[elder].birth_tick == tick)
+      })
+
+      if exits[parent] and exits[..parent].has(true) { is_ambiguous = true }
+    }
 
     if not is_ambiguous { expect role.parent == parent }
   }

@@ -2,12 +2,13 @@
 //
 // Linux forgets who started a process as soon as that parent exits. But the parent was older than
 // the orphan, and has exited since the sample before. All of a recording descends from one command.
+import ./ledgers { Seen }
 import ./scripts { Part, Role, Script, Stage, Tick }
 import ./usage { Usage }
 
-// For each process, `exit_ticks` has the start of the first sample that showed it to have exited.
-pub fn with_parents(recording: Script, exit_ticks: [Tick?]) -> Script {
-  require exit_ticks.size == recording.roles.size
+// `ticks` says when each process was seen, which may be after its role's start.
+pub fn with_parents(recording: Script, ticks: [Seen]) -> Script {
+  require ticks.size == recording.roles.size
 
   // Only the command itself is left with no parent.
   claim every at in 1..result.roles.size { result.roles[at].parent is not none }
@@ -21,13 +22,15 @@ pub fn with_parents(recording: Script, exit_ticks: [Tick?]) -> Script {
     invariant every other in 0..roles.size { keeps(roles[other], recording.roles[other]) }
 
     if at > 0 and role.parent is none {
-      parent =
-        eldest_to_exit.get(role.start) else likeliest_ancestor(recording.roles[..at], role.start)
+      parent = eldest_to_exit.get(ticks[at].birth_tick)
+        else likeliest_ancestor(recording.roles[..at], role.start)
       roles[parent] = kept_alive(roles[parent], role.start)
       roles[at].parent = parent
     }
 
-    if exit_ticks[at] is some(tick) and not eldest_to_exit.has(tick) { eldest_to_exit[tick] = at }
+    if ticks[at].exit_tick is some(tick) and not eldest_to_exit.has(tick) {
+      eldest_to_exit[tick] = at
+    }
   }
 
   Script { tick_ms: recording.tick_ms, roles }

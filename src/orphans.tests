@@ -5,7 +5,8 @@ const busy = Usage { cpu_us: 5 }
 // Each process is its parent, its start, its end and its exit tick.
 fn mended(family: [(Size?, Tick, Tick, Tick?)]) -> List<(Size?, Int)> {
   roles = family.map(((parent, start, end, _)) => steady(parent, start, end, busy))
-  recording = with_parents(Script { tick_ms: 100, roles }, family.map(process => process.3))
+  ticks = family.map(((_, birth_tick, _, exit_tick)) => Seen { birth_tick, exit_tick })
+  recording = with_parents(Script { tick_ms: 100, roles }, ticks)
   recording.roles.map(role => (role.parent, Int(role.end)))
 }
 

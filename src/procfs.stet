@@ -11,27 +11,29 @@ import ./usage { Amount, kib }
 
 const us_per_clock_tick = 10_000  // USER_HZ is 100.
 const sigchld_bit = 1 << 16
+const exiting_bit = 1 << 2      // PF_EXITING
 const only_forked_bit = 1 << 6  // PF_FORKNOEXEC
 const close_on_exec_bit = 1 << 19
 
-// What /proc/PID/stat says. Its memory is the resident size, and it has no file traffic.
+// What /proc/PID/stat says. Its memory is the resident size, it has no file traffic, and it's
+// exiting if its first thread is.
 pub fn brief_reading(pid: Int, page_bytes: Int) -> Reading? {
   parse_stat(pid, try read_unless_hidden("/proc/{pid}/stat"), page_bytes)
     else fail error.other("/proc/{pid}/stat has an unknown format")
 }
 
 fn parse_stat(pid: Int, stat: [u8], page_bytes: Int) -> Reading? {
-  // The name is in parentheses, and may hold any bytes. proc(5) gives the next field the number 3.
-  (up_to_name, after_name) = stat.cut_last(')')
-  (_, name) = up_to_name.cut('(')
-  fields = (try after_name).words().list()
+  (_, name) = stat.cut_last(')').0.cut('(')
+  fields = fields_of(stat)
+  flags = try number_at(fields, 9)
   Reading {
     birth: Birth { pid, time: try number_at(fields, 22) },
     name: printable_name(try name),
     parent_pid: try number_at(fields, 4),
     // A process whose first thread has exited looks like a zombie while the others run on.
     has_exited: (fields[0].has('Z') or fields[0].has('X')) and (try number_at(fields, 20)) <= 1,
-    has_run_program: ((try number_at(fields, 9)) & only_forked_bit) == 0,
+    is_exiting: (flags & exiting_bit) != 0,
+    has_run_program: (flags & only_forked_bit) == 0,
     ignores_children: ((try number_at(fields, 33)) & sigchld_bit) != 0,
     own_cpu_us: try total_at(fields, [14, 15], us_per_clock_tick),
     children_cpu_us: try total_at(fields, [16, 17], us_per_clock_tick),
@@ -49,6 +51,10 @@ fn printable_name(raw: [u8]) -> Name? {
   Name.of(text)
 }
 
+// Returns the fields after the name, which is in parentheses and may hold any bytes.
+fn fields_of(stat: [u8]) -> List<[u8]> { stat.cut_last(')').1?.words().list() else [] }
+
+// proc(5) gives the first of them the number 3.
 fn number_at(fields: [[u8]], number: Int) -> Int? { (try fields.get(number - 3)).to_int() }
 
 // Adds up fields that count in steps of `unit`. Returns none if that's no possible amount.
@@ -81,7 +87,12 @@ pub fn Thread.cpu_ns(self) -> Int { numbers_in(@file("schedstat")).first() else 
 // Whether it's in an ordinary sleep, has been stopped by a signal, or has exited.
 pub fn Thread.is_idle(self) -> Bool {
   stat = read_unless_hidden(@file("stat")) else return true
-  stat.cut_last(')').1?.trim_start().first() is some('S' | 'T' | 'Z' | 'X')
+  fields_of(stat).first()?.first() is some('S' | 'T' | 'Z' | 'X')
+}
+
+fn Thread.is_exiting(self) -> Bool {
+  stat = read_unless_hidden(@file("stat")) else return true
+  number_at(fields_of(stat), 9) is some(flags) and (flags & exiting_bit) != 0
 }
 
 pub fn Thread.is_in_vfork(self) -> Bool {
@@ -107,6 +118,10 @@ pub fn look_at(pid: Int, page_bytes: Int) -> Sighting? {
   thread_names = unless_hidden(() => io.list_names("/proc/{pid}/task")) else []
   threads = thread_names.filter_map(name => name.to_int()).map(id => Thread { pid, id })
   reading.own_cpu_us = max(reading.own_cpu_us, precise_cpu_us(threads))
+
+  // The first thread is asked again last, since another takes its place by calling exec.
+  reading.is_exiting = reading.has_exited
+    or reading.is_exiting and (threads + [Thread.first_of(pid)]).all(thread => thread.is_exiting())
 
   var is_traffic_hidden = false
   if read_unless_hidden("/proc/{pid}/io") is some(text) {
@@ -189,8 +204,8 @@ pub fn inherited_descriptors() -> List<Int> {
 }
 
 pub fn is_ignored_here(signal: unix.SignalKind) -> Bool {
-  fields = io.read("/proc/{Process.pid()}/stat").cut_last(')').1?.words().list() else []
-  ignored = number_at(fields, 33) else fail error.other("/proc gave no ignored signals")
+  stat = io.read("/proc/{Process.pid()}/stat")
+  ignored = number_at(fields_of(stat), 33) else fail error.other("/proc gave no ignored signals")
   ((ignored >> (signal.number - 1)) & 1) == 1
 }
 

@@ -51,7 +51,7 @@ pub fn record(program: Setting, arguments: [Text], tick_ms: TickMs, limit: Durat
   }
 
   Recording {
-    script: orphans.with_parents(seen, meter.exit_ticks()),
+    script: orphans.with_parents(seen, meter.seen_ticks()),
     ending,
     failures,
     has_missed_traffic: meter.has_missed_traffic,
