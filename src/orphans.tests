@@ -1,4 +1,4 @@
-import ./samples { steady }
+import ./samples { staged, steady }
 
 const busy = Usage { cpu_us: 5 }
 
@@ -27,4 +27,13 @@ test "if no elder has just exited, the eldest that's alive is the parent" {
 
 test "if no elder is alive either, it's the one that lived latest" {
   expect mended([(none, 0, 1, 0), (0, 0, 3, 2), (none, 3, 9, none)]) == [(none, 1), (0, 4), (1, 9)]
+}
+
+test "an hour of background jobs is given its parent at once" {
+  (ticks, jobs) = (360_000, 90_000)
+  changing = List.filled_by(ticks, start => Stage { start, per_tick: Usage { cpu_us: start % 2 } })
+  roles = [staged(none, ticks, changing)]
+    + List.filled_by(jobs, job => steady(none, 4 * job, 4 * job + 2, busy))
+  seen = roles.map(role => Seen { birth_tick: role.start, exit_tick: role.end })
+  expect with_parents(Script { tick_ms: 10, roles }, seen).roles[1..].all(role => role.parent == 0)
 }
