@@ -213,3 +213,27 @@ test "a command that ignores SIGCHLD keeps its own work while it lives" (seed: u
   alive = real.exit_tick else truth.now
   expect ticks_of(recording_of(truth).roles[0])[..alive] == real.ticks[..alive]
 }
+
+// Who is alive beside a long run's brief orphans.
+type Company = the_command | a_relay | nobody
+
+// Work that grows as the square of such a run takes minutes, which is past any test's limit.
+test "the work of finishing a long run grows only as the run does" {
+  company = each(Company.all)
+  var ledger = Ledger.new()
+  for tick in 0..400_000 {
+    written = tick * tick / 4  // This gives each tick a stage of its own.
+    elder: List<Reading> = match company {
+      :the_command => [process(10, recorder, written)]
+      :a_relay => [process(10 + tick / 6 % 2, recorder, written, time: tick / 6 * 6)]
+      :nobody => if tick < 200_000 { [process(10, recorder, written)] } else { [] }
+    }
+
+    job = process(12, recorder, time: tick)
+    ledger.add_sample(if tick % 3 == 2 { elder + [job] } else { elder }, tick + 1)
+  }
+
+  script = ledger.script(10, 32768) else panic("there's a process")
+  recording = orphans.with_parents(script, ledger.seen_ticks(32768))
+  expect recording.roles.count(role => role.parent is none) == 1
+}
