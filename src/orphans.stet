@@ -18,16 +18,22 @@ pub fn with_parents(recording: Script, ticks: [Seen]) -> Script {
   claim every at, seen in recording.roles { keeps(result.roles[at], seen) }
 
   var roles = recording.roles, eldest_to_exit = Map<Tick, Size>()
+  var eldest_alive: Size = 0, latest: Size = 0
   for at, role in recording.roles {
     invariant every other in 0..roles.size { keeps(roles[other], recording.roles[other]) }
 
+    // Births are in order, so a process that's passed over here is never alive again.
+    while recording.roles[eldest_alive].end <= role.start { eldest_alive += 1 }
+
     if at > 0 and role.parent is none {
-      parent = eldest_to_exit.get(ticks[at].birth_tick)
-        else likeliest_ancestor(recording.roles[..at], role.start)
-      roles[parent] = kept_alive(roles[parent], role.start)
+      // With no exit in sight, the parent was too brief to be sampled, and this is a guess.
+      guess = if eldest_alive < at { eldest_alive } else { latest }
+      parent = eldest_to_exit.get(ticks[at].birth_tick) else guess
+      if roles[parent].end <= role.start { roles[parent] = kept_alive(roles[parent], role.start) }
       roles[at].parent = parent
     }
 
+    if role.end > recording.roles[latest].end { latest = at }
     if ticks[at].exit_tick is some(tick) and not eldest_to_exit.has(tick) {
       eldest_to_exit[tick] = at
     }
@@ -55,17 +61,10 @@ spec fn keeps(role: Role, seen: Role) -> Bool {
     }
 }
 
-// With no exit in sight, the parent was too brief to be sampled. Then this picks the eldest process
-// that's alive, or else the one that lived latest.
-fn likeliest_ancestor(elders: [Role], tick: Tick) -> Size {
-  elders.find_where(elder => elder.is_alive(tick))
-    else elders.find_max_by(elder => elder.end)
-    else panic("an orphan has an elder")
-}
-
 // A parent that's gone by a sample ends before that sample's tick, though it lived for part of it.
 fn kept_alive(role: Role, tick: Tick) -> Role {
-  if tick < role.end { return role }
+  require role.end <= tick
+
   Role {
     ..role,
     end: tick + 1,
