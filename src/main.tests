@@ -310,6 +310,44 @@ test "a peak that one round has stands between two repeats" with scenarios {
   })
 }
 
+test "exact rounds are kept though two of their stages are nearly alike" with scenarios {
+  run = `{"tick_ms":100,"processes":[{"start":0,"end":44,"stages":[`
+    + `{"start":0,"per_tick":{"memory_bytes":104857600,"read_bytes":1048576}},`
+    + `{"start":4,"every":11,"stages":[`
+    + `{"start":0,"per_tick":{"cpu_us":100000,"memory_bytes":104857600}},`
+    + `{"start":2,"per_tick":{"memory_bytes":104857600}},`
+    + `{"start":5,"per_tick":{"cpu_us":100000,"memory_bytes":105906176}}]}]}]}`
+  stdout = """
+    1 process and 4 stages over 4.4s
+    process  parent  born  ends  stages  peak processor  peak memory  peak reads  peak writes
+    0        -       0s    4.4s  4       1.00 cores      101.0 MiB    10.0 MiB/s  0 B/s
+    process 0 repeats 3 stages every 1.1s from 400ms to 4.4s
+    playback needs --memory-cap 122M --disk-cap 1M
+
+    """
+  with_tool(() => {
+    write_file("run", run)
+    expect scores(run_command("draft run -o flat --stages 4 --no-repeats").stdout)
+      == "drafted 1 process and 4 stages over 4.4s; 58.16%; 99.67%; 100.00%; 100.00%; 10.54%"
+    expect scores(run_command("draft run -o script --stages 4").stdout)
+      == "drafted 1 process and 4 stages over 4.4s; 100.00%; 100.00%; 100.00%; 100.00%; 0.00%"
+    expect run_command("show script") == CommandResult { stdout }
+  })
+}
+
+test "so are such rounds that are written out, and end on an idle tick" with scenarios {
+  idle = Usage { memory_bytes: 100 * mib }
+  busy = Usage { ..idle, cpu_us: 200_000 }
+  round = [busy, busy, idle, idle] + List.filled(6, Usage { ..busy, memory_bytes: 101 * mib })
+  ticks =
+    List.filled(5, Usage { ..idle, read_bytes: mib }) + List.filled_by(33, at => round[at % 10])
+  with_tool(() => {
+    write_file("run", json.encode(solo(ticks)))
+    expect scores(run_command("draft run -o script --stages 4").stdout)
+      == "drafted 1 process and 4 stages over 3.8s; 100.00%; 100.00%; 100.00%; 100.00%; 0.00%"
+  })
+}
+
 test "a repeat of two stages holds its rounds' mean, but for the peak" with scenarios {
   rounds = [(19, 400), (21, 410), (20, 390), (22, 440), (18, 400), (21, 380), (20, 410), (19, 370)]
   seconds = rounds.flat_map(((tenths, size)) => {
