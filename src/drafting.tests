@@ -1,7 +1,8 @@
+import arrays
 import random
 import ./samples {
-  Level, Score, Sketch, family, lifelong_mean, listed_stages, mean_of, memory_curve, named,
-  rhythmic_family, solo, staged, written_out,
+  Level, Passage, Score, Sketch, Step, family, lifelong_mean, listed_stages, mean_of, memory_curve,
+  named, rhythmic_family, solo, staged, written_out,
 }
 import ./scripts { Name, Stage }
 import ./usage { Resource, Usage, mib }
@@ -115,6 +116,43 @@ test "rounds that are exactly alike lose nothing, with room for just one of each
   script = rhythmic_family(root, others)
   limit = script.roles.map(role => role.stage_count()).max() else panic("there's a process")
   expect Curves.of(draft(written_out(script), limit)) == Curves.of(script)
+}
+
+// A few stages and repeats, in which the processor is busy or idle and memory differs only
+// slightly.
+fn drawn_script(edit rng: random.Rng) -> Script {
+  unit = [4096, 256 * 1024, mib][rng.below(3)]
+  passages = List.filled_by(1 + rng.below(3), _ => Passage {
+    steps: arrays.map([0; 4], _ => Step {
+      extra_ticks: rng.below(4),
+      cpu: 3 * rng.below(2),
+      memory: rng.below(4),
+      reads: rng.below(5) / 4,
+      writes: 0,
+    }),
+    extra_steps: rng.below(4),
+    extra_rounds: rng.below(4),
+    overrun: rng.below(4),
+  })
+
+  script = rhythmic_family(Score { delay: 0, first: passages[0], rest: passages[1..] }, [])
+  role = script.roles[0].with_amounts((_, used) => Usage {
+    ..used,
+    memory_bytes: 100 * mib + used.memory_bytes / (25 * mib) * unit,
+  })
+
+  Script { ..script, roles: [role] }
+}
+
+test "they lose nothing but noise, even if the peak is within the noise" (seed: u64) {
+  var rng = random.new(seed)
+  for _ in 0..20 {
+    script = drawn_script(edit rng)
+    drafted = Curves.of(draft(written_out(script), script.stage_count()))
+    for resource in [Resource.processor, Resource.reads] {
+      expect drafted.curve(resource) == Curves.of(script).curve(resource)
+    }
+  }
 }
 
 test "nor does a rhythm with a one-off event, wherever it falls in the round" {
