@@ -44,9 +44,14 @@ pub fn propose(
 
   // Those pass over a small event, since the round after it has to be said again. So if there's
   // room to lose nothing but noise, that's tried too.
-  (lossless, stages) = cheapest(ticks, plain, usable(exact, ticks, kept_peak), noise_cost / 1000.0)
-  if stages <= max_stages and lossless.is_worth_trying(max_stages) {
-    _ = plans.push_unique(lossless)
+  closest = cheapest(ticks, plain, usable(exact, ticks, kept_peak), noise_cost / 1000.0)
+
+  // A round without its noise may lack the stages that will set the peak apart, so those plans can
+  // turn out too long. With whole rounds none loses more than noise, and the shortest is what fits.
+  whole = exact.map(rhythm => rhythm.with_every_change(ticks))
+  shortest = cheapest(ticks, plain, usable(whole, ticks, kept_peak), F64(ticks.size))
+  for (plan, stages) in [closest, shortest] {
+    if stages <= max_stages and plan.is_worth_trying(max_stages) { _ = plans.push_unique(plan) }
   }
 
   plans

@@ -18,6 +18,12 @@ pub fn Rhythm.of(ticks: [Levels], start: Tick, end: Tick, period: Tick) -> Rhyth
   Rhythm { start, end, period, origin, round: merge_noise(fold(ticks[origin..end], period, 0)) }
 }
 
+// Returns it with a span for every change in its round, even if that's within the noise. Its rounds
+// have to be exactly alike.
+pub fn Rhythm.with_every_change(self, ticks: [Levels]) -> Rhythm {
+  Rhythm { ..self, round: fold(ticks[@origin..][..@period], @period, 0) }
+}
+
 // Whether its round still has the two stages that a repeat needs.
 pub fn Rhythm.has_changes(self) -> Bool { @round.size >= 2 }
 
