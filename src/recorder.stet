@@ -1,6 +1,7 @@
 // Runs the private program, and samples its family until the last member has exited.
 import error
 import exec
+import sockets
 import system
 import tasks
 import unix
@@ -29,6 +30,10 @@ pub fn record(program: Setting, arguments: [Text], tick_ms: TickMs, limit: Durat
   claim if succeeds {
     every role in result.script.roles[1..] { role.parent is not none }
   }
+
+  // The program never runs while a signal could end this one.
+  claim before start(_, _) { Stops.catch_for_good returned _ }
+  claim never uses Signals.catch
 
   // Once there's a sample, no failure keeps it from being made into a script.
   claim after Meter.sample(_, _, _) returned _ { Meter.script called }
