@@ -2,7 +2,8 @@
 
 ## Open questions
 - Is a subreaper in the family an exception to rule 15? Linux doesn't show which of its children it
-  adopted, so one that it adopts before any sample has seen it is recorded as its own, with no warning.
+  adopted, so one that it adopts before any sample has seen it is recorded as its own, with no
+  warning.
 
 ## Rules that must always hold
 1. A script gives away none of my program's names, arguments or file contents. A recording has its
@@ -86,7 +87,7 @@
 - `tune` corrects a stage in a repeat once, from all of its rounds. It changes nothing but amounts.
 - A stage asks for processor time, and not for a count of instructions.
 - File traffic is the bytes of read and write calls. That includes pipes and terminals, and leaves
-  out mapped files.
+  out mapped files and `splice`.
 - A workload's shape isn't secret. A script shows how many processes ran, when, and how hard.
 - An error is a share of at least 1% of a core, 1 MiB or 64 KiB/s, so that idle curves match.
 - Tuning reduces the mean of the four curves' errors, from one playback each. After an adjustment

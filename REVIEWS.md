@@ -1,8 +1,11 @@
 # Reviews
 
+Bugs 1 to 5 have since been fixed. The owner has settled every question below, and the smaller things:
+they stay as they are. README.md lists those that can make a recording too low.
+
 ## 2027-01-09, at d6e2231
 
-Two bugs were found, and both are open.
+Two bugs were found.
 
 ### What was tried
 - `record`: odd names and arguments, `nohup`, inherited children, forks, locked memory, a first
@@ -84,8 +87,7 @@ playback's folder behind, as SIGKILL does.
 
 ## 2027-01-09, at 593dd1a
 
-This review looked where the one above didn't. It found three more bugs, all in `record`, and all
-are open. The code hasn't changed, so bugs 1 and 2 are still open too.
+This review looked where the one above didn't. It found three more bugs, all in `record`.
 
 ### What was tried
 - Stopping `record`: Ctrl-C once and twice, on a real terminal, and after the program had ended.
