@@ -105,18 +105,11 @@ fn Meter.find_family(self) -> List<Sighting> {
     orphans = @read_trees(own_leads(), edit visited)
     if orphans.is_empty() { break }
 
-    // Their parents may have exited since they were read. The first readings stand, since a later
-    // one could include the work of a child that has been read too.
     var leads = List<Lead>()
     for edit sighting in sightings {
-      birth = sighting.reading.birth
-      if sighting.reading.is_exiting or not birth.is_before(eldest, @pid_limit) { continue }
-      if procfs.look_at(birth.pid, @page_bytes) is some(now) and now.reading.birth == birth {
-        sighting.reading.is_exiting = now.reading.is_exiting
-        sighting.children = now.children
-        leads.append(leads_from(now))
-      } else {
-        sighting.reading.is_exiting = true
+      if not sighting.reading.is_exiting and sighting.reading.birth.is_before(eldest, @pid_limit) {
+        @look_for_exit(edit sighting)
+        leads.append(leads_from(sighting))
       }
     }
 
@@ -124,6 +117,18 @@ fn Meter.find_family(self) -> List<Sighting> {
   }
 
   sightings
+}
+
+// It keeps its first totals, since later ones could include a child that has been read too.
+fn Meter.look_for_exit(self, edit sighting: Sighting) {
+  birth = sighting.reading.birth
+  if procfs.look_at(birth.pid, @page_bytes) is some(now) and now.reading.birth == birth {
+    sighting.reading.is_exiting = now.reading.is_exiting
+    sighting.children = now.children
+  } else {
+    sighting.reading.is_exiting = true
+    sighting.children = []
+  }
 }
 
 // Returns the eldest process whose exit these sightings are the first to show.

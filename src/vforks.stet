@@ -14,7 +14,8 @@ const patience = 1s
 // A thread that has run for this long is past either moment.
 const moment_ns = 1_000_000
 
-// Returns the pids of those that are sure to be borrowing. A process that isn't never will be.
+// Returns the pids of those that are sure to be borrowing. Only a birth can start that, so the
+// others needn't be asked about again.
 pub fn borrowers(children: [Child]) -> Set<Int> {
   deadline = Clock.monotonic() + patience
   suspects = children.filter(child => may_have_same_sizes(child.parent, child.pid))
@@ -48,6 +49,7 @@ fn is_awaited(child: Child) -> Bool {
     and parent.cpu_ns() == ran  // It slept through those reads.
 }
 
+// Waits until each thread has been seen asleep, or has run for a moment.
 fn let_run(threads: [Thread], deadline: MonotonicTime) {
   var waiting = threads.map(thread => (thread, thread.cpu_ns()))
   loop {
