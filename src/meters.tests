@@ -120,22 +120,32 @@ test "a process has all of its own memory and none of another's, whatever its re
 
 test "a recorded parent is kept unless an older process exited in its tick, whenever it exits" (
   seed: u64,
-) with Fs = LiveProc.new() {
-  for (reads_per_step, steps_per_tick) in [(2, 0), (5, 3), (5, 12), (20, 6)] {
-    Fs.reset(seed, reads_per_step)
-    var meter = Meter.start(), ticks = List<(Int, Int)>(), earlier = 0
-    Fs.start_command()
-    for until in 1..=30 {
-      began = Fs.time()
-      _ = meter.sample(until, pid => Fs.collect(pid))
+) {
+  check_families(seed)
+}
 
-      // What happens during a sample may count in the tick that it ends, or in the next.
-      ticks.push((earlier, Fs.time()))
-      earlier = began
-      for _ in 0..steps_per_tick { Fs.step() }
+test "so is one that's collected just before or while it's looked at again" {
+  check_families(each(327_770, 486_599_622_705_241_403, 5_292_012_786_246_172_672))
+}
+
+fn check_families(seed: u64) {
+  with Fs = LiveProc.new() {
+    for (reads_per_step, steps_per_tick) in [(2, 0), (5, 3), (5, 12), (20, 6)] {
+      Fs.reset(seed, reads_per_step)
+      var meter = Meter.start(), ticks = List<(Int, Int)>(), earlier = 0
+      Fs.start_command()
+      for until in 1..=30 {
+        began = Fs.time()
+        _ = meter.sample(until, pid => Fs.collect(pid))
+
+        // What happens during a sample may count in the tick that it ends, or in the next.
+        ticks.push((earlier, Fs.time()))
+        earlier = began
+        for _ in 0..steps_per_tick { Fs.step() }
+      }
+
+      check_parents(meter, Fs.members(), ticks)
     }
-
-    check_parents(meter, Fs.members(), ticks)
   }
 }
 
