@@ -74,30 +74,30 @@ pub data Thread { pid: Int, id: Int }
 
 pub fn Thread.first_of(pid: Int) -> Thread { Thread { pid, id: pid } }
 
-fn Thread.file(self, name: Str) -> Path { "/proc/{@pid}/task/{@id}/{name}" }
-
 // Lists their pids, with the latest to be started or adopted last.
-pub fn Thread.children(self) -> List<Int> { numbers_in(@file("children")) }
+pub fn Thread.children(self) -> List<Int> { numbers_in("/proc/{@pid}/task/{@id}/children") }
 
 // Lists several sizes of its process's memory, or none if that's gone.
-pub fn Thread.sizes(self) -> List<Int> { numbers_in(@file("statm")) }
+pub fn Thread.sizes(self) -> List<Int> { numbers_in("/proc/{@pid}/task/{@id}/statm") }
 
-pub fn Thread.cpu_ns(self) -> Int { numbers_in(@file("schedstat")).first() else 0 }
+pub fn Thread.cpu_ns(self) -> Int {
+  numbers_in("/proc/{@pid}/task/{@id}/schedstat").first() else 0
+}
 
 // Whether it's in an ordinary sleep, has been stopped by a signal, or has exited.
 pub fn Thread.is_idle(self) -> Bool {
-  stat = read_unless_hidden(@file("stat")) else return true
+  stat = read_unless_hidden("/proc/{@pid}/task/{@id}/stat") else return true
   fields_of(stat).first()?.first() is some('S' | 'T' | 'Z' | 'X')
 }
 
 fn Thread.is_exiting(self) -> Bool {
-  stat = read_unless_hidden(@file("stat")) else return true
+  stat = read_unless_hidden("/proc/{@pid}/task/{@id}/stat") else return true
   number_at(fields_of(stat), 9) is some(flags) and (flags & exiting_bit) != 0
 }
 
 pub fn Thread.is_in_vfork(self) -> Bool {
   // This names the kernel's function that the thread is asleep in, which differs between versions.
-  place = read_unless_hidden(@file("wchan")) else return false
+  place = read_unless_hidden("/proc/{@pid}/task/{@id}/wchan") else return false
   ["kernel_clone", "_do_fork", "wait_for_vfork_done"].any(name => place.starts_with(name))
 }
 
@@ -174,7 +174,7 @@ fn precise_cpu_us(threads: [Thread]) -> Amount { threads.sum(thread => thread.cp
 // This divides each shared page among its users, so a family's total counts it only once.
 fn proportional_memory(threads: [Thread]) -> Amount? {
   for thread in threads {
-    text = read_unless_hidden(thread.file("smaps_rollup")) else continue
+    text = read_unless_hidden("/proc/{thread.pid}/task/{thread.id}/smaps_rollup") else continue
     share = labeled_number(text, "Pss:") else continue
     reserved = labeled_number(text, "Private_Hugetlb:") else 0  // The share leaves these pages out.
     return Amount.of(try (share + reserved).checked_mul(kib))
