@@ -1,4 +1,3 @@
-import arrays
 import random
 import ./samples {
   Level, Passage, Score, Sketch, Step, family, lifelong_mean, listed_stages, mean_of, memory_curve,
@@ -118,18 +117,22 @@ test "rounds that are exactly alike lose nothing, with room for just one of each
   expect Curves.of(draft(written_out(script), limit)) == Curves.of(script)
 }
 
+fn drawn_step(edit rng: random.Rng) -> Step {
+  Step {
+    extra_ticks: rng.below(4),
+    cpu: 3 * rng.below(2),
+    memory: rng.below(4),
+    reads: rng.below(5) / 4,
+    writes: 0,
+  }
+}
+
 // A few stages and repeats, in which the processor is busy or idle and memory differs only
 // slightly.
 fn drawn_script(edit rng: random.Rng) -> Script {
   unit = [4096, 256 * 1024, mib][rng.below(3)]
   passages = List.filled_by(1 + rng.below(3), _ => Passage {
-    steps: arrays.map([0; 4], _ => Step {
-      extra_ticks: rng.below(4),
-      cpu: 3 * rng.below(2),
-      memory: rng.below(4),
-      reads: rng.below(5) / 4,
-      writes: 0,
-    }),
+    steps: [drawn_step(edit rng), drawn_step(edit rng), drawn_step(edit rng), drawn_step(edit rng)],
     extra_steps: rng.below(4),
     extra_rounds: rng.below(4),
     overrun: rng.below(4),
