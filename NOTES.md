@@ -52,6 +52,10 @@
 - SIGTERM, SIGHUP, SIGQUIT and SIGXCPU stop a recording as Ctrl-C does, unless `standin` was started
   to ignore them. After the first, or once the program has ended, they do nothing at all.
 - A recording that's stopped early sends its family SIGTERM, and SIGKILL two seconds later.
+- The recorded program doesn't get the environment variables that begin with `STET_`. A shell script
+  with no `#!` line is refused as not a program, though a shell would run it.
+- If the recorded program removes the folder that its recording was to be saved in, the recording is
+  lost, with an error.
 - If the recorded program fails, its recording is still saved, and `record` exits with 1. Ending
   because the recording was stopped isn't a failure.
 
@@ -95,4 +99,5 @@
   files is lower, it refuses before it starts, with exit code 1, and says what limit it needs.
   A process with many threads can run out later, as it starts a child, which is reported too.
 - A playing process adds up to 8 bytes of writes a tick, which shows only in a large idle family.
-- SIGKILL leaves playback's temporary folder behind, with only a socket in it.
+- Playback is refused, with the reason, if $TMPDIR is a symbolic link that lies in /tmp.
+- SIGKILL or SIGUSR1 leaves playback's temporary folder behind, with only a socket in it.
