@@ -1,4 +1,7 @@
-test "it gives what multiplying the ticks out does" (amounts: List<[u8; 4]>, spare: u8) {
+test "the correlator gives what multiplying the ticks out does" (
+  amounts: List<[u8; 4]>,
+  spare: u8,
+) {
   ticks: List<Levels> =
     amounts.map(tick => [F64(tick[0]), F64(tick[1]), F64(tick[2]), F64(tick[3])])
   mean: Levels = [1.0, 20.0, 0.0, 300.0]

@@ -147,7 +147,7 @@ fn drawn_script(edit rng: random.Rng) -> Script {
   Script { ..script, roles: [role] }
 }
 
-test "they lose nothing but noise, even if the peak is within the noise" (seed: u64) {
+test "exact rounds lose nothing but noise, even if the peak is within the noise" (seed: u64) {
   var rng = random.new(seed)
   for _ in 0..20 {
     script = drawn_script(edit rng)
@@ -158,7 +158,7 @@ test "they lose nothing but noise, even if the peak is within the noise" (seed: 
   }
 }
 
-test "nor does a rhythm with a one-off event, wherever it falls in the round" {
+test "exact rounds with a one-off event lose nothing, wherever it falls in the round" {
   var ticks = List.filled_by(70, tick => Usage {
     cpu_us: [90_000, 90_000, 40_000, 0, 0, 0, 0][tick % 7],
     memory_bytes: [90, 90, 90, 10, 10, 10, 10][tick % 7] * mib,
@@ -190,7 +190,7 @@ fn roughened(script: Script, seed: u64) -> Script {
   Script { ..script, roles }
 }
 
-test "the rules on means, the peak and the error hold for rough rounds too" (
+test "the rules on means, the peak and the error hold for rough rounds" (
   root: Score,
   other: Score,
   seed: u64,

@@ -14,7 +14,7 @@ fn has_period(pattern: Str, start: Int, end: Int, period: Int) -> Bool {
     and pattern[start..end - period] == pattern[start + period..end]
 }
 
-test "it finds what trying every stretch does" (beats: [Bool; 24]) {
+test "the search finds the same exact rhythms as trying every stretch does" (beats: [Bool; 24]) {
   pattern = beats.map(beat => if beat { "9" } else { "0" }).join("")
   var expected = List<(Int, Int, Int)>()
   for start in 0..pattern.size {

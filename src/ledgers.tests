@@ -174,7 +174,9 @@ fn busy_events(seed: u64) -> List<Event> {
   })
 }
 
-test "so does each process of a long, busy family" (seed: u64) {
+test "each process of a long, busy family keeps its parent, its order and its own work" (
+  seed: u64,
+) {
   check_recording(busy_events(seed))
 }
 

@@ -124,7 +124,7 @@ test "a recorded parent is kept unless an older process exited in its tick, when
   check_families(seed)
 }
 
-test "so is one that's collected just before or while it's looked at again" {
+test "a recorded parent is kept if it's collected just before or while it's looked at again" {
   check_families(each(327_770, 486_599_622_705_241_403, 5_292_012_786_246_172_672))
 }
 

@@ -25,7 +25,7 @@ test "if no elder has just exited, the eldest that's alive is the parent" {
     == (1, 9)
 }
 
-test "if no elder is alive either, it's the one that lived latest" {
+test "if no elder has just exited or is alive, the one that lived latest is the parent" {
   expect mended([(none, 0, 1, 0), (0, 0, 3, 2), (none, 3, 9, none)]) == [(none, 1), (0, 4), (1, 9)]
 }
 

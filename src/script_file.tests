@@ -8,12 +8,16 @@ test "a saved script reads back the same" (root: Sketch, others: List<Sketch>) {
   expect json.decode_strict<Script>(text_of(script)) == script
 }
 
-test "so does one with repeats" (root: Score, others: List<Score>) {
+test "a saved script with repeats reads back the same" (root: Score, others: List<Score>) {
   script = rhythmic_family(root, others)
   expect json.decode_strict<Script>(text_of(script)) == script
 }
 
-test "so does one with names" (root: Sketch, others: List<Sketch>, names: List<Name?>) {
+test "a saved script with names reads back the same" (
+  root: Sketch,
+  others: List<Sketch>,
+  names: List<Name?>,
+) {
   script = named(family(root, others), names)
   expect json.decode_strict<Script>(text_of(script)) == script
 }
@@ -82,7 +86,7 @@ test "the cap that a script needs has room to read it, and any recording of its 
 }
 
 // Many short lives, one after another, leave the least to spare.
-test "it has room however many processes and stages there are" {
+test "a script's cap has room for its files, however many processes and stages there are" {
   (count, ticks) = each((1, 20_000), (5000, 1), (200, 100))
   roles = List.filled_by(count, at => steady(none, at * ticks, (at + 1) * ticks, Usage {}))
   check_fits(Script { tick_ms: 100, roles })
