@@ -133,6 +133,11 @@ assert os.path.exists("warned") and not any(map(stat, open("deaf").read().split(
 standin("record", "-o", "tidy", "--for", "1s", "sh", "-c", "trap 'touch tidied' TERM; sleep 60; :")
 assert os.path.exists("tidied")
 
+# How the program exits once it has been told to stop is no failure, and it can still print.
+polite = "trap 'echo stopped; exit 3' TERM; echo started; sleep 60 & wait"
+done = standin("record", "-o", "trapped", "--for", "1s", "sh", "-c", polite)
+assert done.stdout == "started\nstopped\n" and "recorded" in done.stderr and processes("trapped")
+
 # The recording is kept even if a member can't be ended, as when a debugger is holding it.
 recorder = subprocess.Popen(
     [PROGRAM, "record", "-o", "held", "sh", "-c", "echo $$ > new; mv new traced; exec sleep 60"],
@@ -162,6 +167,8 @@ with with_stranger(leave_orphan, "record", "-o", "alone", "--for", "2s", "sleep"
 # Failures are reported, and a program isn't run if its recording couldn't be saved.
 assert "exited with 7" in standin("record", "-o", "failed", "sh", "-c", "exit 7", code=1).stderr
 assert len(processes("failed")) == 1
+echoed = standin("record", "-o", "echoed", "sh", "-c", "cat; exit 7", input="telemetry\n", code=1)
+assert echoed.stdout == "telemetry\n" and "exited with 7" in echoed.stderr and processes("echoed")
 failed_first = ["--for", "2s", "sh", "-c", "sleep 60 & exit 7"]
 assert "exited with 7" in standin("record", "-o", "failed", *failed_first, code=1).stderr
 assert "can't start" in standin("record", "-o", "unused", "./missing", code=1).stderr

@@ -1,5 +1,5 @@
 // Which files count as scripts. Every command reads them alike, so these ask `show`.
-import server/scenarios { run_command, write_file }
+import server/scenarios { CommandResult, run_command, write_file }
 import ../main { pair, start_up, with_tool }
 
 table Damage     | good: Str       | bad: Str                | complaint: Str {
@@ -95,5 +95,13 @@ test "a name is 1 to 15 printable ASCII characters, and nothing else" with scena
     outcome = run_command("show run")
     expect outcome.exit_code == 1 and outcome.stdout == ""
     expect outcome.stderr.contains("isn't a script") and outcome.stderr.contains("name")
+  })
+}
+
+test "a null name is refused as a fault of its process" with scenarios {
+  stderr = "error: \"run\" isn't a script: \"processes[1]\": a name can't be null\n"
+  with_tool(() => {
+    write_file("run", start_up("", `"name":null,`, ""))
+    expect run_command("show run") == CommandResult { exit_code: 1, stderr }
   })
 }
