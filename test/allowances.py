@@ -2,12 +2,11 @@
 """Compares the memory that the player takes for itself with what `show` allows for it."""
 import json
 import os
-import re
 import socket
 import subprocess
 import time
 
-from support import MIB, PROGRAM, labeled, process, process_of, repeat, save, standin
+from support import MIB, PROGRAM, labeled, process, repeat, save, smallest_caps
 
 os.nice(10)  # This keeps every core busy, and other tests are timed.
 listener = socket.socket(socket.AF_UNIX)
@@ -18,7 +17,7 @@ listener.listen()
 
 def memory_cap(family):
     save("script", family, tick_ms=10)
-    return int(re.search(r"--memory-cap (\d+)M", standin("show", "script").stdout)[1]) * MIB
+    return smallest_caps("script")[0] * MIB
 
 
 def check_actor(cores):
@@ -67,11 +66,11 @@ def long_stages(ticks):
 
 def many_repeats(ticks):
     stages = [(tick, {"memory_bytes": 1_000_000 + tick}) for tick in range(2)]
-    return [process_of(None, ticks, *(repeat(at, 2, *stages) for at in range(0, ticks - 3, 4)))] * 40
+    return [process(None, ticks, *(repeat(at, 2, *stages) for at in range(0, ticks - 3, 4)))] * 40
 
 
 def many_rounds(ticks):
-    return [process_of(None, ticks, repeat(0, 2, (0, {"memory_bytes": 1_000_000}), (1, {})))] * 40
+    return [process(None, ticks, repeat(0, 2, (0, {"memory_bytes": 1_000_000}), (1, {})))] * 40
 
 
 for cores in (1, 7, 14, 30, 64, 256):

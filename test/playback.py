@@ -3,7 +3,6 @@
 import contextlib
 import glob
 import os
-import re
 import resource
 import signal
 import subprocess
@@ -11,21 +10,22 @@ import tempfile
 import time
 
 from support import (
-    MIB, PROGRAM, descendants, labeled, process, save, scratch_bytes, standin, stat, wait_until,
-    with_stranger)
+    MIB, PROGRAM, descendants, labeled, process, save, scratch_bytes, smallest_caps, standin, stat,
+    wait_until, with_stranger)
 
 
 @contextlib.contextmanager
 def playing(family):
     """Starts playback under the smallest caps that it accepts."""
     save("script", family)
-    caps = re.search(r"--memory-cap (\d+)M --disk-cap (\d+)M", standin("show", "script").stdout)
+    memory, disk = smallest_caps("script")
+    caps = ["--memory-cap", f"{memory}M", "--disk-cap", f"{disk}M"]
     with tempfile.TemporaryDirectory(dir="/tmp") as folder:
         player = subprocess.Popen(
-            [PROGRAM, "play", "script", *caps[0].split()], env={"TMPDIR": folder},
+            [PROGRAM, "play", "script", *caps], env={"TMPDIR": folder},
             stdout=subprocess.PIPE, stderr=subprocess.STDOUT, encoding="utf-8")
         try:
-            yield player, folder, int(caps[1]) * MIB, int(caps[2]) * MIB
+            yield player, folder, memory * MIB, disk * MIB
         finally:
             player.kill()
 

@@ -1,15 +1,8 @@
 #!/usr/bin/env python3
 """Plays and tunes scripts with repeats for real, and has one with a great many rounds refused."""
-import re
-
-from support import (
-    MIB, process, process_of, processes, repeat, save, standin, with_peak_memory)
+from support import MIB, match, process, processes, repeat, save, standin, with_peak_memory
 
 CAPS = ["--memory-cap", "120M", "--disk-cap", "8M"]
-
-
-def match(report, resource):
-    return float(re.search(resource + r": ([\d.]+)% match", report)[1])
 
 
 def beat(writes):
@@ -19,7 +12,7 @@ def beat(writes):
 def rhythm(writes):
     """Has a stage, three rounds and a part of one, and a stage."""
     rounds = repeat(1, 3, (0, beat(writes)), (1, rest))
-    return [process_of(None, 12, {"start": 0, "per_tick": rest}, rounds, {"start": 11, "per_tick": rest})]
+    return [process(None, 12, (0, rest), rounds, (11, rest))]
 
 
 rest = {"memory_bytes": 40 * MIB}
@@ -41,7 +34,7 @@ writes = [round(stage["per_tick"]["write_bytes"] / MIB) for stage in rounds["sta
 assert writes == [4, 0], report
 
 # Written out, these rounds would take gigabytes.
-save("endless", [process_of(None, 100_000_000, repeat(0, 2, (0, beat(MIB)), (1, rest)))])
+save("endless", [process(None, 100_000_000, repeat(0, 2, (0, beat(MIB)), (1, rest)))])
 for command, complaint in [
     (["play", "endless"], "over the memory cap"),
     (["tune", "endless", "--against", "endless", "-o", "tuned"], "over the memory cap"),

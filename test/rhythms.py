@@ -1,10 +1,9 @@
 #!/usr/bin/env python3
 """Drafts a real loop on a timer, and an hour and a day of one like it."""
 import os
-import re
 import sys
 
-from support import save_loop, seconds_worked, standin
+from support import match, mean_error, save_loop, seconds_worked, standin
 
 LOOP = """
 import time
@@ -21,8 +20,7 @@ for round in range(1, 9):
 def draft(*options):
     """Returns the matches for processor and memory, and the mean error."""
     report = standin("draft", "recording", "-o", "script", *options).stdout
-    processor, memory, _, _, error = map(float, re.findall(r"([\d.]+)%", report))
-    return processor, memory, error
+    return match(report, "processor"), match(report, "memory"), mean_error(report)
 
 
 standin("record", "-o", "recording", sys.executable, "-c", LOOP)

@@ -1,8 +1,7 @@
 #!/usr/bin/env python3
 """Tunes scripts whose rounds can go only one way, and looks at what's saved."""
-import re
-
-from support import MIB, curve, process, processes, save, standin
+from support import (
+    MIB, adjustments, curve, error_as_drafted, mean_error, process, processes, save, standin)
 
 
 def load(level):
@@ -16,7 +15,7 @@ def tune(rounds, memory_cap, disk_cap):
     report = standin(
         "tune", "script", "--against", "recording", "-o", "tuned", "--rounds", str(rounds),
         "--memory-cap", memory_cap, "--disk-cap", disk_cap).stdout
-    return report, re.findall(r"round \d: .*(kept|dropped|over a cap, so not played)", report)
+    return report, [verdict for _, verdict in adjustments(report)]
 
 
 def stages(path):
@@ -31,7 +30,7 @@ save("script", [process(None, 4, *burst), process(0, 4, *idle)], tick_ms=250)
 report, verdicts = tune(2, "1G", "1G")
 assert verdicts == ["dropped", "dropped"], report
 assert stages("tuned") == stages("script")
-assert re.search(r"as drafted: error (\S+)", report)[1] == report.split()[-1], report
+assert error_as_drafted(report) == mean_error(report), report
 
 # Either cap leaves room for a level of about 40. From 10 toward 100, a whole step and a half step
 # are over it, a quarter step reaches 32, and another quarter is over it again.
@@ -46,4 +45,4 @@ for caps in [("60M", "1G"), ("1G", "410K")]:
     report, verdicts = tune(4, *caps)
     assert verdicts == [over, over, "kept", over], report
     assert {size // MIB for size in curve(processes("tuned")[0], "memory_bytes")} <= {31, 32}
-    assert re.search(r"(\S+), kept", report)[1] == report.split()[-1], report
+    assert (mean_error(report), "kept") in adjustments(report), report

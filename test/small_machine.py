@@ -2,26 +2,20 @@
 """Plays on one core. Other tests may be using it too, which can only make it slower."""
 import os
 import re
-import resource
 
-from support import MIB, process, save, standin
+from support import MIB, match, process, save, seconds_worked, standin
 
 os.sched_setaffinity(0, [max(os.sched_getaffinity(0))])
-
-
-def processor_seconds():
-    used = resource.getrusage(resource.RUSAGE_CHILDREN)
-    return used.ru_utime + used.ru_stime
 
 
 def play(family, tick_ms=100):
     """Returns the seconds that playback reports, each curve's match, and its processor seconds."""
     save("script", family, tick_ms)
-    before = processor_seconds()
+    before = seconds_worked()
     report = standin("play", "script", "--memory-cap", "1G", "--disk-cap", "1G").stdout
     minutes, seconds = re.search(r"which took (?:(\d+)m ?)?([\d.]+)s", report).groups(0)
-    matches = {name: float(match) for name, match in re.findall(r"(\w+): ([\d.]+)% match", report)}
-    return int(minutes) * 60 + float(seconds), matches, processor_seconds() - before
+    matches = {name: match(report, name) for name in ("processor", "memory", "reads", "writes")}
+    return int(minutes) * 60 + float(seconds), matches, seconds_worked() - before
 
 
 def load(cpu_us):

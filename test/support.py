@@ -4,6 +4,7 @@ import glob
 import json
 import os
 import random
+import re
 import resource
 import signal
 import subprocess
@@ -40,18 +41,18 @@ def with_stranger(shell_line, *arguments, **options):
             os.killpg(program.pid, signal.SIGKILL)
 
 
-def process(parent, end, *stages):
-    stages = [{"start": start, "per_tick": per_tick} for start, per_tick in stages]
-    return {"parent": parent, "start": stages[0]["start"], "end": end, "stages": stages}
+def written(part):
+    """A part is a repeat, or a stage as its start and what it uses in each tick."""
+    return part if isinstance(part, dict) else {"start": part[0], "per_tick": part[1]}
+
+
+def process(parent, end, *parts):
+    parts = list(map(written, parts))
+    return {"parent": parent, "start": parts[0]["start"], "end": end, "stages": parts}
 
 
 def repeat(start, every, *stages):
-    stages = [{"start": offset, "per_tick": per_tick} for offset, per_tick in stages]
-    return {"start": start, "every": every, "stages": stages}
-
-
-def process_of(parent, end, *parts):
-    return {"parent": parent, "start": parts[0]["start"], "end": end, "stages": list(parts)}
+    return {"start": start, "every": every, "stages": list(map(written, stages))}
 
 
 def save(path, family, tick_ms=100):
@@ -70,6 +71,31 @@ def save_loop(path, ticks, period):
                           "memory_bytes": noise.randrange(158 * MIB, 162 * MIB)}
         used[end - 1]["write_bytes"] = 8 * MIB
     save(path, [process(None, ticks, *enumerate(used))])
+
+
+def match(report, name):
+    """Returns the percentage by which a report says that a resource's curves match."""
+    return float(re.search(rf"^{name}: ([\d.]+)% match$", report, re.M)[1])
+
+
+def mean_error(report):
+    return float(re.search(r"^mean error: ([\d.]+)%\n\Z", report, re.M)[1])
+
+
+def error_as_drafted(report):
+    return float(re.search(r"^as drafted: error ([\d.]+)%$", report, re.M)[1])
+
+
+def adjustments(report):
+    """Returns each error and verdict in a report of tune's. One that wasn't played has no error."""
+    lines = re.findall(r"^round \d+: (?:error ([\d.]+)%, )?(.*)$", report, re.M)
+    return [(float(error) if error else None, verdict) for error, verdict in lines]
+
+
+def smallest_caps(path):
+    """Returns the memory cap and the disk cap that `show` gives, in MiB."""
+    caps = re.search(r"--memory-cap (\d+)M --disk-cap (\d+)M", standin("show", path).stdout)
+    return int(caps[1]), int(caps[2])
 
 
 def seconds_worked():

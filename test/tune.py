@@ -2,7 +2,9 @@
 """Takes a real workload from its recording to a tuned script."""
 import re
 
-from support import MIB, WORKLOAD, process, processes, save, standin
+from support import (
+    MIB, WORKLOAD, adjustments, error_as_drafted, match, mean_error, process, processes, save,
+    standin)
 
 CAPS = ["--memory-cap", "200M", "--disk-cap", "32M"]
 
@@ -24,17 +26,16 @@ assert processes("tuned") == processes("draft")
 with open("draft") as draft, open("spoiled", "w") as spoiled:
     spoiled.write(re.sub(r'(?<="write_bytes":)\d+', lambda n: str(int(n[0]) // 2), draft.read()))
 report = tune("spoiled", "3").stdout
-best = float(re.search(r"as drafted: error ([\d.]+)%", report)[1])
-rounds = re.findall(r"round \d: error ([\d.]+)%, (kept|dropped)", report)
-assert len(rounds) == 3, report
-for error, verdict in rounds:
-    assert float(error) <= best if verdict == "kept" else float(error) >= best, report
-    best = min(best, float(error))
-assert f"mean error: {best:.2f}%" in report, report
+best = error_as_drafted(report)
+assert len(adjustments(report)) == 3, report
+for error, verdict in adjustments(report):
+    assert verdict in ("kept", "dropped"), report
+    assert error <= best if verdict == "kept" else error >= best, report
+    best = min(best, error)
+assert mean_error(report) == best, report
 
 replay = standin("play", "tuned", "--against", "recording", *CAPS).stdout
-assert float(re.search(r"writes: ([\d.]+)% match", replay)[1]) > 70, replay
-assert float(re.search(r"memory: ([\d.]+)% match", replay)[1]) > 90, replay
+assert match(replay, "writes") > 70 and match(replay, "memory") > 90, replay
 assert family("tuned") == family("recording")
 assert "secret" not in open("tuned").read()
 

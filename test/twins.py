@@ -1,9 +1,8 @@
 #!/usr/bin/env python3
 """Measures children that are the same size as their parents, but have memory of their own."""
-import re
 import sys
 
-from support import MIB, curve, process, processes, save, standin
+from support import MIB, curve, match, process, processes, save, standin
 
 PAIR = """
 import os, time
@@ -27,7 +26,7 @@ holding = (0, {"memory_bytes": 50 * MIB})
 save("chain", [process(parent, 10, holding) for parent in [None, *range(19)]])
 caps = ["--memory-cap", "2G", "--disk-cap", "0"]
 report = standin("play", "chain", *caps).stdout
-assert float(re.search(r"memory: ([\d.]+)% match", report)[1]) > 96, report
+assert match(report, "memory") > 96, report
 standin("tune", "chain", "--against", "chain", "-o", "tuned", "--rounds", "2", *caps)
 for member in processes("tuned"):
     assert 48 * MIB <= max(curve(member, "memory_bytes")) <= 50 * MIB, member
