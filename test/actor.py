@@ -1,44 +1,25 @@
 #!/usr/bin/env python3
 """Conducts one real actor by hand, and watches it through /proc."""
-import json
 import os
-import socket
-import subprocess
 
-from support import MIB, PROGRAM, labeled, scratch_bytes, stat, wait_until
+from conducting import Actor, listen
+from support import MIB, labeled, scratch_bytes, stat, wait_until
 
-listener = socket.socket(socket.AF_UNIX)
-listener.settimeout(30)
-listener.bind("cues")
-listener.listen()
-
-
-def start(tick_ms, **options):
-    started = subprocess.Popen([PROGRAM, "act", f"--tick-ms={tick_ms}", "--folder=."], **options)
-    return started, listener.accept()[0]
-
-
-def send(**cue):
-    line.sendall(json.dumps(cue).encode() + b"\n")
-
-
-def obey(**cue):
-    send(**cue)
-    assert line.recv(1) == b"\n"
+listener = listen("cues")
 
 
 def cpu_hundredths():
     return sum(map(int, stat(actor.pid)[11:13]))
 
 
-actor, line = start(100)
+actor = Actor(listener, 100)
 
 # Memory is really taken, and really given back.
-obey(hold={})
-baseline = labeled(actor.pid, "smaps_rollup", "Anonymous:") * 1024
+actor.obey(hold={})
+baseline = actor.held_bytes()
 for size in [MIB, 7 * MIB, 3 * MIB, 101 * MIB, 64 * MIB, 39 * MIB, 0, 20 * MIB, 0]:
-    obey(hold={"memory_bytes": size})
-    held = labeled(actor.pid, "smaps_rollup", "Anonymous:") * 1024 - baseline
+    actor.obey(hold={"memory_bytes": size})
+    held = actor.held_bytes() - baseline
     assert size <= held < size + MIB, (size, held)
 
 # What Linux charges for those pages varies a lot, and is no part of the work that's timed below.
@@ -47,44 +28,42 @@ before = cpu_hundredths()
 # Being cued isn't file traffic, but the runtime may write 8 bytes to an eventfd each time it wakes.
 read, written = labeled(actor.pid, "io", "rchar:"), labeled(actor.pid, "io", "wchar:")
 for _ in range(100):
-    obey(perform={})
+    actor.obey(perform={})
 assert labeled(actor.pid, "io", "rchar:") == read
 assert labeled(actor.pid, "io", "wchar:") - written <= 100 * 8
 
 # Heavy traffic goes through a small file that has no name.
-obey(perform={"cpu_us": 1_200_000, "read_bytes": 30 * MIB, "write_bytes": 300 * MIB})
+actor.obey(perform={"cpu_us": 1_200_000, "read_bytes": 30 * MIB, "write_bytes": 300 * MIB})
 assert labeled(actor.pid, "io", "rchar:") // MIB == 30
 assert labeled(actor.pid, "io", "wchar:") // MIB == 300
 assert 118 <= cpu_hundredths() - before <= 128, cpu_hundredths() - before
 assert scratch_bytes(actor.pid) == 8 * MIB and os.listdir(".") == ["cues"]
-obey(hold={})
+actor.obey(hold={})
 assert scratch_bytes(actor.pid) == 0
 
 # The processor time that one tick's traffic took isn't taken off the next tick's work.
-obey(perform={"write_bytes": 8000 * MIB})
+actor.obey(perform={"write_bytes": 8000 * MIB})
 before = cpu_hundredths()
-obey(perform={"cpu_us": 200_000})
+actor.obey(perform={"cpu_us": 200_000})
 assert cpu_hundredths() - before >= 18
 
 # Nor is it added to its own tick's work, however much traffic there is.
 before = cpu_hundredths()
-obey(perform={"read_bytes": 4000 * MIB})
+actor.obey(perform={"read_bytes": 4000 * MIB})
 asked = 2 * (cpu_hundredths() - before) + 10
 before = cpu_hundredths()
-obey(perform={"cpu_us": asked * 10_000, "read_bytes": 4000 * MIB})
+actor.obey(perform={"cpu_us": asked * 10_000, "read_bytes": 4000 * MIB})
 assert cpu_hundredths() - before <= asked * 1.1 + 2, (asked, cpu_hundredths() - before)
 
 # It leaves with its conductor, even in the middle of endless work.
 written = labeled(actor.pid, "io", "wchar:")
-send(perform={"cpu_us": 1 << 53, "write_bytes": 1 << 53})
+actor.send(perform={"cpu_us": 1 << 53, "write_bytes": 1 << 53})
 wait_until(lambda: labeled(actor.pid, "io", "wchar:") - written > MIB)
-line.close()
-assert actor.wait(30) == 0
+actor.dismiss()
 
 # Three cores' work needs three threads, even in a long tick. The runtime has one of its own.
-actor, line = start(1200, env={"STET_CORES": "8"})
-send(perform={"cpu_us": 3_000_000})
+actor = Actor(listener, 1200, env={"STET_CORES": "8"})
+actor.send(perform={"cpu_us": 3_000_000})
 wait_until(lambda: cpu_hundredths() >= 50)
 assert labeled(actor.pid, "status", "Threads:") >= 4
-line.close()
-assert actor.wait(30) == 0
+actor.dismiss()

@@ -1,18 +1,14 @@
 #!/usr/bin/env python3
 """Compares the memory that the player takes for itself with what `show` allows for it."""
-import json
 import os
-import socket
 import subprocess
 import time
 
+from conducting import Actor, listen
 from support import MIB, PROGRAM, labeled, process, repeat, save, smallest_caps
 
 os.nice(10)  # This keeps every core busy, and other tests are timed.
-listener = socket.socket(socket.AF_UNIX)
-listener.settimeout(30)
-listener.bind("cues")
-listener.listen()
+listener = listen("cues")
 
 
 def memory_cap(family):
@@ -23,14 +19,11 @@ def memory_cap(family):
 def check_actor(cores):
     """Has an actor keep some cores busy and then rest, as it would on a machine with 256."""
     busy = {"cpu_us": cores * 10_000}
-    actor = subprocess.Popen(
-        [PROGRAM, "act", "--tick-ms=10", "--folder=."], env={"STET_CORES": "256"})
-    with listener.accept()[0] as line:
-        for usage in (busy, {}):
-            line.sendall(json.dumps({"perform": usage}).encode() + b"\n")
-            assert line.recv(1) == b"\n"
-        held = labeled(actor.pid, "smaps_rollup", "Anonymous:") * 1024
-    assert actor.wait(30) == 0
+    actor = Actor(listener, 10, env={"STET_CORES": "256"})
+    actor.obey(perform=busy)
+    actor.obey(perform={})
+    held = actor.held_bytes()
+    actor.dismiss()
 
     early, late = process(None, 2, (0, busy), (1, {})), process(None, 2, (0, {}), (1, busy))
     allowed = memory_cap([early, late]) - memory_cap([late])

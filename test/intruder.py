@@ -3,13 +3,13 @@
 import contextlib
 import ctypes
 import glob
-import json
 import os
 import socket
 import struct
 import subprocess
 import tempfile
 
+from conducting import listen, obey
 from support import MIB, PROGRAM, descendants, labeled, process, save, stat, wait_until
 
 PIDFD_GETFD = 438
@@ -32,14 +32,10 @@ def intruder(parent, player, folder):
     """Has an actor start a child that the player knows nothing of, and yields the line to it."""
     [cues] = glob.glob(f"{folder}/*/cues")
     os.remove(cues)
-    with socket.socket(socket.AF_UNIX) as listener:
-        listener.settimeout(30)
-        listener.bind(cues)
-        listener.listen()
+    with listen(cues) as listener:
         with line_to(parent, player) as line:
-            line.sendall(b'"start_child"\n')
             line.settimeout(30)
-            assert line.recv(1) == b"\n"
+            obey(line, "start_child")
         with listener.accept()[0] as line:
             yield line
 
@@ -57,8 +53,8 @@ def intrude(command, ticks, mebibytes):
             actors = list(descendants(player.pid))
             wait_until(lambda: labeled(actors[1], "io", "wchar:") >= 1000)
             with intruder(actors[0], player.pid, folder) as line:
-                line.sendall(json.dumps({"hold": {"memory_bytes": mebibytes * MIB}}).encode() + b"\n")
-                assert line.recv(1) == b"\n" and player.wait(30) == 1
+                obey(line, {"hold": {"memory_bytes": mebibytes * MIB}})
+                assert player.wait(30) == 1
         finally:
             player.kill()
         assert not any(map(stat, actors)) and os.listdir(folder) == []
