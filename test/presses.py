@@ -10,7 +10,7 @@ import subprocess
 import sys
 import time
 
-from support import PROGRAM, processes, standin, stat, wait_until, with_stranger
+from support import PROGRAM, FamilyLog, processes, standin, stat, wait_until, with_stranger
 
 # It's out of the terminal's reach, and takes five seconds to shut down.
 SERVICE = """
@@ -50,7 +50,7 @@ for at, habit in enumerate(members):
     if habit == "slow":
         signal.signal(signal.SIGTERM, lambda *_: (time.sleep(0.7), os._exit(0)))
     with open(log, "a") as file:
-        file.write(f"{os.getpid()}\\n")
+        file.write(f"born {os.getpid()}\\n")
     if at > 0:
         break
 deadline = time.time() + 30
@@ -60,26 +60,20 @@ os._exit(code)
 """
 
 
-def born(log):
-    with open(log) as file:
-        return file.read().split()
-
-
 def press_until_the_end(case):
     """Begins while the family runs, or just as it has ended, and goes on until `record` exits."""
-    draw, log = random.Random(case), f"log{case}"
+    draw, log = random.Random(case), FamilyLog(f"log{case}")
     has_ended, has_stranger = case % 2 == 1, case % 4 >= 2
     code, gap = draw.choice([0, 7]), [0.0002, 0.05, 0.3][case % 3]
     members = [draw.choice(["plain", "slow", "deaf"]) for _ in range(draw.randint(1, 4))]
     signals = [signal.SIGINT] + draw.choice([[], [signal.SIGTERM, signal.SIGHUP, signal.SIGQUIT]])
-    open(log, "w").close()
-    arguments = ["record", "-o", f"{log}.json", "--tick-ms", draw.choice(["10", "100"]),
-                 sys.executable, "-Sc", FAMILY, json.dumps([log, members, code])]
+    arguments = ["record", "-o", f"{log.path}.json", "--tick-ms", draw.choice(["10", "100"]),
+                 sys.executable, "-Sc", FAMILY, json.dumps([log.path, members, code])]
     with launched(arguments, has_stranger) as recorder:
-        wait_until(lambda: len(born(log)) == len(members))
+        wait_until(lambda: len(log.pids("born")) == len(members))
         if has_ended:
-            open(f"{log}.end", "w").close()
-            while any(os.path.exists(f"/proc/{pid}") for pid in born(log)):
+            open(f"{log.path}.end", "w").close()
+            while any(os.path.exists(f"/proc/{pid}") for pid in log.pids("born")):
                 time.sleep(0.0002)
         deadline = time.monotonic() + 30
         while recorder.poll() is None and time.monotonic() < deadline:
@@ -90,7 +84,7 @@ def press_until_the_end(case):
         printed = recorder.stdout.read()
         assert re.search(r"^recorded \d+ process", printed, re.M), (case, recorder.returncode, printed)
         assert recorder.returncode == (1 if has_ended and code else 0), (case, printed)
-        assert processes(f"{log}.json") and not any(map(stat, born(log))), case
+        assert processes(f"{log.path}.json") and not any(map(stat, log.pids("born"))), case
 
 
 @contextlib.contextmanager
@@ -107,13 +101,13 @@ for case in range(24):
     press_until_the_end(case)
 
 # However many generations ignore it, none is left.
-DYNASTY = 'echo $$ >> dynasty; [ $1 = 1 ] && exec sleep 30; sh -c "$0" "$0" $(($1 - 1)); :'
-open("dynasty", "w").close()
+DYNASTY = 'echo born $$ >> dynasty; [ $1 = 1 ] && exec sleep 30; sh -c "$0" "$0" $(($1 - 1)); :'
+dynasty = FamilyLog("dynasty")
 recorder = subprocess.Popen([PROGRAM, "record", "-o", "deep", "--tick-ms", "1000",
                              "sh", "-c", f"trap '' TERM; {DYNASTY}", DYNASTY, "700"])
-wait_until(lambda: len(born("dynasty")) == 700)
+wait_until(lambda: len(dynasty.pids("born")) == 700)
 recorder.send_signal(signal.SIGINT)
-assert recorder.wait(30) == 0 and not any(map(stat, born("dynasty")))
+assert recorder.wait(30) == 0 and not any(map(stat, dynasty.pids("born")))
 
 # A signal that `record` was started to ignore, as after a script's `&` or nohup, stops nothing.
 for ignored in (signal.SIGINT, signal.SIGHUP):

@@ -1,13 +1,12 @@
 #!/usr/bin/env python3
 """Stops the recordings of drawn families, whose members react to SIGTERM in every way."""
 import json
-import os
 import random
 import signal
 import subprocess
 import sys
 
-from support import PROGRAM, processes, stat, wait_until
+from support import PROGRAM, FamilyLog, processes, stat, wait_until
 
 # Each member logs its birth, and every SIGTERM that it gets.
 FAMILY = """
@@ -37,26 +36,21 @@ live(0)
 """
 
 
-def logged(log, event):
-    with open(log) as file:
-        return sorted(line.split()[1] for line in file if line.startswith(event))
-
-
 draw, runs = random.Random(1), []
 for case in range(13):
-    log, code = f"log{case}", [None, None, 0, 7][case % 4]  # `code` is the command's early exit.
+    log = FamilyLog(f"log{case}")
+    code = [None, None, 0, 7][case % 4]  # This is the command's early exit.
     members = [
         (draw.randrange(at) if at else None, draw.choice(["leaves", "waits", "stays"]))
         for at in range(draw.randint(2, 7))
     ]
-    open(log, "w").close()
     sent = [signal.SIGINT, signal.SIGHUP, signal.SIGQUIT, signal.SIGTERM][case // 4] \
         if case % 4 == 0 else None
     recorder = subprocess.Popen(
-        [PROGRAM, "record", "-o", f"{log}.json", "--tick-ms", draw.choice(["10", "700", "60000"]),
+        [PROGRAM, "record", "-o", f"{log.path}.json", "--tick-ms", draw.choice(["10", "700", "60000"]),
          *([] if sent else ["--for", "4s"]),
-         sys.executable, "-Sc", FAMILY, json.dumps([log, members, code])])
-    wait_until(lambda: len(logged(log, "born")) == len(members) - (code is not None))
+         sys.executable, "-Sc", FAMILY, json.dumps([log.path, members, code])])
+    wait_until(lambda: len(log.pids("born")) == len(members) - (code is not None))
     if sent:
         recorder.send_signal(sent)
     runs.append((recorder, log, members, code))
@@ -64,5 +58,5 @@ for case in range(13):
 for recorder, log, members, code in runs:
     # Only a failure from before the stop is the program's own.
     assert recorder.wait(30) == (1 if code else 0), (members, code)
-    assert logged(log, "warned") == logged(log, "born"), (members, code)
-    assert not any(map(stat, logged(log, "born"))) and processes(f"{log}.json")
+    assert log.pids("warned") == log.pids("born"), (members, code)
+    assert not any(map(stat, log.pids("born"))) and processes(f"{log.path}.json")

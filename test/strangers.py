@@ -9,7 +9,8 @@ import signal
 import sys
 import tempfile
 
-from support import descendants, process, processes, save, stat, wait_until, with_stranger
+from support import (
+    FamilyLog, descendants, process, processes, save, stat, wait_until, with_stranger)
 
 # Each member waits, starts its children, and then exits or stays. It logs how it ends up.
 STRANGERS = """
@@ -34,11 +35,6 @@ live(0)
 draw = random.Random(1)
 
 
-def logged(log):
-    with open(log) as file:
-        return [line.split() for line in file]
-
-
 @contextlib.contextmanager
 def among_strangers(*arguments):
     """Yields the program once its strangers are all born, and then checks that none was stopped."""
@@ -48,17 +44,17 @@ def among_strangers(*arguments):
         for at in range(draw.randint(1, 5))
     ]
     members += [(0, 0.2, "exits"), (len(members), 0, draw.choice(["stays", "detaches"]))]
-    open("log", "w").close()
-    strangers = shlex.join(["exec", sys.executable, "-Sc", STRANGERS, json.dumps(["log", members])])
+    log = FamilyLog("log")
+    strangers = shlex.join(
+        ["exec", sys.executable, "-Sc", STRANGERS, json.dumps([log.path, members])])
     with with_stranger(strangers, *arguments) as (program, _):
         try:
-            wait_until(lambda: len(logged("log")) == len(members))
+            wait_until(lambda: len(log.pids("exits", "stays", "detaches")) == len(members))
             yield program
-            assert all(stat(pid) for fate, pid in logged("log") if fate != "exits"), members
+            assert all(map(stat, log.pids("stays", "detaches"))), members
         finally:
-            for fate, pid in logged("log"):
-                if fate == "detaches" and stat(pid):
-                    os.kill(int(pid), signal.SIGKILL)
+            for pid in filter(stat, log.pids("detaches")):
+                os.kill(pid, signal.SIGKILL)
 
 
 # The recorded program leaves an orphan of its own, in another session. That one is a member.

@@ -134,6 +134,19 @@ def descendants(pid):
     return parents
 
 
+class FamilyLog:
+    """A file in which the members of a family each write lines of an event and their pid."""
+
+    def __init__(self, path):
+        self.path = path
+        open(path, "w").close()
+
+    def pids(self, *events):
+        """Returns the pid of each line that has one of these events, in rising order."""
+        with open(self.path) as file:
+            return sorted(int(pid) for event, pid in map(str.split, file) if event in events)
+
+
 def wait_until(condition):
     deadline = time.monotonic() + 30
     while not condition():
