@@ -1,12 +1,28 @@
 #!/usr/bin/env python3
-"""Records a large family, in which parents exit just after they start a child."""
+"""Records families in which parents exit just after they start a child."""
 import os
 import shutil
 import sys
 
 from support import processes, standin
 
-# Process n starts a `sleep` that's named n. Some of them do that while a sample is being taken.
+# A start-up script exits before its children are seen, and they're still its children. The last
+# parent is too brief to be recorded, so its child goes to the grandparent.
+for line, parents in [
+    ("sleep 1 & sleep 1 &", [None, 0, 0]),
+    ("sleep 1; sleep 1 &", [None, 0, 0]),
+    ("sh -c 'sleep 1; sleep 1 &'; sleep 1; :", [None, 0, 1, 1, 0]),
+    ("(sleep 1 &); exec sleep 1", [None, 0]),
+]:
+    standin("record", "-o", "startup", "--tick-ms", "400", "sh", "-c", line)
+    assert [process.get("parent") for process in processes("startup")] == parents, line
+
+warned = standin("record", "-o", "startup", "--tick-ms", "1000", "sh", "-c", "sleep 1 & sleep 1 &")
+assert "the parent is inferred for 2 processes" in warned.stderr
+standin("play", "startup", "--memory-cap", "100M", "--disk-cap", "10M")
+
+# In this large family, process n starts a `sleep` that's named n. Some of them do that while a
+# sample is being taken.
 FAMILY = """
 import os, time
 for n in range(1, 51):

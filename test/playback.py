@@ -11,7 +11,7 @@ import time
 
 from support import (
     MIB, PROGRAM, descendants, labeled, process, save, scratch_bytes, smallest_caps, standin, stat,
-    wait_until, with_stranger)
+    wait_until)
 
 
 @contextlib.contextmanager
@@ -105,12 +105,6 @@ for sent in (signal.SIGTERM, signal.SIGKILL):
         player.send_signal(sent)
         assert player.wait(30) == -sent, player.stdout.read()
         wait_until(lambda: not actors_in(folder))
-
-# A child that the player had from the start, as after `> >(tee log)`, isn't taken for an actor.
-save("brief", [process(None, 3, (0, {}))])
-play_brief = ["play", "brief", "--memory-cap", "21M", "--disk-cap", "0"]
-with with_stranger("exec sleep 60", *play_brief) as (player, stranger):
-    assert player.wait(30) == 0 and stat(stranger), player.stdout.read()
 
 # The allowances hold even under the largest environment that Linux usually permits.
 save("ten", [process(None, 3, (0, {}))] * 10)

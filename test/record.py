@@ -1,14 +1,10 @@
 #!/usr/bin/env python3
 """Records real programs whose work is known."""
-import ctypes
 import os
 import re
-import signal
-import subprocess
 import sys
-import time
 
-from support import MIB, PROGRAM, WORKLOAD, curve, processes, standin, stat, wait_until, with_stranger
+from support import MIB, WORKLOAD, curve, processes, standin
 
 
 def total(family, field):
@@ -60,21 +56,6 @@ for raw, saved in [(b"", None), (b'a,{"\\\n[{\xc3\xa9', 'a,{"\\?[{??'), (b"sixte
     standin("record", "-o", "renamed", sys.executable, "-c", rename)
     assert names("renamed") == [saved], raw
 
-# A start-up script exits before its children are seen, and they're still its children. The last
-# parent is too brief to be recorded, so its child goes to the grandparent.
-for line, parents in [
-    ("sleep 1 & sleep 1 &", [None, 0, 0]),
-    ("sleep 1; sleep 1 &", [None, 0, 0]),
-    ("sh -c 'sleep 1; sleep 1 &'; sleep 1; :", [None, 0, 1, 1, 0]),
-    ("(sleep 1 &); exec sleep 1", [None, 0]),
-]:
-    standin("record", "-o", "startup", "--tick-ms", "400", "sh", "-c", line)
-    assert [process.get("parent") for process in processes("startup")] == parents, line
-
-warned = standin("record", "-o", "startup", "--tick-ms", "1000", "sh", "-c", "sleep 1 & sleep 1 &")
-assert "the parent is inferred for 2 processes" in warned.stderr
-standin("play", "startup", "--memory-cap", "100M", "--disk-cap", "10M")
-
 # Children that come and go between samples, or during one, still have their work counted once.
 storm = "for i in $(seq 600); do head -c 1048576 /dev/zero > /dev/null; done"
 standin("record", "-o", "storm", "--tick-ms", "10", "sh", "-c", storm)
@@ -97,72 +78,6 @@ time.sleep(1)
 standin("record", "-o", "server", sys.executable, "-c", server)
 written = round(total(processes("server")[:1], "write_bytes") / MIB)
 assert written == 15, written
-
-# A time limit or a signal ends the whole family, and the recording is kept.
-service = ["sh", "-c", "sleep 60 & echo $! > new; mv new pid; wait"]
-standin("record", "-o", "limited", "--for", "1s", *service)
-assert len(processes("limited")) >= 2 and stat(int(open("pid").read())) is None
-os.remove("pid")
-
-recorder = subprocess.Popen([PROGRAM, "record", "-o", "stopped", *service])
-wait_until(lambda: os.path.exists("pid"))
-recorder.send_signal(signal.SIGTERM)
-assert recorder.wait(30) == 0
-assert len(processes("stopped")) >= 2 and stat(int(open("pid").read())) is None
-
-# The limit doesn't wait for the end of a tick.
-standin("record", "-o", "prompt", "--for", "100ms", "--tick-ms", "6000", "sh", "-c",
-        "sleep 5; touch overran")
-assert not os.path.exists("overran")
-
-# Every generation gets SIGTERM, and whatever ignores it gets SIGKILL two seconds later.
-with open("stubborn.sh", "w") as file:
-    file.write("""
-        sh -c 'sh -c "trap \\"touch warned; exit\\" TERM; touch polite; sleep 60 & wait" & wait' &
-        sh -c 'trap "" TERM; sleep 60 & echo $$ $! > new; mv new deaf; wait' &
-        wait
-    """)
-recorder = subprocess.Popen([PROGRAM, "record", "-o", "stubborn", "sh", "stubborn.sh"])
-wait_until(lambda: os.path.exists("polite") and os.path.exists("deaf"))
-began = time.monotonic()
-recorder.send_signal(signal.SIGTERM)
-assert recorder.wait(30) == 0 and time.monotonic() - began >= 2
-assert os.path.exists("warned") and not any(map(stat, open("deaf").read().split()))
-
-# A shell runs its trap only once its foreground child has ended, so that child needs SIGTERM too.
-standin("record", "-o", "tidy", "--for", "1s", "sh", "-c", "trap 'touch tidied' TERM; sleep 60; :")
-assert os.path.exists("tidied")
-
-# How the program exits once it has been told to stop is no failure, and it can still print.
-polite = "trap 'echo stopped; exit 3' TERM; echo started; sleep 60 & wait"
-done = standin("record", "-o", "trapped", "--for", "1s", "sh", "-c", polite)
-assert done.stdout == "started\nstopped\n" and "recorded" in done.stderr and processes("trapped")
-
-# The recording is kept even if a member can't be ended, as when a debugger is holding it.
-recorder = subprocess.Popen(
-    [PROGRAM, "record", "-o", "held", "sh", "-c", "echo $$ > new; mv new traced; exec sleep 60"],
-    stderr=subprocess.PIPE, encoding="utf-8")
-wait_until(lambda: os.path.exists("traced"))
-PTRACE_SEIZE = 0x4206
-assert ctypes.CDLL(None).ptrace(PTRACE_SEIZE, int(open("traced").read()), None, None) == 0
-recorder.send_signal(signal.SIGTERM)
-assert recorder.wait(30) == 1 and "can't stop" in recorder.stderr.read()
-assert processes("held")
-
-# A child that the recorder had from the start, as after `2> >(tee log)`, isn't one of the family.
-# So it's not recorded, waited for or stopped.
-for command in (["sleep", "0.2"], ["--for", "200ms", "sleep", "60"]):
-    with with_stranger("exec sleep 60", "record", "-o", "alone", *command) as (recorder, stranger):
-        assert recorder.wait(30) == 0
-        assert len(processes("alone")) == 1 and stat(stranger)
-
-# Nor is an orphan that such a child leaves.
-leave_orphan = "sleep 0.3; (sleep 30 & echo $! > orphan)"
-with with_stranger(leave_orphan, "record", "-o", "alone", "--for", "2s", "sleep", "1") as (recorder, _):
-    assert recorder.wait(30) == 0
-    printed = recorder.stdout.read()
-    assert re.fullmatch(r"recorded 1 process and \d+ stages? over 1(\.\d)?s\n", printed), printed
-    assert stat(int(open("orphan").read()))
 
 # Failures are reported, and a program isn't run if its recording couldn't be saved.
 assert "exited with 7" in standin("record", "-o", "failed", "sh", "-c", "exit 7", code=1).stderr

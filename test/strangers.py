@@ -1,9 +1,10 @@
 #!/usr/bin/env python3
-"""Runs the program beside drawn families that it inherited, whose members leave it their orphans."""
+"""Runs the program beside processes that it inherited, some of which leave it their orphans."""
 import contextlib
 import json
 import os
 import random
+import re
 import shlex
 import signal
 import sys
@@ -12,7 +13,29 @@ import tempfile
 from support import (
     FamilyLog, descendants, process, processes, save, stat, wait_until, with_stranger)
 
-# Each member waits, starts its children, and then exits or stays. It logs how it ends up.
+# A child that the recorder had from the start, as after `2> >(tee log)`, isn't one of the family.
+# So it's not recorded, waited for or stopped.
+for command in (["sleep", "0.2"], ["--for", "200ms", "sleep", "60"]):
+    with with_stranger("exec sleep 60", "record", "-o", "alone", *command) as (recorder, stranger):
+        assert recorder.wait(30) == 0
+        assert len(processes("alone")) == 1 and stat(stranger)
+
+# Nor is an orphan that such a child leaves.
+leave_orphan = "sleep 0.3; (sleep 30 & echo $! > orphan)"
+with with_stranger(leave_orphan, "record", "-o", "alone", "--for", "2s", "sleep", "1") as (recorder, _):
+    assert recorder.wait(30) == 0
+    printed = recorder.stdout.read()
+    assert re.fullmatch(r"recorded 1 process and \d+ stages? over 1(\.\d)?s\n", printed), printed
+    assert stat(int(open("orphan").read()))
+
+# A child that the player had from the start, as after `> >(tee log)`, isn't taken for an actor.
+save("brief", [process(None, 3, (0, {}))])
+play_brief = ["play", "brief", "--memory-cap", "21M", "--disk-cap", "0"]
+with with_stranger("exec sleep 60", *play_brief) as (player, stranger):
+    assert player.wait(30) == 0 and stat(stranger), player.stdout.read()
+
+# These strangers are drawn families. Each member waits, starts its children, and then exits or
+# stays. It logs how it ends up.
 STRANGERS = """
 import json, os, sys, time
 log, members = json.loads(sys.argv[1])
