@@ -34,6 +34,8 @@ pub data Process {
   ticks: List<Usage> = [],  // what it did in each tick since its first sighting
 }
 
+fn Process.has_exited(self) -> Bool { @reading.phase is :exited }
+
 pub data Sighting { tick: Int, was_orphan: Bool }
 
 pub data Sample { readings: List<Reading>, until: Int }
@@ -81,7 +83,7 @@ fn Kernel.listed(self) -> List<Int> {
 }
 
 fn Kernel.pick(self, who: u8, has_exited: Bool) -> Int? {
-  choices = @listed().filter(at => @processes[at].reading.has_exited == has_exited)
+  choices = @listed().filter(at => @processes[at].has_exited() == has_exited)
   if choices.is_empty() { none } else { choices[Int(who) % choices.size] }
 }
 
@@ -132,7 +134,7 @@ fn Kernel.work(edit self, at: Int, amount: Amount) {
 }
 
 fn Kernel.exit(edit self, at: Int) {
-  @processes[at].reading.has_exited = true
+  @processes[at].reading.phase = :exited
   @processes[at].exit_tick = @now
   orphans = @children_of(@processes[at].reading.birth.pid)
   for orphan in orphans { @processes[orphan].reading.parent_pid = @adopter_above(at) }
@@ -174,7 +176,7 @@ fn Kernel.sample(edit self, ticks: Int, youngest_first: Bool) {
 
 // The recorder learns even hidden traffic by collecting the process.
 fn Process.as_shown(self) -> Reading {
-  if @quirk is not :hides_traffic or (@reading.has_exited and @reading.parent_pid == recorder) {
+  if @quirk is not :hides_traffic or (@has_exited() and @reading.parent_pid == recorder) {
     return @reading
   }
 
@@ -199,5 +201,5 @@ fn Process.be_sampled(edit self, now: Int, ticks: Int) {
 
   @unsampled_work = 0
   @last_seen_name = @reading.name
-  if is_recorders and @reading.has_exited { @is_listed = false }
+  if is_recorders and @has_exited() { @is_listed = false }
 }

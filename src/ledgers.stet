@@ -6,22 +6,26 @@ import ./usage { Amount, Usage }
 // Names one process, even after its pid has been reused. `time` is in hundredths of a second.
 pub data Birth { pid: Int, time: Int }
 
-// What the kernel says about a process. Its amounts, but for its memory, are totals since its
+// How far a process has got toward its exit.
+pub type Phase =
+  | running
+  | exiting  // All of its threads have begun to exit, so it starts no more children.
+  | exited   // It had finished before its totals were read, and is waiting to be collected.
+
+// What one sample found out about a process. Its amounts, but for its memory, are totals since its
 // birth.
 pub data Reading {
   birth: Birth,
   name: Name? = none,
   parent_pid: Int,
-  has_exited: Bool = false,
-  is_exiting: Bool = false,        // It has at least begun to exit, so it starts no more children.
-  has_run_program: Bool = true,    // It has called exec since its birth.
+  phase: Phase = :running,
   ignores_children: Bool = false,  // It ignores SIGCHLD, so Linux drops its children's totals.
   own_cpu_us: Amount = 0,
   children_cpu_us: Amount = 0,  // of the children that it has collected
   read_bytes: Amount = 0,       // including those children's
   write_bytes: Amount = 0,      // likewise
   is_traffic_known: Bool = true,
-  memory_bytes: Amount = 0,
+  memory_bytes: Amount = 0,  // its share of the memory that it uses
 }
 
 // A process that the kernel still lists, though it may have exited.
@@ -72,14 +76,9 @@ pub fn Ledger.add_sample(edit self, readings: [Reading], until: Tick) {
       continue
     }
 
-    account.has_exited = reading.has_exited
+    account.has_exited = reading.phase is :exited
     edit life = @lives[account.life]
-    life.exit_tick = if reading.is_exiting or reading.has_exited {
-      life.exit_tick else @now
-    } else {
-      none
-    }
-
+    life.exit_tick = if reading.phase is :running { none } else { life.exit_tick else @now }
     life.extend(account.advance(reading, until - @now), until)
   }
 
@@ -142,7 +141,7 @@ fn Account.is_still_ignoring(self, latest: Reading?) -> Bool {
   @ignores_children
     and latest is some(reading)
     and reading.ignores_children
-    and not reading.has_exited
+    and reading.phase is not :exited
 }
 
 fn Account.collect(edit self, child: Account) {

@@ -74,7 +74,7 @@ test "an elder that's seen late is still the elder" {
 
 test "a process ends when it exits, however long it waits to be collected" {
   root = process(10, recorder)
-  zombie = Reading { ..process(11, 10, 8), has_exited: true }
+  zombie = Reading { ..process(11, 10, 8), phase: :exited }
   script = script_of([[root, zombie], [root, zombie], [root, zombie], [process(10, recorder, 8)]])
   expect script.roles.map(writes) == [[0, 0, 0, 0], [8]]
 }
@@ -83,7 +83,7 @@ fn called(name: Name?, reading: Reading) -> Reading { Reading { ..reading, name 
 
 test "a process has the name that it was last seen with, even as a zombie, or none" {
   (root, child) = (process(10, recorder), process(11, 10))
-  zombie = Reading { ..child, has_exited: true }
+  zombie = Reading { ..child, phase: :exited }
   script = script_of([
     [called("sh", root), called("sh", child), called("sh", process(12, 10))],
     [called("sh", root), called("env", zombie), called(none, process(12, 10))],

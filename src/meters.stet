@@ -31,7 +31,7 @@ pub fn Meter.start() -> Meter {
 }
 
 // Lists the whole family as it is now, with parents before their children.
-pub fn Meter.members(self) -> List<Birth> { @find_family().map(sighting => sighting.reading.birth) }
+pub fn Meter.members(self) -> List<Birth> { @find_family().map(sighting => sighting.birth) }
 
 pub fn Meter.now(self) -> Tick { @ledger.now }
 
@@ -42,7 +42,7 @@ pub fn Meter.now(self) -> Tick { @ledger.now }
 pub fn Meter.sample(edit self, until: Tick, collect: fn(Int) fails error.Error) -> List<Reading> {
   var readings = @read_family()
   for edit reading in readings {
-    if reading.has_exited and reading.parent_pid == Process.pid() {
+    if reading.phase is :exited and reading.parent_pid == Process.pid() {
       traffic = procfs.traffic_gained(() => collect(reading.birth.pid))
       reading.read_bytes = traffic.read_bytes
       reading.write_bytes = traffic.write_bytes
@@ -62,25 +62,23 @@ fn Meter.read_family(edit self) -> List<Reading> {
   if sightings.any(sighting => sighting.is_traffic_hidden) { @has_missed_traffic = true }
   borrowers = @find_borrowers(sightings)
   sightings.map(sighting => {
-    is_borrower = borrowers.has(sighting.reading.birth.pid)
-    memory_bytes = if is_borrower { 0 } else { sighting.memory_share(@page_bytes) }
-    Reading { ..sighting.reading, memory_bytes }
+    is_borrower = borrowers.has(sighting.birth.pid)
+    sighting.reading(if is_borrower { 0 } else { sighting.memory_share(@page_bytes) })
   })
 }
 
 // Returns the pids of those that are running in their parents' memory.
 fn Meter.find_borrowers(edit self, sightings: [Sighting]) -> Set<Int> {
-  readings = sightings.map(sighting => sighting.reading)
-  in_doubt = Set.of(
-    readings
-      .filter(reading => not reading.has_run_program and not @owners.has(reading.birth))
-      .map(reading => reading.birth.pid)
-  )
+  var in_doubt = Set<Int>()
+  for sighting in sightings {
+    if sighting.has_run_program or @owners.has(sighting.birth) { continue }
+    in_doubt.add(sighting.birth.pid)
+  }
 
   children = sightings.flat_map(sighting => sighting.children)
   borrowers = vforks.borrowers(children.filter(child => in_doubt.has(child.pid)))
   @owners =
-    Set.of(readings.map(reading => reading.birth).filter(birth => not borrowers.has(birth.pid)))
+    Set.of(sightings.map(sighting => sighting.birth).filter(birth => not borrowers.has(birth.pid)))
   borrowers
 }
 
@@ -107,7 +105,7 @@ fn Meter.find_family(self) -> List<Sighting> {
 
     var leads = List<Lead>()
     for edit sighting in sightings {
-      if not sighting.reading.is_exiting and sighting.reading.birth.is_before(eldest, @pid_limit) {
+      if sighting.phase is :running and sighting.birth.is_before(eldest, @pid_limit) {
         @look_for_exit(edit sighting)
         leads.append(leads_from(sighting))
       }
@@ -119,24 +117,27 @@ fn Meter.find_family(self) -> List<Sighting> {
   sightings
 }
 
-// It keeps its first totals, since later ones could include a child that has been read too.
+// It keeps its first totals, since later ones could include a child that has been read too. Those
+// aren't its last, so it counts only as exiting, however far it has got.
 fn Meter.look_for_exit(self, edit sighting: Sighting) {
-  birth = sighting.reading.birth
-  if procfs.look_at(birth.pid, @page_bytes) is some(now) and now.reading.birth == birth {
-    sighting.reading.is_exiting = now.reading.is_exiting
+  if procfs.look_at(sighting.birth.pid, @page_bytes) is some(now) and now.birth == sighting.birth {
+    if now.phase is not :running { sighting.phase = :exiting }
     sighting.children = now.children
   } else {
-    sighting.reading.is_exiting = true
+    sighting.phase = :exiting
     sighting.children = []
   }
 }
 
 // Returns the eldest process whose exit these sightings are the first to show.
 fn Meter.eldest_exit(self, sightings: [Sighting]) -> Birth? {
-  readings = sightings.map(sighting => sighting.reading)
-  staying = Set.of(readings.filter(reading => not reading.is_exiting).map(reading => reading.birth))
+  var staying = Set<Birth>()
+  for sighting in sightings {
+    if sighting.phase is :running { staying.add(sighting.birth) }
+  }
+
   var eldest: Birth? = none
-  for birth in @family + readings.map(reading => reading.birth) {
+  for birth in @family + sightings.map(sighting => sighting.birth) {
     if staying.has(birth) or @ledger.has_seen_exit(birth) { continue }
     if eldest is not some(other) or birth.is_before(other, @pid_limit) { eldest = birth }
   }
@@ -152,10 +153,10 @@ fn Meter.read_trees(self, roots: [Lead], edit visited: Set<Int>) -> List<Sightin
     var sighting = procfs.look_at(lead.pid, @page_bytes) else continue
 
     // The pid has passed to another process. If that's a member too, its parent will list it.
-    if lead.birth is some(birth) and birth != sighting.reading.birth { continue }
+    if lead.birth is some(birth) and birth != sighting.birth { continue }
 
     // The parent that listed it may have exited since.
-    if lead.parent_pid is some(pid) { sighting.reading.parent_pid = pid }
+    if lead.parent_pid is some(pid) { sighting.parent_pid = pid }
 
     visited.add(lead.pid)
     for next in leads_from(sighting) { waiting.push_back(next) }

@@ -5,7 +5,7 @@ import error
 import io
 import system
 import unix
-import ./ledgers { Birth, Reading }
+import ./ledgers { Birth, Phase, Reading }
 import ./scripts { Name, max_name_bytes }
 import ./usage { Amount, kib }
 
@@ -15,29 +15,41 @@ const exiting_bit = 1 << 2      // PF_EXITING
 const only_forked_bit = 1 << 6  // PF_FORKNOEXEC
 const close_on_exec_bit = 1 << 19
 
-// What /proc/PID/stat says. Its memory is the resident size, it has no file traffic, and it's
-// exiting if its first thread is.
-pub fn brief_reading(pid: Int, page_bytes: Int) -> Reading? {
+// What /proc/PID/stat says.
+data Stat {
+  birth: Birth,
+  name: Name?,
+  parent_pid: Int,
+  has_exited: Bool,
+  is_first_thread_exiting: Bool,
+  has_run_program: Bool,   // It has called exec since its birth.
+  ignores_children: Bool,  // It ignores SIGCHLD.
+  own_cpu_us: Amount,
+  children_cpu_us: Amount,
+  resident_bytes: Amount,
+}
+
+fn read_stat(pid: Int, page_bytes: Int) -> Stat? {
   parse_stat(pid, try read_unless_hidden("/proc/{pid}/stat"), page_bytes)
     else fail error.other("/proc/{pid}/stat has an unknown format")
 }
 
-fn parse_stat(pid: Int, stat: [u8], page_bytes: Int) -> Reading? {
+fn parse_stat(pid: Int, stat: [u8], page_bytes: Int) -> Stat? {
   (_, name) = stat.cut_last(')').0.cut('(')
   fields = fields_of(stat)
   flags = try number_at(fields, 9)
-  Reading {
+  Stat {
     birth: Birth { pid, time: try number_at(fields, 22) },
     name: printable_name(try name),
     parent_pid: try number_at(fields, 4),
     // A process whose first thread has exited looks like a zombie while the others run on.
     has_exited: (fields[0].has('Z') or fields[0].has('X')) and (try number_at(fields, 20)) <= 1,
-    is_exiting: (flags & exiting_bit) != 0,
+    is_first_thread_exiting: (flags & exiting_bit) != 0,
     has_run_program: (flags & only_forked_bit) == 0,
     ignores_children: ((try number_at(fields, 33)) & sigchld_bit) != 0,
     own_cpu_us: try total_at(fields, [14, 15], us_per_clock_tick),
     children_cpu_us: try total_at(fields, [16, 17], us_per_clock_tick),
-    memory_bytes: try total_at(fields, [24], page_bytes),
+    resident_bytes: try total_at(fields, [24], page_bytes),
   }
 }
 
@@ -103,48 +115,89 @@ pub fn Thread.is_in_vfork(self) -> Bool {
 
 pub data Child { pid: Int, parent: Thread }
 
+// One look at a process. It has all of a reading but the memory, which is read later.
 pub data Sighting {
-  reading: Reading,
+  birth: Birth,
+  name: Name?,
+  parent_pid: Int,
+  phase: Phase,
+  has_run_program: Bool,
+  ignores_children: Bool,
+  own_cpu_us: Amount,
+  children_cpu_us: Amount,
+  traffic: Traffic?,
+  is_traffic_hidden: Bool,  // Linux refused to show it, though the process was still alive.
   threads: List<Thread>,
   children: List<Child>,
-  is_traffic_hidden: Bool,
 }
 
-// Returns none if the process is gone. Its memory is only the resident size (see `memory_share`).
+// Returns none if the process is gone.
 pub fn look_at(pid: Int, page_bytes: Int) -> Sighting? {
-  var reading = try brief_reading(pid, page_bytes)
-  if reading.parent_pid == 0 { return none }  // It was collected during that read.
+  stat = try read_stat(pid, page_bytes)
+  if stat.parent_pid == 0 { return none }  // It was collected during that read.
 
   thread_names = unless_hidden(() => io.list_names("/proc/{pid}/task")) else []
   threads = thread_names.filter_map(name => name.to_int()).map(id => Thread { pid, id })
-  reading.own_cpu_us = max(reading.own_cpu_us, precise_cpu_us(threads))
-
-  // The first thread is asked again last, since another takes its place by calling exec.
-  reading.is_exiting = reading.has_exited
-    or reading.is_exiting and (threads + [Thread.first_of(pid)]).all(thread => thread.is_exiting())
-
-  var is_traffic_hidden = false
-  if read_unless_hidden("/proc/{pid}/io") is some(text) {
-    traffic = parse_traffic(text)
-    reading.read_bytes = traffic.read_bytes
-    reading.write_bytes = traffic.write_bytes
-  } else {
-    reading.is_traffic_known = false
-    is_traffic_hidden = brief_reading(pid, page_bytes) is some(now) and now.memory_bytes > 0
-  }
-
+  own_cpu_us = max(stat.own_cpu_us, precise_cpu_us(threads))
+  phase = phase_of(stat, threads)
+  traffic = read_traffic(pid)
+  is_traffic_hidden = traffic is none and resident_bytes(pid, page_bytes) > 0
   children =
     threads.flat_map(parent => parent.children().map(child => Child { pid: child, parent }))
-  Sighting { reading, threads, children, is_traffic_hidden }
+  Sighting {
+    birth: stat.birth,
+    name: stat.name,
+    parent_pid: stat.parent_pid,
+    phase,
+    has_run_program: stat.has_run_program,
+    ignores_children: stat.ignores_children,
+    own_cpu_us,
+    children_cpu_us: stat.children_cpu_us,
+    traffic,
+    is_traffic_hidden,
+    threads,
+    children,
+  }
+}
+
+fn phase_of(stat: Stat, threads: [Thread]) -> Phase {
+  if stat.has_exited { return :exited }
+  if not stat.is_first_thread_exiting { return :running }
+
+  // The first thread is asked again last, since another takes its place by calling exec.
+  asked = threads + [Thread.first_of(stat.birth.pid)]
+  if asked.all(thread => thread.is_exiting()) { :exiting } else { :running }
 }
 
 // Returns the process's share of memory now, or its resident size if Linux hides that.
 pub fn Sighting.memory_share(self, page_bytes: Int) -> Amount {
-  pid = @reading.birth.pid
-  proportional_memory(@threads) else brief_reading(pid, page_bytes)?.memory_bytes else 0
+  proportional_memory(@threads) else resident_bytes(@birth.pid, page_bytes)
+}
+
+// A process that has exited or gone has none.
+fn resident_bytes(pid: Int, page_bytes: Int) -> Amount {
+  read_stat(pid, page_bytes)?.resident_bytes else 0
+}
+
+pub fn Sighting.reading(self, memory_bytes: Amount) -> Reading {
+  Reading {
+    birth: @birth,
+    name: @name,
+    parent_pid: @parent_pid,
+    phase: @phase,
+    ignores_children: @ignores_children,
+    own_cpu_us: @own_cpu_us,
+    children_cpu_us: @children_cpu_us,
+    read_bytes: @traffic?.read_bytes else 0,
+    write_bytes: @traffic?.write_bytes else 0,
+    is_traffic_known: @traffic is not none,
+    memory_bytes,
+  }
 }
 
 pub data Traffic { read_bytes: Amount, write_bytes: Amount }
+
+fn read_traffic(pid: Int) -> Traffic? { parse_traffic(try read_unless_hidden("/proc/{pid}/io")) }
 
 fn parse_traffic(text: [u8]) -> Traffic {
   Traffic {

@@ -7,24 +7,29 @@ fn stat_line(name: [u8], state: Str, threads: Int, ignored_signals: Int = 0) -> 
   ])
 }
 
-test "a process's name makes no difference to the rest of its reading" (name: List<u8>) {
-  expected = Reading {
+test "a process's name makes no difference to the rest of its stat" (name: List<u8>) {
+  expected = Stat {
     birth: Birth { pid: 42, time: 4260 },
+    name: none,
     parent_pid: 7,
+    has_exited: false,
+    is_first_thread_exiting: false,
+    has_run_program: true,
+    ignores_children: false,
     own_cpu_us: 30_000,
     children_cpu_us: 700_000,
-    memory_bytes: 389 * 4096,
+    resident_bytes: 389 * 4096,
   }
 
   for raw in [name, concat([name, ") Z 1 (\n"])] {
     expect parse_stat(42, stat_line(raw, "R", 1), 4096)
-      == Reading { ..expected, name: printable_name(raw) }
+      == Stat { ..expected, name: printable_name(raw) }
   }
 }
 
 fn name_read(raw: [u8]) -> Name? {
-  reading = parse_stat(42, stat_line(raw, "R", 1), 4096) else panic("the line is whole")
-  reading.name
+  stat = parse_stat(42, stat_line(raw, "R", 1), 4096) else panic("the line is whole")
+  stat.name
 }
 
 expect name_read("gzip") == "gzip"
@@ -46,8 +51,8 @@ test "a process has exited only when all of its threads have" {
 
 test "only ignoring SIGCHLD is ignoring children" {
   signal = each(1..32)
-  reading = parse_stat(42, stat_line("a", "S", 1, 1 << (signal - 1)), 4096)
-  expect reading?.ignores_children == (signal == 17)
+  stat = parse_stat(42, stat_line("a", "S", 1, 1 << (signal - 1)), 4096)
+  expect stat?.ignores_children == (signal == 17)
 }
 
 expect parse_stat(42, "42 (a) R 7", 4096) is none
