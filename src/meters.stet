@@ -5,6 +5,7 @@ import unix
 import ./ledgers { Birth, Ledger, Reading, Seen }
 import ./procfs { Sighting }
 import ./scripts { Script, Tick, TickMs }
+import ./searches { Search }
 import ./vforks
 
 pub type Meter {
@@ -82,51 +83,26 @@ fn Meter.find_borrowers(edit self, sightings: [Sighting]) -> Set<Int> {
   borrowers
 }
 
-// A pid to read, which is either from the last sample or has just been listed as a child.
-data Lead { pid: Int, birth: Birth? = none, parent_pid: Int? = none }
-
-fn leads_from(sighting: Sighting) -> List<Lead> {
-  sighting.children.map(child => Lead { pid: child.pid, parent_pid: child.parent.pid })
-}
-
-fn own_leads() -> List<Lead> { procfs.own_children().map(pid => Lead { pid }) }
-
-// An orphan is given to the eldest process whose exit shows in the same sample. So the sample has
-// to have all of that one's orphans, and no orphan whose parent is older still and seems to be
-// alive.
+// An orphan is given to the eldest process whose exit shows in the same sample (see orphans.stet).
+// But processes go on exiting while /proc is read. So the sample has to be made to have all of that
+// one's orphans, and no orphan whose parent is older still and seems to be alive.
 fn Meter.find_family(self) -> List<Sighting> {
-  var visited = Set<Int>(), settled: Birth? = none
-  known = @family.map(birth => Lead { pid: birth.pid, birth })
-  var sightings = @read_trees(known + own_leads(), edit visited)
-  while @eldest_exit(sightings) is some(eldest) and eldest != settled {
-    settled = eldest
-    orphans = @read_trees(own_leads(), edit visited)
+  var search = Search.new(@page_bytes, @pid_limit)
+  var sightings = search.everyone(@family)
+
+  // Each pass can show an even older exit, whose orphans then have to be looked for in turn.
+  var searched_for: Birth? = none
+  while @eldest_exit(sightings) is some(eldest) and eldest != searched_for {
+    searched_for = eldest
+    orphans = search.orphans()
     if orphans.is_empty() { break }
 
-    var leads = List<Lead>()
-    for edit sighting in sightings {
-      if sighting.phase is :running and sighting.birth.is_before(eldest, @pid_limit) {
-        @look_for_exit(edit sighting)
-        leads.append(leads_from(sighting))
-      }
-    }
-
-    sightings.append(orphans + @read_trees(leads, edit visited))
+    // They may be an elder's, if that has exited since it was read.
+    newborns = search.recheck_elders(edit sightings, eldest)
+    sightings.append(orphans + newborns)
   }
 
   sightings
-}
-
-// It keeps its first totals, since later ones could include a child that has been read too. Those
-// aren't its last, so it counts only as exiting, however far it has got.
-fn Meter.look_for_exit(self, edit sighting: Sighting) {
-  if procfs.look_at(sighting.birth.pid, @page_bytes) is some(now) and now.birth == sighting.birth {
-    if now.phase is not :running { sighting.phase = :exiting }
-    sighting.children = now.children
-  } else {
-    sighting.phase = :exiting
-    sighting.children = []
-  }
 }
 
 // Returns the eldest process whose exit these sightings are the first to show.
@@ -143,27 +119,6 @@ fn Meter.eldest_exit(self, sightings: [Sighting]) -> Birth? {
   }
 
   eldest
-}
-
-fn Meter.read_trees(self, roots: [Lead], edit visited: Set<Int>) -> List<Sighting> {
-  var waiting = Deque<Lead>(), sightings = List<Sighting>()
-  for lead in roots { waiting.push_back(lead) }
-  while waiting.pop_front() is some(lead) {
-    if visited.has(lead.pid) { continue }
-    var sighting = procfs.look_at(lead.pid, @page_bytes) else continue
-
-    // The pid has passed to another process. If that's a member too, its parent will list it.
-    if lead.birth is some(birth) and birth != sighting.birth { continue }
-
-    // The parent that listed it may have exited since.
-    if lead.parent_pid is some(pid) { sighting.parent_pid = pid }
-
-    visited.add(lead.pid)
-    for next in leads_from(sighting) { waiting.push_back(next) }
-    sightings.push(sighting)
-  }
-
-  sightings
 }
 
 pub fn Meter.script(self, tick_ms: TickMs) -> Script {
