@@ -173,7 +173,7 @@ fn perform(script: Script, caps: Caps, edit cast: Cast) -> Performance {
   prove script.roles[script.roles.size - 1].start < script.tick_count()
   prove Cast.add.calls.size == script.roles.size
   dismiss_ended(script, script.tick_count(), edit cast)
-  measured = meter.script(script.tick_ms)
+  measured = meter.history(script.tick_ms).script
   if not measured.has_family_of(script) {
     fail error.other("the family that /proc showed isn't the script's")
   }

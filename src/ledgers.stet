@@ -206,17 +206,15 @@ fn Ledger.order_of_birth(self, pid_limit: Int) -> List<Size> {
   order
 }
 
-// The starts of the samples that first showed a process, and that first showed its exit.
+// The starts of the samples that first showed a process, and that first showed its exit. The first
+// may be after its role's start.
 pub data Seen { birth_tick: Tick, exit_tick: Tick? }
 
-// Lists them in the order of the script's roles.
-pub fn Ledger.seen_ticks(self, pid_limit: Int) -> List<Seen> {
-  @order_of_birth(pid_limit)
-    .map(index => Seen { birth_tick: @lives[index].start, exit_tick: @lives[index].exit_tick })
-}
+// All that the samples showed. `seen` has an item for each of the script's roles.
+pub data History { script: Script, seen: List<Seen> } where seen.size == script.roles.size
 
 // Returns none if no process was ever seen.
-pub fn Ledger.script(self, tick_ms: TickMs, pid_limit: Int) -> Script? {
+pub fn Ledger.history(self, tick_ms: TickMs, pid_limit: Int) -> History? {
   if @lives.is_empty() { return none }
   order = @order_of_birth(pid_limit)
   var ranks = List<Size>.filled(order.size, 0)
@@ -239,5 +237,7 @@ pub fn Ledger.script(self, tick_ms: TickMs, pid_limit: Int) -> Script? {
   }
 
   roles.reverse()
-  Script { tick_ms, roles }
+  seen =
+    order.map(index => Seen { birth_tick: @lives[index].start, exit_tick: @lives[index].exit_tick })
+  History { script: Script { tick_ms, roles }, seen }
 }

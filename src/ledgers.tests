@@ -9,7 +9,7 @@ fn process(pid: Int, parent_pid: Int, written: Amount = 0, time: Int = 0) -> Rea
 fn script_of(samples: [List<Reading>]) -> Script {
   var ledger = Ledger.new()
   for sample in samples { ledger.add_sample(sample, ledger.now + 1) }
-  ledger.script(100, 32768) else panic("there's a process")
+  ledger.history(100, 32768)?.script else panic("there's a process")
 }
 
 fn writes(role: Role) -> List<Int> {
@@ -95,23 +95,23 @@ test "a process has the name that it was last seen with, even as a zombie, or no
 
 test "a late sample is spread over the ticks that it covers" {
   var ledger = Ledger.new()
-  expect ledger.script(100, 32768) is none
+  expect ledger.history(100, 32768) is none
   ledger.add_sample([Reading { ..process(10, recorder, 90), memory_bytes: 50 }], 3)
-  script = ledger.script(100, 32768) else panic("there's a process")
+  script = ledger.history(100, 32768)?.script else panic("there's a process")
   expect script.roles[0].usage_at(each(0..3)) == Usage { memory_bytes: 50, write_bytes: 30 }
 }
 
-fn ledger_of(truth: Kernel) -> Ledger {
+fn history_of(truth: Kernel) -> History {
   var ledger = Ledger.new()
   for sample in truth.samples { ledger.add_sample(sample.readings, sample.until) }
-  ledger
+  ledger.history(100, pid_limit) else panic("there's a process")
 }
 
 // Records a modeled family, and compares the script with what really happened.
 fn check_recording(events: [Event]) {
   truth = Kernel.after(events, [])
-  ledger = ledger_of(truth)
-  script = ledger.script(100, pid_limit) else panic("there's a process")
+  history = history_of(truth)
+  script = history.script
 
   everyone = List.filled_by(truth.processes.size, at => Int(at))
   seen = everyone.filter(at => truth.processes[at].first_sighting is not none)
@@ -127,7 +127,7 @@ fn check_recording(events: [Event]) {
   }
 
   // An orphan gets its own parent back, unless an even older process exited in the same tick.
-  recording = orphans.with_parents(script, ledger.seen_ticks(pid_limit))
+  recording = orphans.with_parents(history)
   for rank, role in recording.roles {
     real = truth.processes[seen[rank]]
     expect role.name == script.roles[rank].name
@@ -180,10 +180,6 @@ test "each process of a long, busy family keeps its parent, its order and its ow
   check_recording(busy_events(seed))
 }
 
-fn recording_of(truth: Kernel) -> Script {
-  ledger_of(truth).script(100, pid_limit) else panic("there's a process")
-}
-
 // A third of the processes have the quirk. It takes many families to meet the cases where it
 // matters.
 fn families_with(quirk: Quirk, seed: u64) -> List<Kernel> {
@@ -196,7 +192,7 @@ fn families_with(quirk: Quirk, seed: u64) -> List<Kernel> {
 
 test "work is counted once, whoever adopts the orphans" (seed: u64) {
   for truth in families_with(:adopts_orphans, seed) {
-    check_counted_once(truth, recording_of(truth))
+    check_counted_once(truth, history_of(truth).script)
   }
 }
 
@@ -204,7 +200,7 @@ test "work is counted once in the end, whoever hides its traffic" (seed: u64) {
   var families = families_with(:hides_traffic, seed)
   for edit truth in families {
     truth.run_out()
-    check_counted_once(truth, recording_of(truth))
+    check_counted_once(truth, history_of(truth).script)
   }
 }
 
@@ -213,7 +209,7 @@ test "a command that ignores SIGCHLD keeps its own work while it lives" (seed: u
   truth = Kernel.after(busy_events(seed), [:ignores_children])
   real = truth.processes[0]
   alive = real.exit_tick else truth.now
-  expect ticks_of(recording_of(truth).roles[0])[..alive] == real.ticks[..alive]
+  expect ticks_of(history_of(truth).script.roles[0])[..alive] == real.ticks[..alive]
 }
 
 // Who is alive beside a long run's brief orphans.
@@ -235,7 +231,7 @@ test "the work of finishing a long run grows only as the run does" {
     ledger.add_sample(if tick % 3 == 2 { elder + [job] } else { elder }, tick + 1)
   }
 
-  script = ledger.script(10, 32768) else panic("there's a process")
-  recording = orphans.with_parents(script, ledger.seen_ticks(32768))
+  history = ledger.history(10, 32768) else panic("there's a process")
+  recording = orphans.with_parents(history)
   expect recording.roles.count(role => role.parent is none) == 1
 }

@@ -2,9 +2,9 @@
 import error
 import exec
 import unix
-import ./ledgers { Birth, Ledger, Reading, Seen }
+import ./ledgers { Birth, History, Ledger, Reading }
 import ./procfs { Sighting }
-import ./scripts { Script, Tick, TickMs }
+import ./scripts { Tick, TickMs }
 import ./searches { Search }
 import ./vforks
 
@@ -121,8 +121,6 @@ fn Meter.eldest_exit(self, sightings: [Sighting]) -> Birth? {
   eldest
 }
 
-pub fn Meter.script(self, tick_ms: TickMs) -> Script {
-  @ledger.script(tick_ms, @pid_limit) else fail error.other("no process could be seen in /proc")
+pub fn Meter.history(self, tick_ms: TickMs) -> History {
+  @ledger.history(tick_ms, @pid_limit) else fail error.other("no process could be seen in /proc")
 }
-
-pub fn Meter.seen_ticks(self) -> List<Seen> { @ledger.seen_ticks(@pid_limit) }

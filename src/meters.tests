@@ -5,6 +5,7 @@ import system { FakeDisk }
 import unix { FakeMachine, FakeProcess }
 import ./live_proc { LiveProc, Member, memory_of, own_pid }
 import ./orphans
+import ./scripts { Script }
 
 with Fs, Disk, FileInfo, FileControl = FakeDisk.new(),
   Exec = FakeExec.new(),
@@ -34,7 +35,7 @@ fn meter_of_pair() -> Meter {
   meter
 }
 
-fn parents(meter: Meter) -> List<Size?> { meter.script(100).roles.map(role => role.parent) }
+fn parents(meter: Meter) -> List<Size?> { meter.history(100).script.roles.map(role => role.parent) }
 
 test "another program's process isn't recorded for getting a member's old pid" {
   var meter = meter_of_pair()
@@ -89,7 +90,7 @@ test "a child's traffic is counted once, however long its parent's is hidden" {
 
   set_written(10, 107)
   _ = meter.sample(6, _ => {})
-  expect meter.script(100).roles.map(role => role.peak(:writes)) == [7, 100]
+  expect meter.history(100).script.roles.map(role => role.peak(:writes)) == [7, 100]
 }
 
 test "a process has all of its own memory and none of another's, whatever its relatives do" (
@@ -149,13 +150,11 @@ fn check_families(seed: u64) {
   }
 }
 
-fn recording_of(meter: Meter) -> Script {
-  orphans.with_parents(meter.script(100), meter.seen_ticks())
-}
+fn recording_of(meter: Meter) -> Script { orphans.with_parents(meter.history(100)) }
 
 // Each tick is the times that it lies between.
 fn check_parents(meter: Meter, truth: Map<Int, Member>, ticks: [(Int, Int)]) {
-  (roles, seen) = (recording_of(meter).roles, meter.seen_ticks())
+  (roles, seen) = (recording_of(meter).roles, meter.history(100).seen)
   pids = roles.map(role => (role.name else none)?.to_int() else panic("it's named by its pid"))
   real = pids.map(pid => truth.get(pid) else panic("it was born"))
   for at, role in roles {

@@ -2,21 +2,19 @@
 //
 // Linux forgets who started a process as soon as that parent exits. But the parent was older than
 // the orphan, and has exited since the sample before. All of a recording descends from one command.
-import ./ledgers { Seen }
+import ./ledgers { History }
 import ./scripts { Part, Role, Script, Stage, Tick }
 import ./usage { Usage }
 
-// `ticks` says when each process was seen, which may be after its role's start.
-pub fn with_parents(recording: Script, ticks: [Seen]) -> Script {
-  require ticks.size == recording.roles.size
-
+pub fn with_parents(history: History) -> Script {
   // Only the command itself is left with no parent.
   claim every at in 1..result.roles.size { result.roles[at].parent is not none }
 
   // Nothing that was seen is changed, and no work is added.
-  claim result.tick_ms == recording.tick_ms and result.roles.size == recording.roles.size
-  claim every at, seen in recording.roles { keeps(result.roles[at], seen) }
+  claim result.tick_ms == history.script.tick_ms and result.roles.size == history.script.roles.size
+  claim every at, seen in history.script.roles { keeps(result.roles[at], seen) }
 
+  recording = history.script
   var roles = recording.roles, eldest_to_exit = Map<Tick, Size>()
   var eldest_alive: Size = 0, latest: Size = 0
   for at, role in recording.roles {
@@ -28,13 +26,13 @@ pub fn with_parents(recording: Script, ticks: [Seen]) -> Script {
     if at > 0 and role.parent is none {
       // With no exit in sight, the parent was too brief to be sampled, and this is a guess.
       guess = if eldest_alive < at { eldest_alive } else { latest }
-      parent = eldest_to_exit.get(ticks[at].birth_tick) else guess
+      parent = eldest_to_exit.get(history.seen[at].birth_tick) else guess
       if roles[parent].end <= role.start { roles[parent] = kept_alive(roles[parent], role.start) }
       roles[at].parent = parent
     }
 
     if role.end > recording.roles[latest].end { latest = at }
-    if ticks[at].exit_tick is some(tick) and not eldest_to_exit.has(tick) {
+    if history.seen[at].exit_tick is some(tick) and not eldest_to_exit.has(tick) {
       eldest_to_exit[tick] = at
     }
   }

@@ -1,3 +1,4 @@
+import ./ledgers { Seen }
 import ./samples { staged, steady }
 
 const busy = Usage { cpu_us: 5 }
@@ -5,8 +6,8 @@ const busy = Usage { cpu_us: 5 }
 // Each process is its parent, its start, its end and its exit tick.
 fn mended(family: [(Size?, Tick, Tick, Tick?)]) -> List<(Size?, Int)> {
   roles = family.map(((parent, start, end, _)) => steady(parent, start, end, busy))
-  ticks = family.map(((_, birth_tick, _, exit_tick)) => Seen { birth_tick, exit_tick })
-  recording = with_parents(Script { tick_ms: 100, roles }, ticks)
+  seen = family.map(((_, birth_tick, _, exit_tick)) => Seen { birth_tick, exit_tick })
+  recording = with_parents(History { script: Script { tick_ms: 100, roles }, seen })
   recording.roles.map(role => (role.parent, Int(role.end)))
 }
 
@@ -35,5 +36,6 @@ test "an hour of background jobs is given its parent at once" {
   roles = [staged(none, ticks, changing)]
     + List.filled_by(jobs, job => steady(none, 4 * job, 4 * job + 2, busy))
   seen = roles.map(role => Seen { birth_tick: role.start, exit_tick: role.end })
-  expect with_parents(Script { tick_ms: 10, roles }, seen).roles[1..].all(role => role.parent == 0)
+  recording = with_parents(History { script: Script { tick_ms: 10, roles }, seen })
+  expect recording.roles[1..].all(role => role.parent == 0)
 }

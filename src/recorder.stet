@@ -36,7 +36,7 @@ pub fn record(program: Setting, arguments: [Text], tick_ms: TickMs, limit: Durat
   claim never uses Signals.catch
 
   // Once there's a sample, no failure keeps it from being made into a script.
-  claim after Meter.sample(_, _, _) returned _ { Meter.script called }
+  claim after Meter.sample(_, _, _) returned _ { Meter.history called }
 
   var meter = Meter.start(), failures = List<Text>()
   stops = Stops.catch_for_good()
@@ -50,17 +50,17 @@ pub fn record(program: Setting, arguments: [Text], tick_ms: TickMs, limit: Durat
     failures.push("can't stop the recorded program's processes: {e}")
   }
 
-  seen = meter.script(tick_ms) catch e {
+  history = meter.history(tick_ms) catch e {
     failures.push("{e}")
     fail error.other("{system.unquoted_line(failures.join("; "))}")
   }
 
   Recording {
-    script: orphans.with_parents(seen, meter.seen_ticks()),
+    script: orphans.with_parents(history),
     ending,
     failures,
     has_missed_traffic: meter.has_missed_traffic,
-    inferred_parents: seen.roles[1..].count(role => role.parent is none),
+    inferred_parents: history.script.roles[1..].count(role => role.parent is none),
   }
 }
 
