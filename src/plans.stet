@@ -1,8 +1,8 @@
 // Chooses which rhythms become repeats, and where each starts and ends. Here, ticks count from the
 // process's birth.
 //
-// A plan costs the squared error that it leaves, plus a price for each stage. The cheapest plan is
-// found for ever higher prices, until one has few enough stages.
+// A plan costs the squared error that it leaves, plus a price for each stage. Three searches each
+// find the cheapest plans at their own prices, and the caller judges those by their real error.
 import ./rhythms { Rhythm }
 import ./scripts { Coverage, Tick }
 import ./spans {
@@ -39,23 +39,14 @@ pub fn propose(
 ) -> List<Plan> {
   if exact.is_empty() and rough.is_empty() { return [] }
 
-  plain = plain_spans(ticks, kept_peak)
-  var plans = by_rising_price(ticks, plain, usable(exact + rough, ticks, kept_peak), max_stages)
-
-  // Those pass over a small event, since the round after it has to be said again. So if there's
-  // room to lose nothing but noise, that's tried too.
-  closest = cheapest(ticks, plain, usable(exact, ticks, kept_peak), noise_cost / 1000.0)
-
-  // A round without its noise may lack the stages that will set the peak apart, so those plans can
-  // turn out too long. With whole rounds none loses more than noise, and the shortest is what fits.
-  whole = exact.map(rhythm => rhythm.with_every_change(ticks))
-  shortest = cheapest(ticks, plain, usable(whole, ticks, kept_peak), F64(ticks.size))
-  for (plan, stages) in [closest, shortest] {
-    if stages <= max_stages and plan.is_worth_trying(max_stages) { _ = plans.push_unique(plan) }
-  }
-
+  problem = Problem { ticks, plain: plain_spans(ticks, kept_peak), kept_peak, max_stages }
+  var plans = problem.by_rising_price(exact + rough)
+  for plan in problem.closest(exact) + problem.shortest(exact) { _ = plans.push_unique(plan) }
   plans
 }
+
+// What the searches share. `plain` is all of the ticks as plain stages.
+data Problem { ticks: [Levels], plain: List<Span>, kept_peak: Tick?, max_stages: StageLimit }
 
 // Returns the whole life as plain stages, with the peak set apart as a draft would.
 fn plain_spans(ticks: [Levels], kept_peak: Tick?) -> List<Span> {
@@ -71,12 +62,12 @@ fn plain_spans(ticks: [Levels], kept_peak: Tick?) -> List<Span> {
 }
 
 // Returns the stretches that a repeat may lie in, in order of start.
-fn usable(rhythms: [Rhythm], ticks: [Levels], kept_peak: Tick?) -> List<Rhythm> {
+fn Problem.usable(self, rhythms: [Rhythm]) -> List<Rhythm> {
   var found = List<Rhythm>()
   for rhythm in rhythms {
     if not rhythm.has_changes() { continue }
-    match kept_peak {
-      some(peak_tick) => found.append(rhythm.sparing_peak(ticks, peak_tick))
+    match @kept_peak {
+      some(peak_tick) => found.append(rhythm.sparing_peak(@ticks, peak_tick))
       none => found.push(rhythm)
     }
   }
@@ -88,19 +79,16 @@ fn usable(rhythms: [Rhythm], ticks: [Levels], kept_peak: Tick?) -> List<Rhythm> 
 // A plan that's a little too large may still be the best once it's been merged down.
 const plans_to_try = 3
 
-// Returns the last few plans, the smallest first. A stage always has to gain more than noise, so
-// that spare ones aren't spent on following that.
-fn by_rising_price(
-  ticks: [Levels],
-  take plain: List<Span>,
-  take rhythms: List<Rhythm>,
-  max_stages: StageLimit,
-) -> List<Plan> {
+// Raises the price until a plan has few enough stages, and returns the last few, the smallest
+// first. A stage always has to gain more than noise, so that spare ones aren't spent on following
+// that.
+fn Problem.by_rising_price(self, found: [Rhythm]) -> List<Plan> {
+  var plain = @plain, rhythms = @usable(found)
   var plans = List<Plan>(), stage_price = noise_cost
   while not rhythms.is_empty() {
-    (plan, stages) = cheapest(ticks, plain, rhythms, stage_price)
-    if plan.is_worth_trying(max_stages) { _ = plans.push_unique(plan) }
-    if stages <= max_stages { break }
+    (plan, stages) = cheapest(@ticks, plain, rhythms, stage_price)
+    if plan.is_worth_trying(@max_stages) { _ = plans.push_unique(plan) }
+    if stages <= @max_stages { break }
 
     stage_price *= 2.0
     plain = coarsen(plain, stage_price)
@@ -109,6 +97,26 @@ fn by_rising_price(
   }
 
   plans.last_items(plans_to_try).reversed()
+}
+
+// Returns the plan that loses nothing but noise, if there's room for it. At any real price a small
+// event is passed over, since the round after it has to be said again.
+fn Problem.closest(self, exact: [Rhythm]) -> List<Plan> {
+  token_price = noise_cost / 1000.0  // It only decides between plans that are about as close.
+  @cheapest_if_it_fits(exact, token_price)
+}
+
+// Returns the plan with the fewest stages, if there's room for it. A round without its noise may
+// lack the stages that will set the peak apart, so the other searches' plans can turn out too long.
+// Here the rounds keep every change, so no plan loses more than noise.
+fn Problem.shortest(self, exact: [Rhythm]) -> List<Plan> {
+  prohibitive_price = F64(@ticks.size)  // It's more than noise in every tick could cost.
+  @cheapest_if_it_fits(exact.map(rhythm => rhythm.with_every_change(@ticks)), prohibitive_price)
+}
+
+fn Problem.cheapest_if_it_fits(self, rhythms: [Rhythm], stage_price: F64) -> List<Plan> {
+  (plan, stages) = cheapest(@ticks, @plain, @usable(rhythms), stage_price)
+  if stages <= @max_stages and plan.is_worth_trying(@max_stages) { [plan] } else { [] }
 }
 
 // A way to cover the ticks so far. It knows only its last section, which begins in `start`.
