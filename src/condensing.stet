@@ -1,9 +1,12 @@
 // Reduces one process to a few stages, within the sections that it's given.
+//
+// Sections, spans and `kept_peak` count from the process's birth, as they do in a plan. Roles and
+// `peak_tick` count from the script's start. Only `outline_of` and `ticks_at` add the birth.
 import ./peaks
 import ./plans { Plan, Section }
 import ./scripts { Coverage, Part, Repeat, Role, Stage, Tick, TickMs, has_same_stages }
 import ./spans { Levels, Span, StageLimit, fewest_left, fold, merge_alike, spans_of }
-import ./usage { Usage }
+import ./usage { Amount, Usage }
 
 // What a process's draft has to keep to, with repeats or without.
 pub spec fn is_draft_of(draft: Role, role: Role, max_stages: StageLimit, peak_tick: Tick) -> Bool {
@@ -22,7 +25,7 @@ pub fn without_repeats(
 ) -> Role {
   claim is_draft_of(result, role, max_stages, peak_tick)
 
-  life = Section { start: role.start, end: role.end }
+  life = Section { start: 0, end: role.end - role.start }
   condense(role, [life], spans_of(role, tick_ms), max_stages, peak_tick)
     else panic("three stages can set any peak apart")
 }
@@ -37,16 +40,14 @@ pub fn by_plan(
 ) -> Role? {
   claim if result is some(draft) { is_draft_of(draft, role, max_stages, peak_tick) }
 
-  var sections = List<Section>(), folded = List<Span>()
+  var folded = List<Span>()
   for section in plan.sections {
-    start = role.start + section.start
-    sections.push(Section { ..section, start, end: role.start + section.end })
-    var round = fold(ticks[section.start..section.end], section.round_ticks(), start)
+    var round = fold(ticks[section.start..section.end], section.round_ticks(), section.start)
     round[0].is_fenced = true
     folded.append(round)
   }
 
-  condense(role, sections, folded, max_stages, peak_tick)
+  condense(role, plan.sections, folded, max_stages, peak_tick)
 }
 
 // The spans of a repeat are those of its first round.
@@ -60,15 +61,13 @@ fn condense(
   claim if result is some(draft) { is_draft_of(draft, role, max_stages, peak_tick) }
 
   var outline = outline_of(role, sections, merge_alike(spans, max_stages))
-
-  // Raising a stage to the peak would raise the process's mean. It takes three stages to be sure of
-  // avoiding that: one for the peak, and one on each side of it.
-  if max_stages >= 3
+  held = role.memory_at(peak_tick)
+  if peaks.to_set_apart(role, max_stages, peak_tick) is some(kept_peak)
       and outline.coverage_at(peak_tick) is some(ticks)
-      and flattens(role, ticks, peak_tick) {
+      and flattens(role, ticks, held) {
     section =
-      sections.first_where(section => peak_tick < section.end) else panic("the process is alive")
-    fences = try plateau(role, section, peak_tick)
+      sections.first_where(section => kept_peak < section.end) else panic("the process is alive")
+    fences = try plateau(role, section, kept_peak, held)
     for edit span in spans { span.is_fenced = span.is_fenced or fences.has(span.start) }
     if fewest_left(spans) > max_stages { return none }
     outline = outline_of(role, sections, merge_alike(spans, max_stages))
@@ -99,12 +98,12 @@ fn outline_of(role: Role, sections: [Section], spans: [Span]) -> Role {
     own = spans[used..][..spans[used..].partition_point(span => span.start < section.end)]
     if section.period is some(period) and own.size >= 2 {
       stages = own.map(span => Stage { start: span.start - section.start, per_tick: Usage {} })
-      parts.push(:repeat(Repeat { start: section.start, period, stages }))
+      parts.push(:repeat(Repeat { start: role.start + section.start, period, stages }))
     } else {
       for at, span in own {
         invariant parts.sum(part => part.stage_count()) == used + at
 
-        parts.push(:stage(Stage { start: span.start, per_tick: Usage {} }))
+        parts.push(:stage(Stage { start: role.start + span.start, per_tick: Usage {} }))
       }
     }
 
@@ -114,22 +113,28 @@ fn outline_of(role: Role, sections: [Section], spans: [Span]) -> Role {
   Role { name: none, parent: role.parent, start: role.start, end: role.end, parts }
 }
 
-// Whether the mean memory of the ticks is less than the process held in the peak tick.
-fn flattens(role: Role, ticks: Coverage, peak_tick: Tick) -> Bool {
-  role.mean(ticks).memory_bytes < role.memory_at(peak_tick)
+// Whether the mean memory of the ticks is less than what the process `held` in the peak tick.
+fn flattens(role: Role, ticks: Coverage, held: Amount) -> Bool {
+  role.mean(ticks).memory_bytes < held
 }
 
-// Returns the start and the end, in the section's first round, of the places around the peak tick's
-// that don't flatten it. Returns none if even its own does, by its ticks in the other rounds.
-fn plateau(role: Role, section: Section, peak_tick: Tick) -> [Tick; 2]? {
-  place = (peak_tick - section.start) % section.round_ticks()
-  if flattens(role, section.ticks_at(place), peak_tick) { return none }
+// Returns the start and the end, in the section's first round, of the places around the peak's that
+// don't flatten it. Returns none if even its own does, by its ticks in the other rounds.
+fn plateau(role: Role, section: Section, kept_peak: Tick, held: Amount) -> [Tick; 2]? {
+  place = (kept_peak - section.start) % section.round_ticks()
+  if flattens(role, ticks_at(role, section, place), held) { return none }
 
   var from = place, to = place + 1
-  while from > 0 and not flattens(role, section.ticks_at(from - 1), peak_tick) { from -= 1 }
-  while to < section.round_ticks() and not flattens(role, section.ticks_at(to), peak_tick) {
+  while from > 0 and not flattens(role, ticks_at(role, section, from - 1), held) { from -= 1 }
+  while to < section.round_ticks() and not flattens(role, ticks_at(role, section, to), held) {
     to += 1
   }
 
   [section.start + from, section.start + to]
+}
+
+// Returns the role's ticks that are at this place in each of the section's rounds.
+fn ticks_at(role: Role, section: Section, place: Tick) -> Coverage {
+  (start, end) = (role.start + section.start, role.start + section.end)
+  Coverage { start, end, period: section.round_ticks(), from: place, to: place + 1 }
 }

@@ -90,12 +90,7 @@ fn improved(
   if least_error == 0 { return plain }
 
   ticks = spread(spans_of(role, tick_ms))
-  kept_peak: Tick? = if max_stages >= 3 and role.is_alive(peak_tick) {
-    peak_tick - role.start
-  } else {
-    none
-  }
-
+  kept_peak = peaks.to_set_apart(role, max_stages, peak_tick)
   (exact, rough) = (exact_rhythms.find(ticks), rough_rhythms.find(ticks))
   for plan in plans.propose(ticks, exact, rough, max_stages, kept_peak) {
     candidate = condensing.by_plan(role, ticks, plan, max_stages, peak_tick) else continue

@@ -1,6 +1,7 @@
 // The supplier sizes memory by a script, so drafting and tuning both keep its recording's peak.
 import ./footprint { Caps, least_actor_bytes, stays_within }
 import ./scripts { Coverage, Role, Script, Tick, is_same_family }
+import ./spans { StageLimit }
 import ./usage { Usage }
 
 // Whether it's the first tick in which the whole family's memory is highest.
@@ -38,6 +39,19 @@ pub fn stage_usage(mean: Usage, recorded: Role, ticks: Coverage, peak_tick: Tick
 
   if not ticks.has(peak_tick) { return mean }
   Usage { ..mean, memory_bytes: max(mean.memory_bytes, recorded.memory_at(peak_tick)) }
+}
+
+// Returns the peak tick, counted from the process's birth, if its draft has to set that tick apart.
+//
+// Raising a stage to the peak, as `stage_usage` does, would raise the process's mean too. It takes
+// three stages to be sure of avoiding that: one for the peak, and one on each side of it.
+//
+// Only `plateau`, in condensing.stet, really sets it apart, and a plan that leaves no way to is
+// dropped there. Two others look ahead, so that the plans which get that far can be used:
+// - `plain_spans`, in plans.stet, counts the plain stages that it will take.
+// - `Rhythm.sparing_peak` keeps a repeat from averaging the peak with rounds that hold less.
+pub fn to_set_apart(role: Role, max_stages: StageLimit, peak_tick: Tick) -> Tick? {
+  if max_stages >= 3 and role.is_alive(peak_tick) { peak_tick - role.start } else { none }
 }
 
 pub proof fn sums_in_order(lower: [Role], higher: [Role], tick: Int) {

@@ -4,21 +4,17 @@
 // A plan costs the squared error that it leaves, plus a price for each stage. Three searches each
 // find the cheapest plans at their own prices, and the caller judges those by their real error.
 import ./rhythms { Rhythm }
-import ./scripts { Coverage, Tick }
+import ./scripts { Tick }
 import ./spans {
   Levels, Span, StageLimit, coarsen, distance, fold, memory_level, merge_noise, noise_cost,
 }
 
-// The ticks `start..end` are a repeat if they have a period, and otherwise plain stages.
+// The ticks `start..end` of a process's life are a repeat if they have a period, and otherwise
+// plain stages.
 pub data Section { start: Tick, end: Tick, period: Tick? = none }
 
 // Plain stages are like a single round.
 pub fn Section.round_ticks(self) -> Tick { @period else (@end - @start) }
-
-// Returns the ticks that are at this place in each round.
-pub fn Section.ticks_at(self, place: Tick) -> Coverage {
-  Coverage { start: @start, end: @end, period: @round_ticks(), from: place, to: place + 1 }
-}
 
 // The sections are in order, and cover the process's life.
 pub data Plan { sections: List<Section> }
@@ -29,7 +25,8 @@ fn Plan.is_worth_trying(self, max_stages: StageLimit) -> Bool {
   repeats > 0 and @sections.size + repeats <= max_stages
 }
 
-// Returns the most promising plans. No repeat in them flattens the `kept_peak` tick.
+// Returns the most promising plans. No repeat in them flattens the `kept_peak` tick, which is from
+// `peaks.to_set_apart`.
 pub fn propose(
   ticks: [Levels],
   exact: [Rhythm],
@@ -48,7 +45,7 @@ pub fn propose(
 // What the searches share. `plain` is all of the ticks as plain stages.
 data Problem { ticks: [Levels], plain: List<Span>, kept_peak: Tick?, max_stages: StageLimit }
 
-// Returns the whole life as plain stages, with the peak set apart as a draft would.
+// Returns the whole life as plain stages, with the peak set apart as `plateau` will do it.
 fn plain_spans(ticks: [Levels], kept_peak: Tick?) -> List<Span> {
   var spans = fold(ticks, ticks.size, 0)
   if kept_peak is some(peak_tick) {

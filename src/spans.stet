@@ -32,7 +32,8 @@ pub fn distance(first: Levels, second: Levels) -> F64 {
 // merged into the one before it.
 pub data Span { start: Tick, ticks: Tick, levels: Levels, is_fenced: Bool = false }
 
-// Returns a span for each stage, with any repeats written out.
+// Returns a span for each stage, with any repeats written out. Starts count from the process's
+// birth.
 pub fn spans_of(role: Role, tick_ms: TickMs) -> List<Span> {
   tops = Resource.all.map(
     resource => max(F64(role.peak(resource)), 5.0 * curves.negligible(resource, tick_ms))
@@ -45,7 +46,7 @@ pub fn spans_of(role: Role, tick_ms: TickMs) -> List<Span> {
       levels[at] = weight(resource) * F64(per_tick.amount(resource)) / tops[at]
     }
 
-    spans.push(Span { start, ticks: end - start, levels })
+    spans.push(Span { start: start - role.start, ticks: end - start, levels })
   })
 
   spans
