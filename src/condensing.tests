@@ -1,4 +1,4 @@
-import ./samples { listed_stages, solo }
+import ./fixtures { listed_stages, solo }
 import ./spans { spread }
 import ./usage { mib }
 

@@ -34,7 +34,7 @@ pub fn Performance.duration(self) -> Duration {
 pub fn check_caps(script: Script, caps: Caps) {
   claim succeeds == stays_within(script, caps)
 
-  needed = footprint.peak(script)
+  needed = footprint.smallest_caps(script)
   if not caps.cover(needed) {
     fail error.other("{system.unquoted_line(report.refusal(needed, caps))}")
   }

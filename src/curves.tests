@@ -1,4 +1,4 @@
-import ./samples { Score, Sketch, family, rhythmic_family, solo, steady, written_out }
+import ./fixtures { Score, Sketch, family, rhythmic_family, solo, steady, written_out }
 import ./usage { Usage }
 
 fn busy(cpu_ms: [Int]) -> Curves {

@@ -1,5 +1,5 @@
 import random
-import ./samples {
+import ./fixtures {
   Level, Passage, Score, Sketch, Step, family, lifelong_mean, listed_stages, mean_of, memory_curve,
   named, rhythmic_family, solo, staged, written_out,
 }

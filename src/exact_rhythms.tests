@@ -1,4 +1,4 @@
-import ./samples { levels_of }
+import ./fixtures { levels_of }
 
 fn found_in(pattern: Str) -> List<(Int, Int, Int)> {
   find(levels_of(pattern)).map(rhythm => (Int(rhythm.start), Int(rhythm.end), Int(rhythm.period)))

@@ -54,12 +54,12 @@ pub fn Caps.cover(self, footprint: Footprint) -> Bool {
 // How much memory large files may take while they're read, before any actor has started.
 pub fn Caps.room_for_files(self) -> Int { @memory - conductor_bytes }
 
-spec fn disk_of(role: Role, tick: Int) -> Int {
+spec fn disk_needed_by(role: Role, tick: Int) -> Int {
   per_tick = role.usage_at(tick) else return 0
   scratch_bytes(per_tick)
 }
 
-spec fn memory_of(role: Role, tick: Int, tick_ms: TickMs) -> Int {
+spec fn memory_needed_by(role: Role, tick: Int, tick_ms: TickMs) -> Int {
   per_tick = role.usage_at(tick) else return 0
   memory_held(per_tick, role, tick_ms)
 }
@@ -70,11 +70,14 @@ fn records_of(role: Role) -> Int {
   role_bytes + role.stage_count() * stage_bytes + (role.end - role.start) * reading_bytes
 }
 
-spec fn memory_at(script: Script, tick: Int) -> Int {
-  script.roles.sum(role => memory_of(role, tick, script.tick_ms))
+// Unlike `Script.memory_at`, this includes the actors' allowances and their scratch files.
+spec fn memory_needed_at(script: Script, tick: Int) -> Int {
+  script.roles.sum(role => memory_needed_by(role, tick, script.tick_ms))
 }
 
-spec fn disk_at(script: Script, tick: Int) -> Int { script.roles.sum(role => disk_of(role, tick)) }
+spec fn disk_needed_at(script: Script, tick: Int) -> Int {
+  script.roles.sum(role => disk_needed_by(role, tick))
+}
 
 spec fn conductor_memory(script: Script) -> Int {
   conductor_base(script) + script.roles.sum(role => records_of(role))
@@ -83,8 +86,8 @@ spec fn conductor_memory(script: Script) -> Int {
 // In every tick, all of the processes together stay within the caps.
 pub spec fn stays_within(script: Script, caps: Caps) -> Bool {
   every tick in 0..script.tick_count() {
-    conductor_memory(script) + memory_at(script, tick) <= caps.memory
-      and disk_at(script, tick) <= caps.disk
+    conductor_memory(script) + memory_needed_at(script, tick) <= caps.memory
+      and disk_needed_at(script, tick) <= caps.disk
   }
 }
 
@@ -135,14 +138,15 @@ proof fn sums_under(held: [Usage?], roles: [Role], tick: Int, tick_ms: TickMs) {
   }
 
   claim all_memory_held(held, roles, tick_ms)
-    <= roles[..held.size].sum(role => memory_of(role, tick, tick_ms))
-  claim held.sum(actor => disk_held(actor)) <= roles[..held.size].sum(role => disk_of(role, tick))
+    <= roles[..held.size].sum(role => memory_needed_by(role, tick, tick_ms))
+  claim held.sum(actor => disk_held(actor))
+    <= roles[..held.size].sum(role => disk_needed_by(role, tick))
 
   if held.size > 0 { sums_under(held[..held.size - 1], roles, tick, tick_ms) }
 }
 
 // Returns the smallest caps that the script can be played under.
-pub fn peak(script: Script) -> Footprint {
+pub fn smallest_caps(script: Script) -> Footprint {
   claim every caps: Caps { caps.cover(result) == stays_within(script, caps) }
 
   tick_count = script.tick_count()
@@ -151,11 +155,11 @@ pub fn peak(script: Script) -> Footprint {
   for tick in 1..tick_count {
     invariant start <= tick <= start + window.size and is_window_of(script, start, window)
     invariant every past in 0..tick {
-      memory_at(script, past) <= most.memory and disk_at(script, past) <= most.disk
+      memory_needed_at(script, past) <= most.memory and disk_needed_at(script, past) <= most.disk
     }
 
-    invariant any past in 0..tick { memory_at(script, past) == most.memory }
-    invariant any past in 0..tick { disk_at(script, past) == most.disk }
+    invariant any past in 0..tick { memory_needed_at(script, past) == most.memory }
+    invariant any past in 0..tick { disk_needed_at(script, past) == most.disk }
 
     if tick == start + window.size {
       start = tick
@@ -195,11 +199,11 @@ pub proof fn cap_covers_tick(script: Script, recording: Script, caps: Caps, tick
 proof fn sums_cover(roles: [Role], recorded: [Role], tick: Int, tick_ms: TickMs) {
   require roles.size == recorded.size
   require every at in 0..roles.size {
-    recorded[at].memory_at(tick) <= memory_of(roles[at], tick, tick_ms)
+    recorded[at].memory_at(tick) <= memory_needed_by(roles[at], tick, tick_ms)
   }
 
   claim recorded.sum(role => role.memory_at(tick))
-    <= roles.sum(role => memory_of(role, tick, tick_ms))
+    <= roles.sum(role => memory_needed_by(role, tick, tick_ms))
 
   if roles.size > 0 {
     sums_cover(roles[..roles.size - 1], recorded[..roles.size - 1], tick, tick_ms)
@@ -214,8 +218,8 @@ pub proof fn names_change_no_cap(script: Script, caps: Caps) {
   prove nameless.tick_count() == script.tick_count()
   sums_ignore_names(nameless.roles, script.roles, 0, script.tick_ms)
   prove every tick in 0..script.tick_count() {
-    memory_at(nameless, tick) == memory_at(script, tick)
-      and disk_at(nameless, tick) == disk_at(script, tick)
+    memory_needed_at(nameless, tick) == memory_needed_at(script, tick)
+      and disk_needed_at(nameless, tick) == disk_needed_at(script, tick)
   } by {
     sums_ignore_names(nameless.roles, script.roles, tick, script.tick_ms)
   }
@@ -223,9 +227,9 @@ pub proof fn names_change_no_cap(script: Script, caps: Caps) {
 
 proof fn sums_ignore_names(a: [Role], b: [Role], tick: Int, tick_ms: TickMs) {
   require a.size == b.size, every at in 0..a.size { a[at] == Role { ..b[at], name: none } }
-  claim a.sum(role => memory_of(role, tick, tick_ms))
-    == b.sum(role => memory_of(role, tick, tick_ms))
-  claim a.sum(role => disk_of(role, tick)) == b.sum(role => disk_of(role, tick))
+  claim a.sum(role => memory_needed_by(role, tick, tick_ms))
+    == b.sum(role => memory_needed_by(role, tick, tick_ms))
+  claim a.sum(role => disk_needed_by(role, tick)) == b.sum(role => disk_needed_by(role, tick))
   claim a.sum(role => records_of(role)) == b.sum(role => records_of(role))
 
   if a.size > 0 {
@@ -238,8 +242,8 @@ const window_ticks = 16_384
 
 spec fn is_window_of(script: Script, start: Int, window: [Footprint]) -> Bool {
   every at in 0..window.size {
-    window[at].memory == memory_at(script, start + at)
-      and window[at].disk == disk_at(script, start + at)
+    window[at].memory == memory_needed_at(script, start + at)
+      and window[at].disk == disk_needed_at(script, start + at)
   }
 }
 
@@ -257,8 +261,8 @@ fn window_from(script: Script, start: Tick) -> List<Footprint> {
 
 fn add_role(edit window: [Footprint], start: Tick, role: Role, tick_ms: TickMs) {
   claim every at in 0..window.size {
-    window[at].memory == (old window)[at].memory + memory_of(role, start + at, tick_ms)
-      and window[at].disk == (old window)[at].disk + disk_of(role, start + at)
+    window[at].memory == (old window)[at].memory + memory_needed_by(role, start + at, tick_ms)
+      and window[at].disk == (old window)[at].disk + disk_needed_by(role, start + at)
   }
 
   (first, end) = (max(role.start - start, 0), min(role.end - start, window.size))

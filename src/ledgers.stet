@@ -104,19 +104,20 @@ fn Ledger.close_accounts_except(edit self, listed: Map<Birth, Reading>) {
     }
   }
 
-  for pid in reverse pids { @pass_repeats_up(pid, listed) }
+  for pid in reverse pids { @pass_duplicates_up(pid, listed) }
   @accounts.retain((_, account) => listed.has(@lives[account.life].birth))
 }
 
 // A process that has gone may have outlived its parent for a moment, and been collected by a
-// subreaper further up. So a repeat that hasn't come is looked for in each ancestor, nearest first.
-fn Ledger.pass_repeats_up(edit self, pid: Int, listed: Map<Birth, Reading>) {
+// subreaper further up. So a duplicate that hasn't come is looked for in each ancestor, nearest
+// first.
+fn Ledger.pass_duplicates_up(edit self, pid: Int, listed: Map<Birth, Reading>) {
   var account = @accounts.get(pid) else panic("the pid is a key")
   reading = listed.get(@lives[account.life].birth) else return
   var below = account
   while edit @accounts.get(below.parent_pid) is some(ancestor) and ancestor.life < below.life {
     if listed.get(@lives[ancestor.life].birth) is some(theirs) {
-      account.pass_repeats(reading, edit ancestor, theirs)
+      account.pass_duplicates(reading, edit ancestor, theirs)
     }
 
     below = ancestor
@@ -145,23 +146,23 @@ fn Account.is_still_ignoring(self, latest: Reading?) -> Bool {
 }
 
 fn Account.collect(edit self, child: Account) {
-  @children_cpu.expect_repeat(child.own_cpu.counted() + child.children_cpu.counted())
-  @reads.expect_repeat(child.reads.counted())
-  @writes.expect_repeat(child.writes.counted())
+  @children_cpu.expect_duplicate(child.own_cpu.counted() + child.children_cpu.counted())
+  @reads.expect_duplicate(child.reads.counted())
+  @writes.expect_duplicate(child.writes.counted())
 }
 
-fn Account.pass_repeats(edit self, own: Reading, edit heir: Account, theirs: Reading) {
-  @children_cpu.pass_repeats(own.children_cpu_us, edit heir.children_cpu, theirs.children_cpu_us)
+fn Account.pass_duplicates(edit self, own: Reading, edit heir: Account, theirs: Reading) {
+  @children_cpu.pass_duplicates(own.children_cpu_us, edit heir.children_cpu, theirs.children_cpu_us)
   if not own.is_traffic_known { return }
-  @reads.pass_repeats(own.read_bytes, edit heir.reads, theirs.read_bytes)
-  @writes.pass_repeats(own.write_bytes, edit heir.writes, theirs.write_bytes)
+  @reads.pass_duplicates(own.read_bytes, edit heir.reads, theirs.read_bytes)
+  @writes.pass_duplicates(own.write_bytes, edit heir.writes, theirs.write_bytes)
 }
 
 fn Account.advance(edit self, reading: Reading, ticks: Int) -> Usage {
   cpu_us = @own_cpu.advance(reading.own_cpu_us) + @children_cpu.advance(reading.children_cpu_us)
   var per_tick = Usage { cpu_us: cpu_us / ticks, memory_bytes: reading.memory_bytes }
 
-  // A repeat can't be seen to come while the totals are hidden, so it mustn't expire then.
+  // A duplicate can't be seen to come while the totals are hidden, so it mustn't expire then.
   if reading.is_traffic_known {
     per_tick.read_bytes = @reads.advance(reading.read_bytes) / ticks
     per_tick.write_bytes = @writes.advance(reading.write_bytes) / ticks

@@ -213,7 +213,7 @@ fn show(path: Path) {
   Console.print(report.summary(script))
   Console.print(report.family_table(script))
   for line in report.repeat_lines(script) { Console.print(line) }
-  Console.print(report.needs(footprint.peak(script)))
+  Console.print(report.needs(footprint.smallest_caps(script)))
 }
 
 fn main() -> u8 {

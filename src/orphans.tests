@@ -1,5 +1,5 @@
+import ./fixtures { staged, steady }
 import ./ledgers { Seen }
-import ./samples { staged, steady }
 
 const busy = Usage { cpu_us: 5 }
 

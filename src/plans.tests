@@ -1,5 +1,5 @@
 import ./exact_rhythms
-import ./samples { levels_of }
+import ./fixtures { levels_of }
 
 // Writes each section as its ticks, and a repeat's period after a slash.
 fn Plan.words(self) -> Text {

@@ -78,7 +78,7 @@ pub fn tune(script: Script, recording: Script, caps: Caps, rounds: Size, out: Pa
     invariant if keeps_peak(script, recording) { keeps_peak(tuner.best.script, recording) }
 
     proposal = tuner.propose(recording)
-    if not caps.cover(footprint.peak(proposal)) {
+    if not caps.cover(footprint.smallest_caps(proposal)) {
       tuner.shorten_step()
       Console.print("round {round}: over a cap, so not played")
       continue

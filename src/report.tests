@@ -1,4 +1,4 @@
-import ./samples { solo }
+import ./fixtures { solo }
 import ./usage { Usage }
 
 expect size_text(1023.0) == "1023 B"

@@ -11,14 +11,14 @@ import ./spans { Levels, distance, mean_round, noise_cost }
 const smallest_window = 8
 
 // The ticks `start..end`, and their mean round.
-data Sample { start: Tick, end: Tick, round: List<Levels> }
+data Fit { start: Tick, end: Tick, round: List<Levels> }
 
-fn Sample.of(ticks: [Levels], start: Tick, end: Tick, period: Tick) -> Sample {
-  Sample { start, end, round: mean_round(ticks[start..end], period) }
+fn Fit.of(ticks: [Levels], start: Tick, end: Tick, period: Tick) -> Fit {
+  Fit { start, end, round: mean_round(ticks[start..end], period) }
 }
 
 // Returns the squared error that its round leaves in some of its ticks.
-fn Sample.error_in(self, ticks: [Levels], start: Tick, end: Tick) -> F64 {
+fn Fit.error_in(self, ticks: [Levels], start: Tick, end: Tick) -> F64 {
   var error = 0.0, place = (start - @start) % @round.size
   for levels in ticks[start..end] {
     error += distance(levels, @round[place])
@@ -29,25 +29,25 @@ fn Sample.error_in(self, ticks: [Levels], start: Tick, end: Tick) -> F64 {
 }
 
 pub fn find(ticks: [Levels]) -> List<Rhythm> {
-  var found = List<Rhythm>(), larger = Map<Tick, List<Sample>>()
+  var found = List<Rhythm>(), larger = Map<Tick, List<Fit>>()
   for size in window_sizes(ticks.size) {
     correlator = Correlator.new(size)
-    var samples = List<Sample>()
+    var fits = List<Fit>()
     for start in window_starts(ticks.size, size) {
-      samples.append(look_through(ticks, start, start + size, correlator, larger))
+      fits.append(look_through(ticks, start, start + size, correlator, larger))
     }
 
-    for sample in take samples {
-      period = sample.round.size
+    for fit in take fits {
+      period = fit.round.size
 
       // The rhythm may well go on past its window.
       found.push(Rhythm {
-        ..Rhythm.of(ticks, sample.start, sample.end, period),
-        start: max(sample.start - size, 0),
-        end: min(sample.end + size, ticks.size),
+        ..Rhythm.of(ticks, fit.start, fit.end, period),
+        start: max(fit.start - size, 0),
+        end: min(fit.end + size, ticks.size),
       })
 
-      larger.get_or_insert(period, []).push(sample)
+      larger.get_or_insert(period, []).push(fit)
     }
   }
 
@@ -79,23 +79,21 @@ fn look_through(
   start: Tick,
   end: Tick,
   correlator: Correlator,
-  larger: Map<Tick, List<Sample>>,
-) -> List<Sample> {
-  flat = Sample.of(ticks, start, end, 1)
-  var found = List<Sample>(), least_error = flat.error_in(ticks, start, end)
+  larger: Map<Tick, List<Fit>>,
+) -> List<Fit> {
+  flat = Fit.of(ticks, start, end, 1)
+  var found = List<Fit>(), least_error = flat.error_in(ticks, start, end)
   if least_error <= noise_cost { return found }
 
   for period in likely_periods(correlator.by_lag(ticks[start..end], flat.round[0])) {
-    sample = Sample.of(ticks, start, end, period)
-    error = sample.error_in(ticks, start, end)
+    fit = Fit.of(ticks, start, end, period)
+    error = fit.error_in(ticks, start, end)
     to_beat = error + chance_gain(error, end - start, period)
     if least_error <= to_beat { continue }
 
     least_error = error
     around = larger.get(period)?.last_where(other => other.start <= start and end <= other.end)
-    if around is not some(other) or other.error_in(ticks, start, end) > to_beat {
-      found.push(sample)
-    }
+    if around is not some(other) or other.error_in(ticks, start, end) > to_beat { found.push(fit) }
   }
 
   found

@@ -1,5 +1,5 @@
+import ./fixtures { Score, Sketch, family, named, rhythmic_family, staged, steady }
 import ./footprint { Caps }
-import ./samples { Score, Sketch, family, named, rhythmic_family, staged, steady }
 import ./scripts { Name, Role, Stage }
 import ./usage { Usage, max_amount }
 
@@ -68,7 +68,7 @@ fn wordiest(role: Role) -> Role {
 // The script's own amounts are left out of its cap, and its cap is as low as it could then be.
 fn check_fits(script: Script) {
   idle = script.roles.map(role => role.with_amounts((_, _) => Usage {}))
-  cap = Int(footprint.peak(Script { ..script, roles: idle }).memory)
+  cap = Int(footprint.smallest_caps(Script { ..script, roles: idle }).memory)
   recording = Script { ..script, roles: script.roles.map(wordiest) }
   for played in [script, named(script, List.filled(script.roles.size, some(costliest_name)))] {
     expect loading_cost(text_of(played)) + loading_cost(text_of(recording))

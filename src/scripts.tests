@@ -1,4 +1,4 @@
-import ./samples {
+import ./fixtures {
   Score, Sketch, family, listed_stages, mean_of, rhythmic_family, solo, stages_written_out,
 }
 

@@ -1,10 +1,10 @@
 import ./curves { Curves }
 import ./drafting
-import ./footprint
-import ./samples {
+import ./fixtures {
   Level, Score, Sketch, family, listed_stages, mean_of, memory_curve, rhythmic_family, solo,
   stages_written_out, steady,
 }
+import ./footprint
 import ./scripts { Part, Repeat, Stage }
 import ./usage { mib }
 
@@ -108,7 +108,7 @@ test "whatever is measured, a tuned draft's memory cap covers its recording's pe
     }
 
     script = Tuner.new(Trial { script, measured, error: 0 }).propose(recording)
-    expect footprint.peak(script).memory >= peak
+    expect footprint.smallest_caps(script).memory >= peak
   }
 }
 

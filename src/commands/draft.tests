@@ -1,7 +1,7 @@
 import json
 import server/scenarios { CommandResult, read_file, run_command, write_file }
+import ../fixtures { holding, solo }
 import ../main { named_start_up, pair, start_up, with_tool }
-import ../samples { holding, solo }
 import ../scripts { Script }
 import ../usage { Usage, mib }
 

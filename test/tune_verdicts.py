@@ -1,5 +1,5 @@
 #!/usr/bin/env python3
-"""Tunes scripts whose rounds can go only one way, and looks at what's saved."""
+"""Tunes scripts whose adjustments can go only one way, and looks at what's saved."""
 from support import (
     MIB, adjustments, curve, error_as_drafted, mean_error, process, processes, save, standin)
 
