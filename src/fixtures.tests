@@ -103,10 +103,7 @@ fn rhythmic_role(score: Score, start: Tick) -> Role {
 // Gives the names to the first processes, one each.
 pub fn named(script: Script, names: [Name?]) -> Script {
   var roles = script.roles
-  for at, given in names.first_items(roles.size) {
-    if given is some(name) { roles[at].name = name }
-  }
-
+  for at, name in names.first_items(roles.size) { roles[at].name = name }
   Script { ..script, roles }
 }
 

@@ -229,7 +229,7 @@ pub fn Ledger.history(self, tick_ms: TickMs, pid_limit: Int) -> History? {
     var stages = life.stages
     if start < life.start { stages.insert(0, Stage { start, per_tick: Usage {} }) }
     roles.push(Role {
-      name: life.name.map(name => some(name)),
+      name: life.name,
       parent: life.parent.map(parent => ranks[parent]),
       start,
       end: life.end,

@@ -90,7 +90,7 @@ test "a process has the name that it was last seen with, even as a zombie, or no
     [called("camera", root), called("gzip", zombie)],
     [called("camera", root), called("cat", process(11, 10, time: 12))],
   ])
-  expect script.roles.map(role => role.name else none) == ["camera", "gzip", none, "cat"]
+  expect script.roles.map(role => role.name) == ["camera", "gzip", none, "cat"]
 }
 
 test "a late sample is spread over the ticks that it covers" {
@@ -120,7 +120,7 @@ fn check_recording(events: [Event]) {
     real = truth.processes[seen[rank]]
     sighting = real.first_sighting else panic("it was seen")
     expect role.start == sighting.tick
-    expect (role.name else none) == real.last_seen_name
+    expect role.name == real.last_seen_name
     expect ticks_of(role) == real.ticks
     expect role.parent.map(parent => seen[parent])
       == if sighting.was_orphan { none } else { real.born_to }

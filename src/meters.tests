@@ -155,7 +155,7 @@ fn recording_of(meter: Meter) -> Script { orphans.with_parents(meter.history(100
 // Each tick is the times that it lies between.
 fn check_parents(meter: Meter, truth: Map<Int, Member>, ticks: [(Int, Int)]) {
   (roles, seen) = (recording_of(meter).roles, meter.history(100).seen)
-  pids = roles.map(role => (role.name else none)?.to_int() else panic("it's named by its pid"))
+  pids = roles.map(role => role.name?.to_int() else panic("it's named by its pid"))
   real = pids.map(pid => truth.get(pid) else panic("it was born"))
   for at, role in roles {
     parent = pids.find(real[at].born_to) else continue

@@ -58,9 +58,7 @@ pub fn family_table(script: Script) -> Text {
 
   if script.roles.any(role => role.name is not none) {
     rows[0].push("name")
-    for index, role in script.roles {
-      rows[index + 1].push(if role.name is some(some(name)) { name } else { "-" })
-    }
+    for index, role in script.roles { rows[index + 1].push(role.name else "-") }
   }
 
   unicode.format_table(rows, []).trim_suffix("\n")  // A name may end in spaces.

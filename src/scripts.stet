@@ -37,17 +37,28 @@ pub type Name = Text
 
 // One process, which lives in the ticks `start..end`. `parent` is a position in the script's roles.
 // It's none for the recorded command, and for any other process that the player starts itself.
-//
-// `name` is optional twice over so that a null can be refused there, though `parent` may be one.
-pub data Role { name: Name?? = none, parent: Size?, start: Tick, end: Tick, parts: List<Part> }
-  where name is not some(none), "a name can't be null",
-    parts.size > 0 and parts[0].start() == start, "the first stage has to start with its process",
-    every at in 1..parts.size { parts[at - 1].start() < parts[at].start() },
-    "the stages are out of order",
-    every part in parts { start <= part.start() < end }, "a stage is outside its process's life",
-    every at in 0..parts.size {
-      if parts[at] is :repeat(repeat) { repeat.start + 2 * repeat.period <= end_of(parts, at, end) }
-    }, "a repeat has fewer than two whole rounds"
+pub data Role { name: Name? = none, parent: Size?, start: Tick, end: Tick, parts: List<Part> }
+  where begin_at(parts, start),
+    are_in_order(parts),
+    start_within(parts, start, end),
+    have_two_rounds(parts, end)
+
+fn begin_at(parts: [Part], start: Tick) -> Bool { parts.size > 0 and parts[0].start() == start }
+
+fn are_in_order(parts: [Part]) -> Bool {
+  every at in 1..parts.size { parts[at - 1].start() < parts[at].start() }
+}
+
+fn start_within(parts: [Part], start: Tick, end: Tick) -> Bool {
+  every at in 0..parts.size { start <= parts[at].start() < end }
+}
+
+// Whether each of the repeats has at least two whole rounds.
+fn have_two_rounds(parts: [Part], end: Tick) -> Bool {
+  every at in 0..parts.size {
+    parts[at] is not :repeat(repeat) or repeat.start + 2 * repeat.period <= end_of(parts, at, end)
+  }
+}
 
 fn end_of(parts: [Part], index: Size, role_end: Tick) -> Tick {
   if index + 1 < parts.size { parts[index + 1].start() } else { role_end }

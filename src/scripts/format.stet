@@ -6,7 +6,34 @@ pub Script is Json {
   roles as "processes"
 }
 
-pub Role is Json { parts as "stages" }
+// In a file, `parent` may be null but `name` may not, and only a type that's optional twice over
+// can tell a null from a missing member. The other rules are Role's, with what to say of each.
+pub data WrittenRole {
+  name: Name?? = none,
+  parent: Size?,
+  start: Tick,
+  end: Tick,
+  parts: List<Part>,
+}
+  where name is not some(none), "a name can't be null",
+    begin_at(parts, start), "the first stage has to start with its process",
+    are_in_order(parts), "the stages are out of order",
+    start_within(parts, start, end), "a stage is outside its process's life",
+    have_two_rounds(parts, end), "a repeat has fewer than two whole rounds"
+
+pub WrittenRole is Json { parts as "stages" }
+
+pub Role is StandIn {
+  fn stand_in(self) -> WrittenRole {
+    name = @name.map(given => some(given))
+    WrittenRole { name, parent: @parent, start: @start, end: @end, parts: @parts }
+  }
+
+  fn from_stand_in(take written: WrittenRole) -> Role? {
+    WrittenRole { name, parent, start, end, parts } = take written
+    Role { name: name else none, parent, start, end, parts }
+  }
+}
 
 pub Stage is Json
 
