@@ -4,7 +4,6 @@ import cli
 import error
 import io
 import settings
-import sockets
 import system
 import ./actor
 import ./casts { Cast }
@@ -19,7 +18,7 @@ import ./report
 import ./script_file
 import ./scripts { Script, TickMs }
 import ./spans { StageLimit }
-import ./stops { stop_signals }
+import ./stops { interruptible }
 
 // No command can start or cue an actor but through the function that's proved to keep to the caps.
 claim never uses Cast.add except [conductor.perform]
@@ -200,12 +199,6 @@ fn load_recording_of(script: Script, path: Path, caps: Caps, edit room: Int) -> 
 
 fn too_large(path: Path) -> error.Error {
   error.other("{path} is over the memory cap: `standin show` gives the caps it needs")
-}
-
-// Lets playback clean up after a signal, and then ends by that signal, as a shell expects.
-fn interruptible<E>(work: fn() fails E) {
-  (_, received) = sockets.until_signal(stop_signals, 10s, work)
-  if received is some(signal) { Signals.exit_with_signal(signal) }
 }
 
 fn show(path: Path) {

@@ -40,13 +40,13 @@ pub fn record(program: Setting, arguments: [Text], tick_ms: TickMs, limit: Durat
 
   var meter = Meter.start(), failures = List<Text>()
   stops = Stops.catch_for_good()
-  command = start(program, arguments)
-  ending = follow(command, edit meter, tick_ms, limit, stops) catch e {
+  var run = Run { command: start(program, arguments), stops }
+  ending = run.follow(edit meter, tick_ms, limit) catch e {
     failures.push("the recording was cut short: {e}")
     none
   }
 
-  stop_family(command, meter) catch e {
+  stop_family(run.command, meter) catch e {
     failures.push("can't stop the recorded program's processes: {e}")
   }
 
@@ -80,34 +80,33 @@ fn start(program: Setting, arguments: [Text]) -> exec.Child {
   }
 }
 
-fn follow(
-  command: exec.Child,
-  edit meter: Meter,
-  tick_ms: TickMs,
-  limit: Duration,
-  stops: Stops,
-) -> Ending? {
+// The program that's being recorded. It has an `ending` only if it ended before it was stopped.
+type Run { command: exec.Child, stops: Stops, ending: Ending? = none }
+
+// Samples the family in each tick, until it's gone, the limit has passed or a stop has come.
+fn Run.follow(edit self, edit meter: Meter, tick_ms: TickMs, limit: Duration) -> Ending? {
   began = Clock.monotonic()
   tick = Duration.from_ms(tick_ms)
-  var ending: Ending? = none
   loop {
-    var stop = stops.next(wait: began + min(tick * (meter.now() + 1), limit) - Clock.monotonic())
+    @stops.sleep(began + min(tick * (meter.now() + 1), limit) - Clock.monotonic())
     elapsed = Clock.monotonic() - began
     until = max(elapsed.ms() / tick_ms, meter.now() + 1)
-    _ = meter.sample(until, pid => {
-      if pid == Exec.pid(command) {
-        stop = stop else stops.next(wait: 0s)  // Ctrl-C may have just ended the command too.
-        collected = zombies.collect(command)
-        if stop is none { ending = collected }
-      } else {
-        zombies.collect_orphan(pid)
-      }
-    })
-
-    if (stop else stops.next(wait: 0s)) is not none or elapsed >= limit { return ending }
-    if ending is not none and procfs.own_children().is_empty() { return ending }
+    _ = meter.sample(until, pid => @collect(pid))
+    if @stops.has_come() or elapsed >= limit or @is_family_gone() { return @ending }
   }
 }
+
+fn Run.collect(edit self, pid: Int) {
+  if pid != Exec.pid(@command) { return zombies.collect_orphan(pid) }
+
+  // Ctrl-C reaches the command too, and ending by that is no failure of its own. This can't wait
+  // for the end of the sample, or a later press would hide a real failure.
+  was_stopped = @stops.has_come()
+  ending = zombies.collect(@command)
+  if not was_stopped { @ending = ending }
+}
+
+fn Run.is_family_gone(self) -> Bool { @ending is not none and procfs.own_children().is_empty() }
 
 // Sends every member SIGTERM, and later SIGKILL. One that's missed, or born since, gets its signal
 // as it becomes this program's child.
