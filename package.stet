@@ -8,6 +8,7 @@ limits src/main.stet
   may connect to $--folder
   may run anything
   only src/recorder, src/relaunch may use exec.any_program
-  only src/recorder, src/relaunch may use exec.start
+  only src/recorder, src/relaunch may use src/foreground.start
+  only src/foreground may use exec.start
   only src/broods may use exec.start_detached
   only src/script_file may use io.save, io.save_with

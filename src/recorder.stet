@@ -5,6 +5,7 @@ import sockets
 import system
 import tasks
 import unix
+import ./foreground
 import ./meters { Meter }
 import ./orphans
 import ./procfs
@@ -32,7 +33,7 @@ pub fn record(program: Setting, arguments: [Text], tick_ms: TickMs, limit: Durat
   }
 
   // The program never runs while a signal could end this one.
-  claim before start(_, _) { Stops.catch_for_good returned _ }
+  claim before foreground.start(_, _, _) { Stops.catch_for_good returned _ }
   claim never uses Signals.catch
 
   // Once there's a sample, no failure keeps it from being made into a script.
@@ -40,7 +41,9 @@ pub fn record(program: Setting, arguments: [Text], tick_ms: TickMs, limit: Durat
 
   var meter = Meter.start(), failures = List<Text>()
   stops = Stops.catch_for_good()
-  var run = Run { command: start(program, arguments), stops }
+  command = foreground.start(exec.any_program(program, arguments), "can't start {program}")
+    else fail error.other("{program} isn't a program")
+  var run = Run { command, stops }
   ending = run.follow(edit meter, tick_ms, limit) catch e {
     failures.push("the recording was cut short: {e}")
     none
@@ -61,22 +64,6 @@ pub fn record(program: Setting, arguments: [Text], tick_ms: TickMs, limit: Durat
     failures,
     has_missed_traffic: meter.has_missed_traffic,
     inferred_parents: history.script.roles[1..].count(role => role.parent is none),
-  }
-}
-
-// The program gets what it would get from the user's shell.
-fn start(program: Setting, arguments: [Text]) -> exec.Child {
-  options = exec.Start {
-    input: :inherit,
-    output: :inherit,
-    error: :inherit,
-    passes_inherited_fds: true,
-  }
-
-  match exec.start(exec.any_program(program, arguments), options) {
-    :started(child) => child
-    :not_runnable => fail error.other("{program} isn't a program")
-    :failed(reason) => fail error.other("can't start {program}: {reason}")
   }
 }
 

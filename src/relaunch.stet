@@ -10,6 +10,7 @@ import sockets
 import system
 import tasks
 import unix
+import ./foreground
 import ./procfs
 import ./stops { Stops }
 
@@ -24,7 +25,11 @@ pub fn can_get_strangers() -> Bool {
 // Runs this program's command line in a child, passes signals on to it, and ends as it does.
 pub fn run_in_child() -> u8 {
   stops = Stops.catch_for_good()
-  child = start()
+  command = exec.any_program("/proc/self/exe", Env.args().map(argument => "{argument}"))
+  complaint: LogLine = "can't start a process to do the measuring"
+  child =
+    foreground.start(command, complaint, argv0: "standin") else fail error.other("{complaint}")
+
   ending = tasks.cancel_when(
     () => exec.wait_for_end(child),
     () => {
@@ -42,23 +47,5 @@ pub fn run_in_child() -> u8 {
       signal.exit_code()
     }
     :gone | :timed_out => fail error.other("lost the process that does the measuring")
-  }
-}
-
-// Linux kills the child if this process is killed.
-fn start() -> exec.Child {
-  options = exec.Start {
-    input: :inherit,
-    output: :inherit,
-    error: :inherit,
-    passes_inherited_fds: true,
-    argv0: "standin",
-  }
-
-  arguments = Env.args().map(argument => "{argument}")
-  match exec.start(exec.any_program("/proc/self/exe", arguments), options) {
-    :started(child) => child
-    :not_runnable => fail error.other("can't start a process to do the measuring")
-    :failed(reason) => fail error.other("can't start a process to do the measuring: {reason}")
   }
 }

@@ -86,6 +86,7 @@ echoed = standin("record", "-o", "echoed", "sh", "-c", "cat; exit 7", input="tel
 assert echoed.stdout == "telemetry\n" and "exited with 7" in echoed.stderr and processes("echoed")
 failed_first = ["--for", "2s", "sh", "-c", "sleep 60 & exit 7"]
 assert "exited with 7" in standin("record", "-o", "failed", *failed_first, code=1).stderr
-assert "can't start" in standin("record", "-o", "unused", "./missing", code=1).stderr
+missing = standin("record", "-o", "unused", "./missing", code=1)
+assert missing.stderr.startswith("error: can't start ./missing: no such file or folder\n"), missing
 standin("record", "-o", "missing/out", "touch", "unused", code=1)
 assert not os.path.exists("unused")
