@@ -6,6 +6,7 @@ import io
 import settings
 import system
 import ./actor
+import ./capped_scripts { CappedScript }
 import ./casts { Cast }
 import ./conductor
 import ./curves { Curves }
@@ -16,7 +17,7 @@ import ./rehearsal
 import ./relaunch
 import ./report
 import ./script_file
-import ./scripts { Script, TickMs }
+import ./scripts { TickMs }
 import ./spans { StageLimit }
 import ./stops { interruptible }
 
@@ -158,47 +159,33 @@ fn check_is_not_recording(out: Path, recording: Path) {
 
 fn tune(path: Path, options: Tune) {
   out = options.out.path()
-  caps = Caps { memory: options.memory_cap.bytes, disk: options.disk_cap.bytes }
-  var room = caps.room_for_files()
-  script = script_file.load_within(path, edit room) else fail too_large(path)
-  recording = load_recording_of(script, options.against.path(), caps, edit room)
+  loaded = CappedScript.load(path, caps_of(options.memory_cap, options.disk_cap))
+  recording = loaded.load_recording(options.against.path())
   check_is_not_recording(out, options.against.path())
 
   // Playback needs more open files than a save does, and says how many.
   script_file.check_can_save(out) catch io.Error { reason: :too_many, .. } {}
-  rehearsal.tune(script, recording, caps, options.rounds, out)
+  rehearsal.tune(loaded.script, recording, loaded.caps, options.rounds, out)
 }
 
 fn play(path: Path, options: Play) {
-  caps = Caps { memory: options.memory_cap.bytes, disk: options.disk_cap.bytes }
-  var room = caps.room_for_files()
-  script = script_file.load_within(path, edit room) else fail too_large(path)
-  conductor.check_caps(script, caps)  // A very long script's curves alone could pass the cap.
+  loaded = CappedScript.load(path, caps_of(options.memory_cap, options.disk_cap))
+  script = loaded.script
+
+  // A very long script's curves alone could pass the cap.
+  conductor.check_caps(script, loaded.caps)
   (target, label) = match options.against {
-    some(file) => (Curves.of(load_recording_of(script, file.path(), caps, edit room)), "recorded")
+    some(file) => (Curves.of(loaded.load_recording(file.path())), "recorded")
     none => (Curves.of(script), "script")
   }
 
-  performance = conductor.play(script, caps)
+  performance = conductor.play(script, loaded.caps)
   Console.print("played {report.summary(script)}, which took {performance.duration()}")
   Console.print(report.comparison(target, label, performance.curves(), "played"))
 }
 
-fn load_recording_of(script: Script, path: Path, caps: Caps, edit room: Int) -> Script {
-  recording = script_file.load_within(path, edit room) else {
-    conductor.check_caps(script, caps)  // If the script is over a cap too, this says what's needed.
-    fail too_large(path)
-  }
-
-  if not recording.has_family_of(script) {
-    fail error.other("the script wasn't drafted from {path}")
-  }
-
-  recording
-}
-
-fn too_large(path: Path) -> error.Error {
-  error.other("{path} is over the memory cap: `standin show` gives the caps it needs")
+fn caps_of(memory: ByteCount, disk: ByteCount) -> Caps {
+  Caps { memory: memory.bytes, disk: disk.bytes }
 }
 
 fn show(path: Path) {
