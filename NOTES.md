@@ -67,7 +67,6 @@
 - A `name` that isn't 1 to 15 printable ASCII characters, even a null, makes a file invalid.
 - `show` has a column for names only if some process has one. It prints each as it is, with its
   spaces.
-- A workload's shape isn't secret. A script shows how many processes ran, when, and how hard.
 
 ### Drafting and tuning
 - A process gets repeats only if they lower its own mean error, and the draft keeps them only if
